@@ -1,0 +1,44 @@
+# Notes
+
+## Open questions
+The brief leaves these open. Each says what the app does until the owner decides otherwise.
+
+- **Is it a miss when your favorite wasn't picked at all?** No. Your first choice is the crop that you rank highest among those picked that week. Otherwise, ranking pumpkins first in June would earn a miss every week.
+- **Who starts earlier when misses are equal?** Whoever started later the last time they came. Those who have never come follow, and any tie that's left goes to whoever joined first.
+- **What if a member doesn't answer?** They count as away: no basket, and no miss.
+- **Can one crop come in both bunches and baskets?** Each crop has one unit. A garden that wants both lists the crop twice, under two names.
+- **When does a season end?** When a steward marks a week as the start of a new one.
+- **Can a confirmed division be corrected?** No. The steward sees all of it before confirming.
+
+## Rules that always hold
+
+### Who may see and do what
+- A **visitor** can only sign in, ask for a new password, or ask to join.
+- A **newcomer** has joined, and sees nothing of the garden until a steward lets them in.
+- A **member** says whether they're coming, and ranks crops. They see the harvest, who is coming, everyone's confirmed baskets and the season record.
+- A **steward** is a member who also keeps the list of crops, opens each week, enters its harvest, confirms its division and lets people in. A steward can answer for a member, who is shown that they did.
+- An **admin** is a steward who also gives out roles.
+- Only I can read or change my ranking. Others see only what comes of it: what I was handed, and whether I missed my first choice. Stewards see that in the preview too.
+
+### Dividing
+- No crop is handed out beyond what was picked.
+- Everyone who is coming takes turns, and nobody else does.
+- On my turn I get one unit of the highest crop on my list that's left. I'm never handed one that I didn't rank.
+- The direction reverses every round, and I'm never skipped while something that I want is left.
+- Nothing is left over that someone who came had ranked.
+- Members with more missed first choices this season start earlier.
+- I miss when I came and got none of my first choice. A week away never counts as a miss.
+- The division that's saved is the one that the steward was looking at.
+- A confirmed division never changes. Later changes to rankings affect only future weeks.
+
+## Other rules that a user would notice
+- One week is open at a time. Confirming or canceling it makes way for the next.
+- My ranking carries over from week to week. My answer doesn't.
+- A pickup day can't be set in the past, more than four weeks ahead, or on a day that has been divided already. The server doesn't know the garden's time zone, so it accepts yesterday's date in UTC.
+- A week whose pickup day has passed stays open until a steward confirms or cancels it.
+- Weeks count in the order that they were confirmed. A canceled week counts for nothing.
+- A new season starts everyone at no misses. Earlier seasons can still be read.
+- A harvest has at most 999 units of each crop. Dividing needs something picked, and someone coming.
+- No two crops have the same name. A crop that's in the open week's harvest can't be removed, or have its unit changed.
+- A removed crop drops out of every ranking. Confirmed weeks keep each crop as it was then.
+- Someone whose account is disabled drops out of the open week and the starting order. Their past baskets stay, and their misses count again if they come back.
