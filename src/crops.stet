@@ -1,0 +1,43 @@
+// The list of what the garden grows, which stewards keep.
+import calls
+import unicode
+import extra/text_order
+import server/backend { Staff, Tx, User }
+import ../share/produce { CropName, Picture, Unit }
+import ./state { State }
+
+pub data Crop { key id: Text, name: CropName, unit: Unit, picture: Picture }
+
+// What a steward fills in.
+pub data CropDetails { name: CropName, unit: Unit = :bunch, picture: Picture = :sprout }
+
+pub fn shown(id: Str, saved: state.Crop) -> Crop {
+  Crop { id, name: saved.name, unit: saved.unit, picture: saved.picture }
+}
+
+pub fn by_name(db: State) -> List<Crop> {
+  var crops = db.crops.all().map(row => shown(row.key(), row.value()))
+  text_order.sort_by(edit crops, crop => crop.name)
+  crops
+}
+
+export query list(_: User, db: State) -> List<Crop> { by_name(db) }
+
+export mutation add(_: Staff, edit db: State, edit tx: Tx, details: CropDetails) -> Text {
+  id = tx.new_id()
+  save(edit db, id, details)
+  id
+}
+
+fn save(edit db: State, id: Str, details: CropDetails) {
+  CropDetails { name, unit, picture } = details
+  check_name_is_free(db, id, name)
+  db.crops.put(id, state.Crop { name, unit, picture })
+}
+
+fn check_name_is_free(db: State, id: Str, name: Str) {
+  wanted = unicode.name_key(name)
+  if by_name(db).any(other => other.id != id and unicode.name_key(other.name) == wanted) {
+    fail calls.invalid("The garden already has a crop with that name.", field: "name")
+  }
+}
