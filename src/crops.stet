@@ -4,6 +4,7 @@ import unicode
 import extra/text_order
 import server/backend { Staff, Tx, User }
 import ../share/produce { CropName, Picture, Unit }
+import ./access
 import ./state { State }
 
 pub data Crop { key id: Text, name: CropName, unit: Unit, picture: Picture }
@@ -21,7 +22,10 @@ pub fn by_name(db: State) -> List<Crop> {
   crops
 }
 
-export query list(_: User, db: State) -> List<Crop> { by_name(db) }
+export query list(user: User, db: State) -> List<Crop> {
+  access.check_member(user)
+  by_name(db)
+}
 
 export mutation add(_: Staff, edit db: State, edit tx: Tx, details: CropDetails) -> Text {
   id = tx.new_id()

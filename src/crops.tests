@@ -1,7 +1,8 @@
 import test_tabs { css }
 import server/scenarios
-import ./account { joined, signed_in }
+import ./account { signed_in }
 import ./main { play }
+import ./people { invited }
 
 test "crops are listed by name, and no two share one" with scenarios, test_tabs {
   play(() => {
@@ -19,6 +20,6 @@ test "crops are listed by name, and no two share one" with scenarios, test_tabs 
 test "a member can't add a crop" with scenarios {
   play(() => {
     weeds = CropDetails { name: "Weeds", unit: :bunch, picture: :sprout }
-    expect joined("ann").send(Server.crops.add(weeds)) fails e and e.kind is :forbidden
+    expect invited("ann").0.send(Server.crops.add(weeds)) fails e and e.kind is :forbidden
   })
 }

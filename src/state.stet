@@ -10,12 +10,14 @@ import ./roles { Role }
 pub type UserName = Text
   where not it.is_blank() and it.char_count() <= 100, "Enter a name of up to 100 characters."
 
+// `takes_part` is false for a newcomer, and for someone who has left.
+pub data Gardener { name: UserName, joined: Moment, takes_part: Bool }
+
 pub data Crop { name: CropName, unit: Unit, picture: Picture }
 
 pub type State {
-  // By user id. Show these to others, and not email addresses.
-  pub names: store.Table<Text, UserName> = store.Table(),
-  pub crops: store.Table<Text, Crop> = store.Table(),  // by id
+  pub gardeners: store.Table<Text, Gardener> = store.Table(),  // by account id
+  pub crops: store.Table<Text, Crop> = store.Table(),          // by id
 }
 
 pub State is store.Tables
@@ -36,24 +38,21 @@ pub const store_options: saved_state.Options = saved_state.Options {
 pub State is saved_state.Stored {
   keeps_members = true
   keeps_jobs = true
-  staff_role = Role.staff.rank()  // The lowest rank for an export that takes `Staff`.
+  staff_role = Role.steward.rank()  // The lowest rank for an export that takes `Staff`.
 
   // This runs after every change, whichever mutation, job or sign-up made it. If a rule is broken,
-  // nothing is saved. To add a rule, copy one of these, and test it in state.tests.
+  // nothing is saved.
   fn rules(before: State, after: State, edit tx: saved_state.Tx) {
-    // A new table won't compile until it's listed here. Give it a rule, or write `name: _`.
-    State { names, crops } = after
+    State { gardeners, crops } = after
+    is_steward = tx.role >= Role.steward.rank()
 
-    only_own_name = names.all_changes(before.names, (member_id, _, _) => member_id == tx.user_id)
-    tx.guard_rule(
-      "only staff can set someone else's name",
-      only_own_name or tx.role >= Role.staff.rank(),
-    )
+    only_own_name = gardeners.all_changes(before.gardeners, (id, was, now) => {
+      id == tx.user_id and now?.takes_part == (was?.takes_part else false)
+    })
 
-    crops_untouched = crops.all_changes(before.crops, (_, _, _) => false)
-    tx.guard_rule(
-      "only staff can change the crops",
-      crops_untouched or tx.role >= Role.staff.rank(),
-    )
+    tx.guard_rule("only a steward can let someone in", is_steward or only_own_name)
+
+    same_crops = crops.all_changes(before.crops, (_, _, _) => false)
+    tx.guard_rule("only a steward can change the crops", is_steward or same_crops)
   }
 }

@@ -10,14 +10,19 @@ fn is_allowed(user_id: Str, role: Int = 0, make_edit: fn(edit State)) -> Bool {
   tx.broken_rule is none  // It's an Error, whose text() is the rule's message, or else its name.
 }
 
-test "only staff can set someone else's name" {
-  expect is_allowed("ann", current => current.names.put("ann", "Ann"))
-  expect not is_allowed("bo", current => current.names.put("ann", "Ann"))
-  expect is_allowed("bo", Role.staff.rank(), current => current.names.put("ann", "Ann"))
+fn gardener(takes_part: Bool) -> Gardener {
+  Gardener { name: "Ann", joined: Moment.epoch(), takes_part }
 }
 
-test "only staff can change the crops" {
+test "only a steward can let someone in" {
+  expect is_allowed("ann", db => db.gardeners.put("ann", gardener(false)))
+  expect not is_allowed("ann", db => db.gardeners.put("ann", gardener(true)))
+  expect not is_allowed("bo", db => db.gardeners.put("ann", gardener(false)))
+  expect is_allowed("sam", Role.steward.rank(), db => db.gardeners.put("ann", gardener(true)))
+}
+
+test "only a steward can change the crops" {
   kale = Crop { name: "Kale", unit: :bunch, picture: :greens }
-  expect is_allowed("sam", Role.staff.rank(), current => current.crops.put("kale", kale))
+  expect is_allowed("sam", Role.steward.rank(), current => current.crops.put("kale", kale))
   expect not is_allowed("ann", current => current.crops.put("kale", kale))
 }

@@ -18,8 +18,19 @@ view ErrorPage(error: CallError) at else in Layout {
   // If a session has just ended, the layout is already offering a sign-in.
   if error.kind is :signed_out and not Server.session_ended {
     <SignInForm/>
+  } else if error.code == "newcomer" {
+    <AtTheGate/>
   } else {
     <h1>{error.message}</h1>
     <a href="/">"Back to the garden"</a>
   }
+}
+
+view AtTheGate() {
+  <div class="card stack">
+    <h1>"You're at the gate"</h1>
+    <p>"A steward hasn't let you in yet."</p>
+    <p class="muted">"They can see that you're waiting, and this page will open when they do."</p>
+    <button on.click={Server.sign_out("/")}>"Sign out"</button>
+  </div>
 }

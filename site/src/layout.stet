@@ -3,6 +3,9 @@ import ./sign_in { SignInAgain }
 
 // Goes around every screen.
 pub view Layout(children: view()) {
+  // Shows what other people have done meanwhile.
+  task live { await Server.follow_changes() }
+
   <title>"Garden Harvest Picks"</title>
   if Server.session_ended { <SignInAgain/> }
 
