@@ -36,3 +36,5 @@ pub table Picture | emoji: Str {
   strawberry      | "🍓"
   tomato          | "🍅"
 }
+
+pub type Quantity = Int where 1 <= it <= 999, "Enter a number from 1 to 999, or leave it blank."
