@@ -1,0 +1,35 @@
+import ./division { harvest_of, taker }
+
+// These people come, in this starting order, and all want figs. Those after the first `figs` miss.
+fn week(came: [Str], figs: Int, season: Int = 1) -> DividedWeek {
+  divided = division.divide(harvest_of([("fig", figs)]), came.map(id => taker(id, ["fig"])))
+  DividedWeek { day: time.date(Moment.epoch()), note: "", season, division: divided }
+}
+
+// They joined in the reverse of the alphabet's order.
+fn order_after(history: [DividedWeek], season: Int = 1) -> Text {
+  var everyone = List<Standing>()
+  for i, id in ["ann", "bo", "cy", "di"] {
+    everyone.push(standing_of(id, Moment.epoch() + 1h * (9 - i), history, season))
+  }
+
+  starting_order(everyone).map(it => "{it.member_id}:{it.misses}").join(" ")
+}
+
+test "the first week goes by who joined first" { expect order_after([]) == "di:0 cy:0 bo:0 ann:0" }
+
+test "more misses start earlier, and a week away is no miss" {
+  history = [week(["di", "ann", "bo"], 1), week(["di", "ann"], 1), week(["ann", "di"], 2)]
+  expect order_after(history) == "ann:2 bo:1 di:0 cy:0"
+}
+
+test "among equals, whoever started later the last time they came goes first" {
+  expect order_after([week(["cy", "ann", "bo"], 3)]) == "bo:0 ann:0 cy:0 di:0"
+  expect order_after([week(["cy", "ann", "bo"], 3), week(["ann", "cy"], 2)])
+    == "bo:0 cy:0 ann:0 di:0"
+}
+
+test "a new season starts everyone at no misses" {
+  history = [week(["ann", "bo"], 1), week(["bo", "ann"], 2, season: 2)]
+  expect order_after(history, season: 2) == "ann:0 bo:0 di:0 cy:0"
+}
