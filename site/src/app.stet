@@ -2,7 +2,7 @@
 // import that file here.
 import calls { CallError }
 import site
-import ./layout { Layout }
+import ./layout { Gate, Layout }
 import ./account_screen
 import ./crops_screen
 import ./people_screen
@@ -15,15 +15,19 @@ const config = site.Config {}
 // This takes a screen's place if there's no such address, or if a query that the screen awaits is
 // refused.
 view ErrorPage(error: CallError) at else in Layout {
-  // If a session has just ended, the layout is already offering a sign-in.
-  if error.kind is :signed_out and not Server.session_ended {
-    <SignInForm/>
-  } else if error.code == "newcomer" {
-    <AtTheGate/>
-  } else {
-    <h1>{error.message}</h1>
-    <a href="/">"Back to the garden"</a>
-  }
+  <Gate>
+    // If a session has just ended, the layout is already offering a sign-in.
+    if error.kind is :signed_out and not Server.session_ended {
+      <SignInForm/>
+    } else if error.code == "newcomer" {
+      <AtTheGate/>
+    } else {
+      <div class="card stack">
+        <h1>{error.message}</h1>
+        <a href="/">"Back to the garden"</a>
+      </div>
+    }
+  </Gate>
 }
 
 view AtTheGate() {

@@ -1,15 +1,14 @@
 // Where stewards keep the list of what the garden grows.
 import ../../share/produce { Picture, Unit }
 import ../../src/crops
-import ./layout { Field, Layout }
+import ./layout { Field, Shell }
 
-view CropsScreen() at "/" in Layout {
+view CropsScreen() at "/" in Shell {
   live grown = await Server.crops.list()
 
   <title>"Crops"</title>
   <header>
     <h1>"Crops"</h1>
-    <button on.click={Server.sign_out("/")}>"Sign out"</button>
   </header>
   <ul class="list crops">
     for crop in @grown {

@@ -1,4 +1,10 @@
 // What the screens share.
+import avatar { Avatar }
+import icons { Icon }
+import router
+import widgets/dialog
+import widgets/toasts
+import ../../src/account
 import ./sign_in { SignInAgain }
 
 // Goes around every screen.
@@ -9,13 +15,55 @@ pub view Layout(children: view()) {
   <title>"Garden Harvest Picks"</title>
   if Server.session_ended { <SignInAgain/> }
 
-  // Put any header in here too. An invisible screen keeps its typing and its scroll position.
-  <div class.signed-out={Server.session_ended}>
-    <main class="flow narrow">children()</main>
-  </div>
+  // An invisible screen keeps its typing and its scroll position.
+  <div class.signed-out={Server.session_ended}>children()</div>
+  <dialog.ConfirmDialog/>
+  <toasts.ToastList/>
 
   // The last title wins, and the screen's may be private.
   if Server.session_ended { <title>"Sign in again"</title> }
+}
+
+// Goes around the screens that need an account.
+pub view Shell(children: view()) in Layout {
+  live me = await Server.account.me()
+
+  <div class="shell">
+    <header>
+      <a class="brand" href="/"><Icon name={icons.sprout}/>"Harvest Picks"</a>
+      <nav>
+        if @me.is_steward {
+          <NavLink section=""><Icon name={icons.carrot}/>"Crops"</NavLink>
+          <NavLink section="people"><Icon name={icons.users}/>"People"</NavLink>
+        }
+      </nav>
+      <div class="row">
+        <a href="/account" aria-label="Your account"><Avatar name={@me.name}/></a>
+        <button class="ghost small" on.click={Server.sign_out("/")}>"Sign out"</button>
+      </div>
+    </header>
+    <main class="flow">children()</main>
+  </div>
+}
+
+view NavLink(section: Str, children: view()) {
+  live is_current = (router.segments().first() else "") == section
+
+  <a href="/{section}" aria-current={if @is_current { "page" }}>
+    children()
+  </a>
+}
+
+// Goes around what's shown outside the garden, such as the sign-in form.
+pub view Gate(children: view()) {
+  <main class="gate">
+    <hgroup>
+      <p class="produce-row" aria-hidden="true">"🥕🍅🥬🍓🌻"</p>
+      <p class="garden-name">"Garden Harvest Picks"</p>
+      <p class="muted">"We take turns, and whoever has missed the most favorites goes first."</p>
+    </hgroup>
+    children()
+  </main>
 }
 
 // An input and its label. If what's typed is refused, Stet puts the reason after the label, inside
