@@ -11,6 +11,9 @@
   --straw-wash: light-dark(#fbf0d5, #2e2615);
 }
 
+h2 { font-family: var(--font-heading); font-size: 1.25rem }
+.flow section { border-color: var(--border) }
+
 .gate { display: grid; align-content: center; gap: 1.25rem; max-width: 26rem; min-height: 100dvh; margin-inline: auto; padding: 2rem 1rem }
 .gate hgroup { text-align: center; text-wrap: balance }
 .gate h1 { font-size: 1.35rem }
@@ -24,3 +27,12 @@
 .sign-in-again > .row { order: -1 }
 .sign-in-again::backdrop { background: var(--background) }
 fieldset[name=code] { display: contents }
+
+.crop-picture { display: inline-grid; flex: none; place-items: center; width: 2.75rem; height: 2.75rem; border-radius: 50%; background: var(--leaf-wash); font-size: 1.5rem; line-height: 1 }
+
+/* A grid of small cards, each with a picture, a name and a detail. */
+.tiles { display: grid; grid-template-columns: repeat(auto-fill, minmax(min(var(--tile-width, 16rem), 100%), 1fr)); gap: 0.6rem; padding: 0; list-style: none }
+.tiles:empty { display: none }
+.tiles > li { display: flex; align-items: center; gap: 0.6rem; margin: 0; padding: 0.6rem 0.75rem; border: 1px solid var(--border); border-radius: var(--radius); background: var(--card) }
+.tiles > li > div { display: grid; flex: 1; min-width: 0; overflow-wrap: anywhere }
+.tiles small { color: var(--muted-foreground) }

@@ -1,5 +1,5 @@
 // The list of what the garden grows, which stewards keep.
-import calls
+import calls { Edit, Seen }
 import unicode
 import extra/text_order
 import server/backend { Staff, Tx, User }
@@ -22,6 +22,10 @@ pub fn by_name(db: State) -> List<Crop> {
   crops
 }
 
+pub fn find(db: State, id: Str) -> Crop {
+  shown(id, db.crops.get(id) else fail calls.not_found("That crop has been removed."))
+}
+
 export query list(user: User, db: State) -> List<Crop> {
   access.check_member(user)
   by_name(db)
@@ -31,6 +35,24 @@ export mutation add(_: Staff, edit db: State, edit tx: Tx, details: CropDetails)
   id = tx.new_id()
   save(edit db, id, details)
   id
+}
+
+export mutation update(
+  _: Staff,
+  edit db: State,
+  id: Text,
+  change: Edit<CropDetails>,
+) -> CropDetails {
+  Crop { name, unit, picture, .. } = find(db, id)
+  details = change.over(CropDetails { name, unit, picture })
+  save(edit db, id, details)
+  details
+}
+
+export mutation remove(_: Staff, edit db: State, seen: Seen<Crop>) {
+  crop = find(db, seen.value.id)
+  seen.check_unchanged(crop)
+  db.crops.remove(crop.id)
 }
 
 fn save(edit db: State, id: Str, details: CropDetails) {

@@ -4,22 +4,45 @@ import ./account { signed_in }
 import ./main { play }
 import ./people { invited }
 
-test "crops are listed by name, and no two share one" with scenarios, test_tabs {
+with scenarios
+
+test "crops are listed by name, and no two share one" with test_tabs {
   play(() => {
-    tab = signed_in("admin").open_tab("/")
-    for name in ["Tomatoes", "basil", " TOMATOES "] {
+    tab = signed_in("admin").open_tab("/crops")
+    expect tab.is_visible("Nothing grows here yet. Add the garden's first crop.")
+    tab.click("Add Tomatoes")
+    for name in ["basil", " TOMATOES "] {
+      tab.click("Add a crop")
       tab.type("Name", name)
-      tab.click("Add crop")
+      tab.click("Save crop")
     }
 
     expect tab.is_visible("The garden already has a crop with that name.")
     expect tab.texts(css(".crops strong")) == ["basil", "Tomatoes"]
+    expect tab.texts(css(".crops small")) == ["In bunches", "In baskets"]
   })
 }
 
-test "a member can't add a crop" with scenarios {
+test "a steward edits a crop, and removes it" with test_tabs {
   play(() => {
-    weeds = CropDetails { name: "Weeds", unit: :bunch, picture: :sprout }
+    tab = signed_in("admin").open_tab("/crops")
+    tab.click("Add Kale")
+    tab.click("Edit Kale")
+    tab.type("Name", "Pears")
+    tab.type("Counted in", "baskets")
+    tab.click("pear")
+    tab.click("Save crop")
+    expect tab.texts(css(".crops :is(.crop-picture, strong, small)"))
+      == ["🍐", "Pears", "In baskets"]
+    tab.click("Remove Pears")
+    tab.click("Remove")
+    expect tab.count(css(".crops li")) == 0
+  })
+}
+
+test "a member can't add a crop" {
+  play(() => {
+    weeds = CropDetails { name: "Weeds" }
     expect invited("ann").0.send(Server.crops.add(weeds)) fails e and e.kind is :forbidden
   })
 }

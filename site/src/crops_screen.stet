@@ -1,45 +1,53 @@
 // Where stewards keep the list of what the garden grows.
-import ../../share/produce { Picture, Unit }
-import ../../src/crops
-import ./layout { Field, Shell }
+import calls
+import icons { Icon }
+import widgets/dialog
+import ../../src/crops { Crop }
+import ./crop_forms { AddCropButton, CommonCrops, EditCropDialog }
+import ./layout { Shell }
+import ./produce_views { CropPicture }
 
-view CropsScreen() at "/" in Shell {
+view CropsScreen() at "/crops" in Shell {
   live grown = await Server.crops.list()
 
   <title>"Crops"</title>
   <header>
-    <h1>"Crops"</h1>
+    <hgroup>
+      <h1>"Crops"</h1><p>"Members can rank these, even before they're ready to pick."</p>
+    </hgroup>
+    <AddCropButton class="primary"/>
   </header>
-  <ul class="list crops">
-    for crop in @grown {
-      <li>
-        {crop.picture.emoji}
-        <div><strong>{crop.name}</strong><small>"In {crop.unit.plural}"</small></div>
-      </li>
-    }
+  if @grown.is_empty() {
+    <p class="empty">"Nothing grows here yet. Add the garden's first crop."</p>
+  }
+  <ul class="tiles crops">
+    for crop in @grown { <CropTile crop={crop}/> }
   </ul>
-  <form
-    class="card"
-    on.submit={
-      _ = await Server.crops.add(form)
-      form.reset()
+  <CommonCrops grown={@grown}/>
+}
+
+view CropTile(crop: Crop) {
+  live decision = calls.deciding_on(crop)
+  var is_editing = false
+
+  fn remove() {
+    detail = "It drops out of everyone's ranking. Past baskets keep it."
+    if await dialog.confirm("Remove {crop.name}?", detail, accept: "Remove", is_destructive: true) {
+      await Server.crops.remove(@decision.seen)
     }
-  >
-    <Field label="Name" name="name" required/>
-    <label>
-      "Counted in"
-      <select name="unit">
-        for unit in Unit.all { <option value={unit.name}>{unit.plural}</option> }
-      </select>
-    </label>
-    <label>
-      "Picture"
-      <select name="picture">
-        for picture in Picture.all {
-          <option value={picture.name}>"{picture.emoji} {picture.name}"</option>
-        }
-      </select>
-    </label>
-    <button class="primary">"Add crop"</button>
-  </form>
+  }
+
+  <li>
+    <CropPicture picture={crop.picture}/>
+    <div><strong>{crop.name}</strong><small>"In {crop.unit.plural}"</small></div>
+    <button class="ghost icon small" aria-label="Edit {crop.name}" on.click={@is_editing = true}>
+      <Icon name={icons.pencil}/>
+    </button>
+    <button class="ghost icon small" aria-label="Remove {crop.name}" on.click={await remove()}>
+      <Icon name={icons.trash}/>
+    </button>
+    if @is_editing {
+      <EditCropDialog crop={crop} on.close={@is_editing = false}/>
+    }
+  </li>
 }

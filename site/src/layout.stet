@@ -32,8 +32,9 @@ pub view Shell(children: view()) in Layout {
     <header>
       <a class="brand" href="/"><Icon name={icons.sprout}/>"Harvest Picks"</a>
       <nav>
+        <NavLink section=""><Icon name={icons.shopping_basket}/>"Week"</NavLink>
         if @me.is_steward {
-          <NavLink section=""><Icon name={icons.carrot}/>"Crops"</NavLink>
+          <NavLink section="crops"><Icon name={icons.carrot}/>"Crops"</NavLink>
           <NavLink section="people"><Icon name={icons.users}/>"People"</NavLink>
         }
       </nav>
