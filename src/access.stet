@@ -1,7 +1,9 @@
 // Who may see and do what. An export for stewards takes `Staff`, and the others ask here.
 import calls
 import server/backend { Staff, User }
+import server/private_rows { Private }
 import ./roles { Role }
+import ./state { Ranking, State }
 
 pub fn is_at_least(user: User, role: Role) -> Bool { user.role >= role.rank() }
 
@@ -13,4 +15,17 @@ pub fn check_member(user: User) {
 
 pub fn check_may_give_roles(staff: Staff) {
   if staff.role < Role.admin.rank() { fail calls.forbidden("Only an admin can give out roles.") }
+}
+
+pub fn own_ranking(db: State, user: User) -> List<Text> {
+  check_member(user)
+  read_own(user, db.rankings.get(user.id))
+}
+
+// Gives an empty list for a ranking that's missing, or someone else's.
+pub fn read_own(user: User, stored: Private<Ranking>?) -> List<Text> {
+  claim result.is_empty() or stored?.owner == user.id
+
+  ranking = stored else return []
+  ranking.read(private_rows.read_as(user.id))?.crop_ids else []
 }

@@ -2,24 +2,28 @@ import server/access_test { Customer }
 import server/scenarios { anonymous }
 import server/two_worlds
 import ./account { joined, signed_in }
+import ./garden { plant, planted, rank }
 import ./main { play }
 import ./people { invited }
+import ./rankings
 
-// This fails if a user can see or change what's another's, or use what's only for staff. It finds
-// each export by itself, so keep it when you replace the example. If the app is meant to share
-// something, list that here.
+// This fails if a member can see or change what's another's, or use what's only for stewards. It
+// finds each export by itself, and the list has what the garden is meant to share.
 test "each route keeps users apart" with scenarios {
   set_time_limit(5m)
   access_test.run(play, set_up_users, [
     :shared("/_calls/account/join"),
     :shared("/_calls/reset/*"),
     :shared("/_calls/crops/list"),
+    // The crops are everyone's. A test below shows that how someone ranks them stays their own.
+    :shared_reply("/_calls/rankings/mine"),
+    :shared_input("/_calls/rankings/*", "crop_id"),
+    :shared_input("/_calls/rankings/move", "above"),
   ])
 }
 
 // The test above lets a `:shared` route send anything. This one plays a scene twice, changing only
-// a secret, and fails if any route then sends an outsider something different. Copy it for each
-// thing that your app hides, such as a private title or a bid.
+// a secret, and fails if any route then sends an outsider something different.
 test "only stewards can tell what a member's email address is" with scenarios {
   set_time_limit(5m)
   two_worlds.run(play, worlds => {
@@ -29,6 +33,19 @@ test "only stewards can tell what a member's email address is" with scenarios {
       outsiders: [bo, anonymous()],
       () => admin.post_call(Server.people.invite("Ann", "ann@example.com", :member)),
       () => admin.post_call(Server.people.invite("Ann", "amy@example.com", :member)),
+    )
+  })
+}
+
+test "nobody else can tell how a member ranks the crops" with scenarios {
+  set_time_limit(5m)
+  two_worlds.run(play, worlds => {
+    garden = planted()
+    _ = worlds.secretly_either(
+      owner: garden.ann,
+      outsiders: [garden.sam, garden.bo, anonymous()],
+      () => garden.ann.post_call(Server.rankings.add(garden.kale)),
+      () => garden.ann.post_call(Server.rankings.add(garden.basil)),
     )
   })
 }
@@ -50,6 +67,10 @@ fn set_up_users(name: Str) -> Customer {
   expect signed_out.post("/_calls/sign_out", "").status() == 204
   ((steward, _), (leaver, leaver_id)) =
     (invited("steward-{name}", :steward), invited("left-{name}", :steward))
+  (kale, figs) =
+    (plant(admin, "{name} kale", :bunch, :greens), plant(admin, "{name} figs", :basket, :pear))
+  rank(user, [kale, figs])
+  user.send(Server.rankings.move(figs, kale))
   Customer {
     people: [user],
     staff: [copy admin, copy steward],  // They may see every user's data.

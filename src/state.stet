@@ -1,6 +1,7 @@
 // What the server saves, and the rules that it follows. Rows are held in memory, and each change is
 // synced to a log on disk before the reply is sent.
 import server/members
+import server/private_rows { Private }
 import server/saved_state
 import server/store
 import ../share/produce { CropName, Picture, Unit }
@@ -15,9 +16,13 @@ pub data Gardener { name: UserName, joined: Moment, takes_part: Bool }
 
 pub data Crop { name: CropName, unit: Unit, picture: Picture }
 
+// Best first. It may have the id of a crop that has been removed since.
+pub data Ranking { crop_ids: List<Text> }
+
 pub type State {
-  pub gardeners: store.Table<Text, Gardener> = store.Table(),  // by account id
-  pub crops: store.Table<Text, Crop> = store.Table(),          // by id
+  pub gardeners: store.Table<Text, Gardener> = store.Table(),         // by account id
+  pub crops: store.Table<Text, Crop> = store.Table(),                 // by id
+  pub rankings: store.Table<Text, Private<Ranking>> = store.Table(),  // by account id
 }
 
 pub State is store.Tables
@@ -43,7 +48,7 @@ pub State is saved_state.Stored {
   // This runs after every change, whichever mutation, job or sign-up made it. If a rule is broken,
   // nothing is saved.
   fn rules(before: State, after: State, edit tx: saved_state.Tx) {
-    State { gardeners, crops } = after
+    State { gardeners, crops, rankings } = after
     is_steward = tx.role >= Role.steward.rank()
 
     only_own_name = gardeners.all_changes(before.gardeners, (id, was, now) => {
@@ -54,5 +59,9 @@ pub State is saved_state.Stored {
 
     same_crops = crops.all_changes(before.crops, (_, _, _) => false)
     tx.guard_rule("only a steward can change the crops", is_steward or same_crops)
+
+    only_own_ranking =
+      rankings.all_changes(before.rankings, (id, _, now) => id == tx.user_id and now?.owner == id)
+    tx.guard_rule("only I can change my ranking", only_own_ranking)
   }
 }

@@ -26,3 +26,11 @@ test "only a steward can change the crops" {
   expect is_allowed("sam", Role.steward.rank(), current => current.crops.put("kale", kale))
   expect not is_allowed("ann", current => current.crops.put("kale", kale))
 }
+
+test "only I can change my ranking" {
+  (anns, bos) = (Private("ann", Ranking { crop_ids: [] }), Private("bo", Ranking { crop_ids: [] }))
+  expect is_allowed("ann", db => db.rankings.put("ann", anns))
+  expect not is_allowed("ann", db => db.rankings.put("ann", bos))
+  expect not is_allowed("bo", Role.admin.rank(), db => db.rankings.put("ann", anns))
+  expect not is_allowed("bo", Role.admin.rank(), db => db.rankings.put("ann", bos))
+}

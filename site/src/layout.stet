@@ -33,6 +33,7 @@ pub view Shell(children: view()) in Layout {
       <a class="brand" href="/"><Icon name={icons.sprout}/>"Harvest Picks"</a>
       <nav>
         <NavLink section=""><Icon name={icons.shopping_basket}/>"Week"</NavLink>
+        <NavLink section="ranking"><Icon name={icons.list_ordered}/>"Ranking"</NavLink>
         if @me.is_steward {
           <NavLink section="crops"><Icon name={icons.carrot}/>"Crops"</NavLink>
           <NavLink section="people"><Icon name={icons.users}/>"People"</NavLink>

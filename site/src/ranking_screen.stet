@@ -1,0 +1,113 @@
+// Where a member ranks the crops that they want.
+import icons { Icon }
+import extra/sortable { Sortable }
+import ../../src/crops { Crop }
+import ../../src/rankings
+import ./layout { Shell }
+import ./produce_views { CropPicture }
+
+view RankingScreen() at "/ranking" in Shell {
+  live mine = await Server.rankings.mine()
+
+  <title>"My ranking"</title>
+  <header>
+    <hgroup>
+      <h1>"My ranking"</h1>
+      <p>
+        "On each turn you get one unit of the highest crop here that's left. Your list carries over from week to week."
+      </p>
+    </hgroup>
+  </header>
+  <div class="columns">
+    <section class="wide">
+      <h2>"What I'd like, best first"</h2>
+      if @mine.ranked.is_empty() {
+        <p class="empty">"You haven't ranked anything, so your basket would be empty."</p>
+      } else {
+        <RankedCrops saved={@mine.ranked}/>
+        <p class="muted">
+          "Changes are saved as you go, and never affect a week that's been confirmed."
+        </p>
+      }
+    </section>
+    <section>
+      <h2>"Not on my list"</h2>
+      if @mine.unranked.is_empty() {
+        <p class="empty">"There are no more crops to add."</p>
+      } else {
+        <ul class="tiles unranked">
+          for crop in @mine.unranked { <UnrankedCrop crop={crop}/> }
+        </ul>
+        <p class="muted">"You're never handed these."</p>
+      }
+    </section>
+  </div>
+}
+
+view RankedCrops(saved: List<Crop>) {
+  // A row stays where it was dropped while the move is being saved.
+  live ranked = {
+    var rows = copy saved
+    for call in Server.rankings.move.pending {
+      show_move(edit rows, call.args.crop_id, call.args.above)
+    }
+
+    rows
+  }
+
+  <Sortable
+    class="ranked"
+    items={@ranked}
+    id={crop => crop.id}
+    name={crop => crop.name}
+    label="My ranking"
+    on.move={Server.rankings.move(value.id, value.before)}
+  >
+    view row(crop) {
+      position = @ranked.find_where(other => other.id == crop.id) else return
+      <RankedCrop crop={crop} rank={position + 1} above={@ranked.get(position - 1)?.id}/>
+    }
+  </Sortable>
+}
+
+fn show_move(edit rows: List<Crop>, crop_id: Str, above: Text?) {
+  moved = rows.remove(rows.find_where(crop => crop.id == crop_id) else return)
+  rows.insert(rows.find_where(crop => crop.id == above) else rows.size, moved)
+}
+
+view RankedCrop(crop: Crop, rank: Int, above: Text?) {
+  <div class="choice">
+    <span class="rank">{rank}</span>
+    <CropPicture picture={crop.picture}/>
+    <strong>{crop.name}</strong>
+    <button
+      class="ghost icon"
+      aria-label="Move {crop.name} up"
+      disabled={above is none}
+      on.click={Server.rankings.move(crop.id, above)}
+    >
+      <Icon name={icons.arrow_up}/>
+    </button>
+    <button
+      class="ghost icon"
+      aria-label="Take {crop.name} off my list"
+      on.click={await Server.rankings.remove(crop.id)}
+    >
+      <Icon name={icons.x}/>
+    </button>
+  </div>
+}
+
+view UnrankedCrop(crop: Crop) {
+  <li>
+    <CropPicture picture={crop.picture}/>
+    <div><strong>{crop.name}</strong></div>
+    <button
+      class="small"
+      aria-label="Add {crop.name}"
+      on.click={await Server.rankings.add(crop.id)}
+    >
+      <Icon name={icons.plus}/>"Add"
+    </button>
+  </li>
+}

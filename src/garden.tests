@@ -1,0 +1,42 @@
+// The garden that most scenes start from.
+import server/scenarios { TestClient }
+import ../share/produce { CropName, Picture, Unit }
+import ./crops { CropDetails }
+import ./people { invited }
+import ./rankings
+
+// Sam is the steward. The members joined in this order, after the admin and Sam.
+pub data Garden {
+  sam: TestClient,
+  ann: TestClient,
+  bo: TestClient,
+  cy: TestClient,
+  ann_id: Text,
+  basil: Text,
+  kale: Text,
+  pumpkins: Text,
+  tomatoes: Text,
+}
+
+pub fn planted() -> Garden {
+  ((sam, _), (ann, ann_id)) = (invited("sam", :steward), invited("ann"))
+  Garden {
+    bo: invited("bo").0,
+    cy: invited("cy").0,
+    tomatoes: plant(sam, "Tomatoes", :basket, :tomato),
+    kale: plant(sam, "Kale", :bunch, :greens),
+    basil: plant(sam, "Basil", :bunch, :herbs),
+    pumpkins: plant(sam, "Pumpkins", :basket, :pumpkin),
+    sam,
+    ann,
+    ann_id,
+  }
+}
+
+pub fn plant(steward: TestClient, name: CropName, unit: Unit, picture: Picture) -> Text {
+  steward.send(Server.crops.add(CropDetails { name, unit, picture }))
+}
+
+pub fn rank(member: TestClient, crop_ids: [Str]) {
+  for id in crop_ids { member.send(Server.rankings.add(id)) }
+}
