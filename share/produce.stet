@@ -37,4 +37,6 @@ pub table Picture | emoji: Str {
   tomato          | "🍅"
 }
 
-pub type Quantity = Int where 1 <= it <= 999, "Enter a number from 1 to 999, or leave it blank."
+// What a steward may enter for a crop. One that's counted as 0 is left out of the harvest.
+pub type Count = Int where 0 <= it <= 999, "Enter a number from 0 to 999."
+pub type Quantity = Count where it >= 1

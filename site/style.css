@@ -13,6 +13,7 @@
 
 h2 { font-family: var(--font-heading); font-size: 1.25rem }
 .flow section { border-color: var(--border) }
+.short-form { max-width: 34rem }
 
 .gate { display: grid; align-content: center; gap: 1.25rem; max-width: 26rem; min-height: 100dvh; margin-inline: auto; padding: 2rem 1rem }
 .gate hgroup { text-align: center; text-wrap: balance }

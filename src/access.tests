@@ -74,7 +74,11 @@ fn set_up_users(name: Str) -> Customer {
   Customer {
     people: [user],
     staff: [copy admin, copy steward],  // They may see every user's data.
-    staff_only: ["/_calls/people/*", "/_calls/crops/* except /_calls/crops/list"],
+    staff_only: [
+      "/_calls/people/*",
+      "/_calls/weeks/*",
+      "/_calls/crops/* except /_calls/crops/list",
+    ],
     refused: [
       (signed_out, "/_calls/account/me"),
       (joined("new-{name}"), only_for_members),

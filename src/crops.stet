@@ -45,6 +45,7 @@ export mutation update(
 ) -> CropDetails {
   Crop { name, unit, picture, .. } = find(db, id)
   details = change.over(CropDetails { name, unit, picture })
+  if details.unit != unit { check_not_picked(db, id) }
   save(edit db, id, details)
   details
 }
@@ -52,6 +53,7 @@ export mutation update(
 export mutation remove(_: Staff, edit db: State, seen: Seen<Crop>) {
   crop = find(db, seen.value.id)
   seen.check_unchanged(crop)
+  check_not_picked(db, crop.id)
   db.crops.remove(crop.id)
 }
 
@@ -65,5 +67,11 @@ fn check_name_is_free(db: State, id: Str, name: Str) {
   wanted = unicode.name_key(name)
   if by_name(db).any(other => other.id != id and unicode.name_key(other.name) == wanted) {
     fail calls.invalid("The garden already has a crop with that name.", field: "name")
+  }
+}
+
+fn check_not_picked(db: State, id: Str) {
+  if db.open_week is some(week) and week.picked.has(id) {
+    fail calls.invalid("That crop is counted in this week's harvest. Clear its count first.")
   }
 }

@@ -1,9 +1,12 @@
 // The garden that most scenes start from.
+import calls { Edit }
+import time
 import server/scenarios { TestClient }
 import ../share/produce { CropName, Picture, Unit }
 import ./crops { CropDetails }
 import ./people { invited }
 import ./rankings
+import ./weeks { HarvestLine, HarvestSheet, WeekDetails }
 
 // Sam is the steward. The members joined in this order, after the admin and Sam.
 pub data Garden {
@@ -39,4 +42,16 @@ pub fn plant(steward: TestClient, name: CropName, unit: Unit, picture: Picture) 
 
 pub fn rank(member: TestClient, crop_ids: [Str]) {
   for id in crop_ids { member.send(Server.rankings.add(id)) }
+}
+
+// Returns the week's id.
+pub fn open_week(steward: TestClient, day: Str) -> Text {
+  steward.send(Server.weeks.open(WeekDetails { day: time.Date.parse(day) else panic("no date") }))
+}
+
+// Replaces the open week's harvest.
+pub fn pick(steward: TestClient, counts: [(Text, Int)]) {
+  plan = steward.send(Server.weeks.plan()) else panic("no week is open")
+  lines = counts.map(((crop_id, picked)) => HarvestLine { crop_id, picked })
+  _ = steward.send(Server.weeks.set_harvest(plan.id, Edit.of(plan.harvest, HarvestSheet { lines })))
 }

@@ -1,15 +1,18 @@
 // What the server saves, and the rules that it follows. Rows are held in memory, and each change is
 // synced to a log on disk before the reply is sent.
+import time
 import server/members
 import server/private_rows { Private }
 import server/saved_state
 import server/store
-import ../share/produce { CropName, Picture, Unit }
+import ../share/produce { CropName, Picture, Quantity, Unit }
 import ./roles { Role }
 
 // A form shows the message that follows each `where`.
 pub type UserName = Text
   where not it.is_blank() and it.char_count() <= 100, "Enter a name of up to 100 characters."
+
+pub type Note = Text where it.char_count() <= 300, "Keep the note to 300 characters."
 
 // `takes_part` is false for a newcomer, and for someone who has left.
 pub data Gardener { name: UserName, joined: Moment, takes_part: Bool }
@@ -19,10 +22,19 @@ pub data Crop { name: CropName, unit: Unit, picture: Picture }
 // Best first. It may have the id of a crop that has been removed since.
 pub data Ranking { crop_ids: List<Text> }
 
+// The week that's being gathered, until a steward confirms its division or cancels it.
+pub data OpenWeek {
+  id: Text,
+  day: time.Date,
+  note: Note,
+  picked: Map<Text, Quantity> = Map(),  // by crop id
+}
+
 pub type State {
   pub gardeners: store.Table<Text, Gardener> = store.Table(),         // by account id
   pub crops: store.Table<Text, Crop> = store.Table(),                 // by id
   pub rankings: store.Table<Text, Private<Ranking>> = store.Table(),  // by account id
+  pub open_week: OpenWeek? = none,
 }
 
 pub State is store.Tables
@@ -48,7 +60,7 @@ pub State is saved_state.Stored {
   // This runs after every change, whichever mutation, job or sign-up made it. If a rule is broken,
   // nothing is saved.
   fn rules(before: State, after: State, edit tx: saved_state.Tx) {
-    State { gardeners, crops, rankings } = after
+    State { gardeners, crops, rankings, open_week } = after
     is_steward = tx.role >= Role.steward.rank()
 
     only_own_name = gardeners.all_changes(before.gardeners, (id, was, now) => {
@@ -59,6 +71,7 @@ pub State is saved_state.Stored {
 
     same_crops = crops.all_changes(before.crops, (_, _, _) => false)
     tx.guard_rule("only a steward can change the crops", is_steward or same_crops)
+    tx.guard_rule("only a steward can change the week", is_steward or open_week == before.open_week)
 
     only_own_ranking =
       rankings.all_changes(before.rankings, (id, _, now) => id == tx.user_id and now?.owner == id)

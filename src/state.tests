@@ -34,3 +34,9 @@ test "only I can change my ranking" {
   expect not is_allowed("bo", Role.admin.rank(), db => db.rankings.put("ann", anns))
   expect not is_allowed("bo", Role.admin.rank(), db => db.rankings.put("ann", bos))
 }
+
+test "only a steward can change the week" {
+  week = OpenWeek { id: "1", day: time.date(Moment.epoch()), note: "" }
+  expect is_allowed("sam", Role.steward.rank(), db => { db.open_week = week })
+  expect not is_allowed("ann", db => { db.open_week = week })
+}

@@ -5,6 +5,7 @@ import site
 import ./layout { Gate, Layout }
 import ./account_screen
 import ./crops_screen
+import ./harvest_screen
 import ./home_screen
 import ./people_screen
 import ./ranking_screen

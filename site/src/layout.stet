@@ -35,6 +35,7 @@ pub view Shell(children: view()) in Layout {
         <NavLink section=""><Icon name={icons.shopping_basket}/>"Week"</NavLink>
         <NavLink section="ranking"><Icon name={icons.list_ordered}/>"Ranking"</NavLink>
         if @me.is_steward {
+          <NavLink section="harvest"><Icon name={icons.wheat}/>"Harvest"</NavLink>
           <NavLink section="crops"><Icon name={icons.carrot}/>"Crops"</NavLink>
           <NavLink section="people"><Icon name={icons.users}/>"People"</NavLink>
         }

@@ -1,0 +1,50 @@
+// The forms that open a week, and change its details.
+import editing { Draft }
+import widgets/dialog
+import ../../src/weeks { WeekDetails, WeekPlan }
+import ./layout { Field }
+
+pub view OpenWeekForm() {
+  var draft = Draft<WeekDetails>.blank()
+
+  <form
+    class="card short-form"
+    edits={edit @draft}
+    key={1}
+    on.submit={_ = await Server.weeks.open(form)}
+  >
+    <WeekFields week={edit @draft}/>
+    <footer><button class="primary">"Open the week"</button></footer>
+  </form>
+}
+
+pub view EditWeekDialog(plan: WeekPlan, on.close) {
+  var draft = Draft.of(plan.details)
+
+  <dialog.Dialog aria-label="This week's details" on.close={on.close()}>
+    <form
+      edits={edit @draft}
+      key={plan.id}
+      on.submit={
+        await Server.weeks.update(plan.id, form)
+        await on.close()
+      }
+    >
+      <h2>"This week's details"</h2>
+      <WeekFields week={edit @draft}/>
+      <footer>
+        <button type="button" on.click={on.close()}>"Cancel"</button>
+        <button class="primary">"Save details"</button>
+      </footer>
+    </form>
+  </dialog.Dialog>
+}
+
+view WeekFields(edit week: Draft<WeekDetails>) {
+  <Field label="Pickup day" type="date" value={edit @week.day} required/>
+  <Field
+    label="Note for members"
+    value={edit @week.note}
+    placeholder="At the shed from 10. Bring a bag."
+  />
+}

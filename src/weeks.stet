@@ -1,0 +1,97 @@
+// The open week as a steward manages it: its pickup day, and what's been picked.
+import calls { Edit, Seen }
+import time
+import server/backend { Staff, Tx }
+import ../share/produce { Count, Quantity }
+import ./crops
+import ./state { Note, OpenWeek, State }
+
+const max_days_ahead = 28
+
+pub data WeekDetails { day: time.Date, note: Note = "" }
+
+// There's a line for each of the garden's crops. `picked` is none if there's none this week.
+pub data HarvestLine { key crop_id: Text, picked: Count? }
+pub data HarvestSheet { lines: List<HarvestLine> }
+
+pub data WeekPlan { id: Text, details: WeekDetails, harvest: HarvestSheet }
+
+// Each change names the week that it's meant for, so one that arrives late can't land in the next.
+pub fn still_open(db: State, id: Str) -> OpenWeek {
+  if db.open_week is some(week) and week.id == id { return week }
+  fail calls.invalid("That week has been confirmed or canceled, so it can't be changed.")
+}
+
+export query plan(_: Staff, db: State) -> WeekPlan? { db.open_week.map(week => plan_of(db, week)) }
+
+fn plan_of(db: State, week: OpenWeek) -> WeekPlan {
+  lines = crops.by_name(db)
+    .map(crop => HarvestLine { crop_id: crop.id, picked: week.picked.get(crop.id) })
+  WeekPlan {
+    id: week.id,
+    details: WeekDetails { day: week.day, note: week.note },
+    harvest: HarvestSheet { lines },
+  }
+}
+
+export mutation open(_: Staff, edit db: State, edit tx: Tx, details: WeekDetails) -> Text {
+  if db.open_week is not none {
+    fail calls.invalid("A week is open already. Confirm or cancel it first.")
+  }
+
+  WeekDetails { day, note } = details
+  check_day(day, tx.now)
+  id = tx.new_id()
+  db.open_week = OpenWeek { id, day, note }
+  id
+}
+
+export mutation update(
+  _: Staff,
+  edit db: State,
+  edit tx: Tx,
+  id: Text,
+  change: Edit<WeekDetails>,
+) -> WeekDetails {
+  week = still_open(db, id)
+  details = change.over(plan_of(db, week).details)
+  WeekDetails { day, note } = details
+  if day != week.day { check_day(day, tx.now) }
+  db.open_week = OpenWeek { ..week, day, note }
+  details
+}
+
+fn check_day(day: time.Date, now: Moment) {
+  // In the evening, a garden that's west of Greenwich is still on the day before.
+  days_ahead = Int(day.day_number()) - time.date(now).day_number()
+  if days_ahead < -1 {
+    fail calls.invalid("That day has already passed.", field: "day")
+  }
+
+  if days_ahead > max_days_ahead {
+    fail calls.invalid("Choose a day within the next four weeks.", field: "day")
+  }
+}
+
+export mutation set_harvest(
+  _: Staff,
+  edit db: State,
+  id: Text,
+  change: Edit<HarvestSheet>,
+) -> HarvestSheet {
+  var week = still_open(db, id)
+  sheet = change.over(plan_of(db, week).harvest)
+  week.picked = Map()
+  for line in sheet.lines {
+    picked = Quantity.of(line.picked else 0) else continue
+    week.picked[crops.find(db, line.crop_id).id] = picked
+  }
+
+  db.open_week = week
+  plan_of(db, week).harvest
+}
+
+export mutation cancel(_: Staff, edit db: State, seen: Seen<WeekPlan>) {
+  seen.check_unchanged(plan_of(db, still_open(db, seen.value.id)))
+  db.open_week = none
+}

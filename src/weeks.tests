@@ -1,0 +1,92 @@
+import test_tabs
+import server/scenarios { wait }
+import ./crops { CropDetails }
+import ./garden { Garden, open_week, pick, planted }
+import ./account { signed_in }
+import ./main { play }
+
+with scenarios
+
+test "a steward opens a week, enters the harvest, and cancels it" with test_tabs {
+  play(() => {
+    tab = planted().sam.open_tab("/harvest")
+    tab.type("Pickup day", "2027-03-06")
+    tab.click("Open the week")
+    expect tab.is_visible("For pickup on Saturday, March 6, 2027")
+
+    tab.type("Tomatoes, in baskets", "-2")
+    tab.click("Save the harvest")
+    expect tab.is_visible("Enter a number from 0 to 999.")
+    tab.type("Tomatoes, in baskets", "12")
+    tab.type("Kale, in bunches", "0")
+    tab.click("Save the harvest")
+    tab.reload()
+    expect tab.value("Tomatoes, in baskets") == "12" and tab.value("Kale, in bunches") == ""
+
+    tab.click("Cancel the week")
+    tab.click("Cancel it")
+    expect tab.is_visible("Open the next week")
+  })
+}
+
+// A scene starts on March 1.
+test "a pickup day can't be past, or far off" with test_tabs {
+  play(() => {
+    tab = planted().sam.open_tab("/harvest")
+    tab.type("Pickup day", "2027-02-27")
+    tab.click("Open the week")
+    expect tab.is_visible("That day has already passed.")
+    tab.type("Pickup day", "2027-02-28")
+    tab.click("Open the week")
+
+    tab.click("Edit details")
+    tab.type("Pickup day", "2027-03-30")
+    tab.click("Save details")
+    expect tab.is_visible("Choose a day within the next four weeks.")
+    tab.type("Pickup day", "2027-03-29")
+    tab.click("Save details")
+    expect tab.is_visible("For pickup on Monday, March 29, 2027")
+  })
+}
+
+test "one week is open at a time, and stays open after its day" {
+  play(() => {
+    sam = planted().sam
+    id = open_week(sam, "2027-03-02")
+    expect open_week(sam, "2027-03-13") fails e and e.message.contains("open already")
+    wait(96h)
+    details = (sam.send(Server.weeks.plan()) else never).details
+    late = WeekDetails { ..details, note: "Sorry for the wait." }
+    expect sam.send(Server.weeks.update(id, Edit.of(details, late))) == late
+  })
+}
+
+test "two stewards who count different crops keep both counts" with test_tabs {
+  play(() => {
+    sam = planted().sam
+    _ = open_week(sam, "2027-03-06")
+    (first, second) = (sam.open_tab("/harvest"), signed_in("admin").open_tab("/harvest"))
+    first.type("Kale, in bunches", "4")
+    second.type("Basil, in bunches", "7")
+    first.click("Save the harvest")
+
+    // The first press only shows them the other's change.
+    for _ in 0..2 { second.click("Save the harvest") }
+    lines = (sam.send(Server.weeks.plan()) else never).harvest.lines
+    expect lines.map(line => line.picked else 0) == [7, 4, 0, 0]
+  })
+}
+
+test "a crop that's been picked keeps its unit, and can't be removed" {
+  play(() => {
+    Garden { sam, basil, .. } = planted()
+    _ = open_week(sam, "2027-03-06")
+    pick(sam, [(basil, 3)])
+    seen = Seen.of(sam.send(Server.crops.list())[0])
+    expect sam.send(Server.crops.remove(seen)) fails e and e.message.contains("this week's harvest")
+    was = CropDetails { name: "Basil", unit: :bunch, picture: :herbs }
+    change = Edit.of(was, CropDetails { ..was, unit: :basket })
+    expect sam.send(Server.crops.update(basil, change)) fails e
+      and e.message.contains("this week's harvest")
+  })
+}
