@@ -37,3 +37,9 @@ fieldset[name=code] { display: contents }
 .tiles > li { display: flex; align-items: center; gap: 0.6rem; margin: 0; padding: 0.6rem 0.75rem; border: 1px solid var(--border); border-radius: var(--radius); background: var(--card) }
 .tiles > li > div { display: grid; flex: 1; min-width: 0; overflow-wrap: anywhere }
 .tiles small { color: var(--muted-foreground) }
+
+.banner { display: flex; flex-wrap: wrap; align-items: center; gap: 1.25rem 2rem; padding: clamp(1.1rem, 3vw, 2rem); border-radius: calc(var(--radius) * 1.5); background: var(--leaf-wash) }
+.banner hgroup { flex: 1 1 18rem; min-width: 0; overflow-wrap: anywhere }
+.banner .eyebrow { color: var(--primary-text); font-size: 0.8rem; font-weight: 700; letter-spacing: 0.06em; text-transform: uppercase }
+.rank { flex: none; min-width: 1.5rem; color: var(--primary-text); font: 700 1.25rem var(--font-heading); text-align: center }
+.member-name.me { font-weight: 700 }

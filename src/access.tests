@@ -15,6 +15,8 @@ test "each route keeps users apart" with scenarios {
     :shared("/_calls/account/join"),
     :shared("/_calls/reset/*"),
     :shared("/_calls/crops/list"),
+    :shared("/_calls/this_week/get"),
+    :shared("/_calls/this_week/answer"),
     // The crops are everyone's. A test below shows that how someone ranks them stays their own.
     :shared_reply("/_calls/rankings/mine"),
     :shared_input("/_calls/rankings/*", "crop_id"),
@@ -77,6 +79,7 @@ fn set_up_users(name: Str) -> Customer {
     staff_only: [
       "/_calls/people/*",
       "/_calls/weeks/*",
+      "/_calls/this_week/answer_for",
       "/_calls/crops/* except /_calls/crops/list",
     ],
     refused: [

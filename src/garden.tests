@@ -6,6 +6,7 @@ import ../share/produce { CropName, Picture, Unit }
 import ./crops { CropDetails }
 import ./people { invited }
 import ./rankings
+import ./this_week
 import ./weeks { HarvestLine, HarvestSheet, WeekDetails }
 
 // Sam is the steward. The members joined in this order, after the admin and Sam.
@@ -54,4 +55,8 @@ pub fn pick(steward: TestClient, counts: [(Text, Int)]) {
   plan = steward.send(Server.weeks.plan()) else panic("no week is open")
   lines = counts.map(((crop_id, picked)) => HarvestLine { crop_id, picked })
   _ = steward.send(Server.weeks.set_harvest(plan.id, Edit.of(plan.harvest, HarvestSheet { lines })))
+}
+
+pub fn come(members: [TestClient], week_id: Str) {
+  for member in members { member.send(Server.this_week.answer(week_id, true)) }
 }

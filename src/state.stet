@@ -7,6 +7,7 @@ import server/saved_state
 import server/store
 import ../share/produce { CropName, Picture, Quantity, Unit }
 import ./roles { Role }
+import ./standings { Standing }
 
 // A form shows the message that follows each `where`.
 pub type UserName = Text
@@ -22,12 +23,16 @@ pub data Crop { name: CropName, unit: Unit, picture: Picture }
 // Best first. It may have the id of a crop that has been removed since.
 pub data Ranking { crop_ids: List<Text> }
 
+// `given_by` is the id of the member, or of the steward who answered for them.
+pub data Answer { is_coming: Bool, given_by: Text }
+
 // The week that's being gathered, until a steward confirms its division or cancels it.
 pub data OpenWeek {
   id: Text,
   day: time.Date,
   note: Note,
   picked: Map<Text, Quantity> = Map(),  // by crop id
+  answers: Map<Text, Answer> = Map(),   // by account id
 }
 
 pub type State {
@@ -38,6 +43,14 @@ pub type State {
 }
 
 pub State is store.Tables
+
+// Everyone who takes part, in the order that they'd start if they all came to the next division.
+pub fn State.starting_order(self) -> List<Standing> {
+  taking_part = @gardeners.all().to_list().filter(((_, gardener)) => gardener.takes_part)
+  standings.starting_order(
+    taking_part.map(((id, gardener)) => standings.standing_of(id, gardener.joined, [], 1))
+  )
+}
 
 pub const database = saved_state.Database<State>.new()
 
@@ -71,10 +84,23 @@ pub State is saved_state.Stored {
 
     same_crops = crops.all_changes(before.crops, (_, _, _) => false)
     tx.guard_rule("only a steward can change the crops", is_steward or same_crops)
-    tx.guard_rule("only a steward can change the week", is_steward or open_week == before.open_week)
+
+    only_own_answer = differs_only_in_answer(before.open_week, open_week, tx.user_id)
+    tx.guard_rule(
+      "a member changes nothing of the week but their answer",
+      is_steward or only_own_answer,
+    )
 
     only_own_ranking =
       rankings.all_changes(before.rankings, (id, _, now) => id == tx.user_id and now?.owner == id)
     tx.guard_rule("only I can change my ranking", only_own_ranking)
   }
+}
+
+fn differs_only_in_answer(before: OpenWeek?, after: OpenWeek?, member_id: Str) -> Bool {
+  was = before else return after is none
+  now = after else return false
+  now == OpenWeek { ..was, answers: now.answers }
+    and now.answers.all((id, answer) => id == member_id or was.answers.get(id) == answer)
+    and was.answers.all((id, _) => now.answers.has(id))
 }

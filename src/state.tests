@@ -1,9 +1,20 @@
 // These tests break each rule in `State.rules` on purpose. The mutations never do, so nothing else
 // would notice if a rule were weakened or removed. The same works for a rule that you add.
 
+// Two bunches of kale have been picked. Ann and Bo are coming, and Cy is away.
+fn sample_week() -> OpenWeek {
+  var week = OpenWeek { id: "2", day: time.date(Moment.epoch()), note: "" }
+  week.picked["kale"] = 2
+  for id in ["ann", "bo", "cy"] {
+    week.answers[id] = Answer { is_coming: id != "cy", given_by: id }
+  }
+
+  week
+}
+
 // Returns whether the rules let `user_id` make this edit.
 fn is_allowed(user_id: Str, role: Int = 0, make_edit: fn(edit State)) -> Bool {
-  before = State {}
+  before = State { open_week: sample_week() }
   var after = copy before, tx = saved_state.fake_tx(user_id, Moment.epoch(), role)
   make_edit(edit after)
   saved_state.run_rules(before, after, edit tx)
@@ -35,8 +46,18 @@ test "only I can change my ranking" {
   expect not is_allowed("bo", Role.admin.rank(), db => db.rankings.put("ann", bos))
 }
 
-test "only a steward can change the week" {
-  week = OpenWeek { id: "1", day: time.date(Moment.epoch()), note: "" }
-  expect is_allowed("sam", Role.steward.rank(), db => { db.open_week = week })
-  expect not is_allowed("ann", db => { db.open_week = week })
+fn may_edit_week(user_id: Str, role: Role, make_edit: fn(edit OpenWeek)) -> Bool {
+  var week = sample_week()
+  make_edit(edit week)
+  is_allowed(user_id, role.rank(), db => { db.open_week = week })
+}
+
+test "a member changes nothing of the week but their answer" {
+  away = Answer { is_coming: false, given_by: "ann" }
+  expect may_edit_week("ann", :member, week => { week.answers["ann"] = away })
+  expect not may_edit_week("ann", :member, week => { week.answers["bo"] = away })
+  expect not may_edit_week("ann", :member, week => { _ = week.answers.swap_remove("bo") })
+  expect not may_edit_week("ann", :member, week => { week.picked["kale"] = 9 })
+  expect may_edit_week("sam", :steward, week => { week.picked["kale"] = 9 })
+  expect not is_allowed("ann", Role.member.rank(), db => { db.open_week = none })
 }

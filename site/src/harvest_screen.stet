@@ -5,7 +5,9 @@ import locale
 import widgets/dialog
 import widgets/toasts
 import ../../src/crops { Crop }
+import ../../src/this_week
 import ../../src/weeks { WeekPlan }
+import ./attendance_views { RollCall }
 import ./crop_forms { AddCropButton }
 import ./layout { Shell }
 import ./produce_views { CropPicture }
@@ -13,6 +15,7 @@ import ./week_forms { EditWeekDialog, OpenWeekForm }
 
 view HarvestScreen() at "/harvest" in Shell {
   live open_week = await Server.weeks.plan()
+  live gathering = await Server.this_week.get()
   live grown = await Server.crops.list()
 
   <title>"Harvest"</title>
@@ -22,6 +25,10 @@ view HarvestScreen() at "/harvest" in Shell {
       <section class="wide">
         <header><h2>"What's been picked"</h2><AddCropButton class="ghost small"/></header>
         <HarvestForm plan={plan} grown={@grown}/>
+      </section>
+      <section>
+        <h2>"Who's coming"</h2>
+        if @gathering is some(week) { <RollCall week_id={week.id} everyone={week.everyone}/> }
       </section>
     </div>
   } else {

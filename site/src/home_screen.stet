@@ -1,9 +1,95 @@
-// A member's first screen.
-import ../../src/crops
+// A member's first screen: whether they're coming, what's been picked, and who starts where.
+import icons { Icon }
+import locale
+import ../../src/this_week { PickedCrop, ThisWeek }
+import ./attendance_views { StartingOrder }
 import ./layout { Shell }
+import ./produce_views { CropPicture }
+import ./wording
 
 view HomeScreen() at "/" in Shell {
-  live grown = await Server.crops.list()
+  live open_week = await Server.this_week.get()
 
-  <h1>"The garden grows {@grown.size.with_noun("crop", "crops")}"</h1>
+  <title>"This week"</title>
+  if @open_week is some(week) {
+    <Invitation week={week}/>
+    <div class="columns">
+      <section class="wide">
+        <header><h2>"What's been picked"</h2><a href="/ranking">"Change my ranking"</a></header>
+        <PickedCrops harvest={week.harvest}/>
+      </section>
+      <section>
+        <h2>"Starting order so far"</h2>
+        <StartingOrder everyone={week.everyone}/>
+      </section>
+    </div>
+  } else {
+    <div class="banner">
+      <hgroup>
+        <h1>"The next harvest is still growing"</h1>
+        <p>"When a steward opens the week, you can say here whether you're coming."</p>
+      </hgroup>
+      <a class="button primary" href="/ranking">"Rank the crops"</a>
+    </div>
+  }
+}
+
+view Invitation(week: ThisWeek) {
+  live attendance = week.everyone.first_where(it => it.is_me)?.attendance else :no_answer
+  live place = week.everyone.filter(it => it.attendance is :coming).find_where(it => it.is_me)
+
+  <div class="banner">
+    <hgroup>
+      <p class="eyebrow">"This week's pickup"</p>
+      <h1>{locale.date(week.day, :full)}</h1>
+      if not week.note.is_blank() { <p>{week.note}</p> }
+    </hgroup>
+    <div class="answer">
+      <div class="row">
+        <button
+          aria-pressed={@attendance is :coming}
+          on.click={await Server.this_week.answer(week.id, true)}
+        >
+          <Icon name={icons.check}/>"I'm coming"
+        </button>
+        <button
+          aria-pressed={@attendance is :away}
+          on.click={await Server.this_week.answer(week.id, false)}
+        >
+          <Icon name={icons.x}/>"I'm away"
+        </button>
+      </div>
+      <p role="status">
+        if @place is some(position) {
+          "As things stand, you start {wording.ordinal(position + 1)}."
+        } else if @attendance is :away {
+          "A week away never counts as a miss."
+        } else {
+          "Say that you're coming to get a basket."
+        }
+        if week.answered_for_me is some(steward) { " {steward} answered for you." }
+      </p>
+    </div>
+  </div>
+}
+
+view PickedCrops(harvest: [PickedCrop]) {
+  if harvest.is_empty() {
+    <p class="empty">"The steward hasn't entered the harvest yet."</p>
+  } else if harvest.all(it => it.my_rank is none) {
+    <p class="alert warning">"You haven't ranked any of these, so your basket would be empty."</p>
+  }
+  <ul class="tiles picked">
+    for it in harvest key it.crop.id {
+      <li>
+        <CropPicture picture={it.crop.picture}/>
+        <div>
+          <strong>{it.crop.name}</strong><small>{wording.amount(it.picked, it.crop.unit)}</small>
+        </div>
+        if it.my_rank is some(rank) {
+          <span class="badge" class.primary={rank == 1}>"{wording.ordinal(rank)} choice"</span>
+        }
+      </li>
+    }
+  </ul>
 }

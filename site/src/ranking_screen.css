@@ -1,3 +1,2 @@
 .choice { display: flex; flex: 1; align-items: center; gap: 0.5rem; min-width: 0 }
 .choice strong { flex: 1; min-width: 0; overflow-wrap: anywhere }
-.rank { min-width: 1.25rem; color: var(--primary-text); font: 700 1.25rem var(--font-heading); text-align: center }

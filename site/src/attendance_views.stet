@@ -1,0 +1,71 @@
+// Who is coming to the open week.
+import avatar { Avatar }
+import calls
+import ../../src/this_week { Attendee }
+import ./wording
+
+pub view StartingOrder(everyone: [Attendee]) {
+  live coming = everyone.filter(it => it.attendance is :coming)
+
+  if @coming.is_empty() {
+    <p class="empty">"Nobody has said that they're coming yet."</p>
+  }
+  <ol class="list order">
+    for place, member in @coming {
+      <li>
+        <span class="rank">{place + 1}</span>
+        <Avatar name={member.name}/>
+        <div><MemberName name={member.name} is_me={member.is_me}/></div>
+        <span class="muted">{wording.misses(member.misses)}</span>
+      </li>
+    }
+  </ol>
+  <Absent label="Away" members={everyone.filter(it => it.attendance is :away)}/>
+  <Absent label="No answer yet" members={everyone.filter(it => it.attendance is :no_answer)}/>
+}
+
+pub view MemberName(name: Str, is_me: Bool) {
+  <span class="member-name" class.me={is_me}>
+    if is_me { "{name} (you)" } else { {name} }
+  </span>
+}
+
+view Absent(label: Str, members: [Attendee]) {
+  if not members.is_empty() {
+    <p class="muted">"{label}: {members.map(it => it.name).join(", ")}"</p>
+  }
+}
+
+// The steward's list, where they can answer for anyone.
+pub view RollCall(week_id: Str, everyone: [Attendee]) {
+  live coming = everyone.count(it => it.attendance is :coming)
+
+  <p class="muted">"{@coming} of {everyone.size} coming. No answer counts as away."</p>
+  <ul class="list">
+    for member in everyone { <RollCallRow week_id={week_id} member={member}/> }
+  </ul>
+}
+
+view RollCallRow(week_id: Str, member: Attendee) {
+  live decision = calls.deciding_on(member)
+
+  <li>
+    <div><MemberName name={member.name} is_me={member.is_me}/></div>
+    <span class="segmented">
+      <button
+        aria-label="{member.name} is coming"
+        aria-pressed={member.attendance is :coming}
+        on.click={await Server.this_week.answer_for(week_id, @decision.seen, true)}
+      >
+        "Coming"
+      </button>
+      <button
+        aria-label="{member.name} is away"
+        aria-pressed={member.attendance is :away}
+        on.click={await Server.this_week.answer_for(week_id, @decision.seen, false)}
+      >
+        "Away"
+      </button>
+    </span>
+  </li>
+}

@@ -1,0 +1,87 @@
+// The open week as a member sees it, and saying who is coming.
+import calls { Seen }
+import time
+import server/backend { Staff, Tx, User }
+import ./access
+import ./account
+import ./crops { Crop }
+import ./state { Answer, OpenWeek, State }
+import ./weeks
+
+pub type Attendance = coming | away | no_answer
+
+pub data Attendee { key id: Text, name: Text, misses: Int, attendance: Attendance, is_me: Bool }
+
+// `my_rank` counts from 1 among the crops that were picked, so 1 is the member's first choice.
+pub data PickedCrop { crop: Crop, picked: Int, my_rank: Int? }
+
+pub data ThisWeek {
+  id: Text,
+  day: time.Date,
+  note: Text,
+  harvest: List<PickedCrop>,  // in the member's own order
+  everyone: List<Attendee>,   // in the order that they'd start if they all came
+  answered_for_me: Text?,     // the steward's name, if one did
+}
+
+export query get(user: User, db: State) -> ThisWeek? {
+  access.check_member(user)
+  week = try db.open_week
+  given_by = week.answers.get(user.id)?.given_by else user.id
+  ThisWeek {
+    id: week.id,
+    day: week.day,
+    note: week.note,
+    harvest: ranked_harvest(db, week, access.own_ranking(db, user)),
+    everyone: attendees(db, week, user.id),
+    answered_for_me: if given_by != user.id { Text(account.name_of(db, given_by)) } else { none },
+  }
+}
+
+fn ranked_harvest(db: State, week: OpenWeek, ranking: [Text]) -> List<PickedCrop> {
+  choices = ranking.filter(id => week.picked.has(id))
+  harvest = crops.by_name(db).filter_map(crop => PickedCrop {
+    picked: try week.picked.get(crop.id),
+    my_rank: choices.find(crop.id).map(position => Int(position) + 1),
+    crop,
+  })
+
+  harvest.sorted_by(it => (it.my_rank is none, it.my_rank else 0))
+}
+
+fn attendees(db: State, week: OpenWeek, viewer_id: Str) -> List<Attendee> {
+  db.starting_order().map(standing => Attendee {
+    id: standing.member_id,
+    name: account.name_of(db, standing.member_id),
+    misses: standing.misses,
+    attendance: match week.answers.get(standing.member_id) {
+      some(given) => if given.is_coming { :coming } else { :away }
+      none => :no_answer
+    },
+    is_me: standing.member_id == viewer_id,
+  })
+}
+
+export mutation answer(user: User, edit db: State, edit tx: Tx, week_id: Text, is_coming: Bool) {
+  access.check_member(user)
+  var week = weeks.still_open(db, week_id)
+  week.answers[tx.user_id] = Answer { is_coming, given_by: tx.user_id }
+  db.open_week = week
+}
+
+// For a member who has told the steward in person.
+export mutation answer_for(
+  _: Staff,
+  edit db: State,
+  edit tx: Tx,
+  week_id: Text,
+  seen: Seen<Attendee>,
+  is_coming: Bool,
+) {
+  var week = weeks.still_open(db, week_id)
+  member = attendees(db, week, tx.user_id).first_where(it => it.id == seen.value.id)
+    else fail calls.not_found("That person is no longer in the garden.")
+  seen.check_unchanged(member)
+  week.answers[member.id] = Answer { is_coming, given_by: tx.user_id }
+  db.open_week = week
+}

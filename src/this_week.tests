@@ -1,0 +1,99 @@
+import tasks
+import test_tabs { css }
+import server/scenarios { TestClient, becomes_true }
+import ./garden { Garden, come, open_week, pick, planted, rank }
+import ./main { play }
+import ./people
+
+with scenarios
+
+fn everyone(member: TestClient) -> List<Attendee> {
+  (member.send(Server.this_week.get()) else panic("no week is open")).everyone
+}
+
+fn coming(member: TestClient) -> Text {
+  everyone(member).filter(it => it.attendance is :coming).map(it => it.name).join(" ")
+}
+
+test "a member says whether they're coming, and sees where they'd start" with test_tabs {
+  play(() => {
+    Garden { sam, ann, bo, cy, .. } = planted()
+    come([ann, cy], open_week(sam, "2027-03-06"))
+    tab = bo.open_tab("/")
+    expect tab.is_visible("No answer yet: Admin, sam, bo")
+    tab.click("I'm coming")
+    expect tab.is_visible("As things stand, you start 2nd.")
+    expect tab.texts(css(".order .member-name")) == ["ann", "bo (you)", "cy"]
+    tab.click("I'm away")
+    expect tab.texts(css(".order .member-name")) == ["ann", "cy"] and tab.is_visible("Away: bo")
+  })
+}
+
+test "a member's first choice is the highest of those that were picked" with test_tabs {
+  play(() => {
+    Garden { sam, ann, bo, basil, kale, pumpkins, tomatoes, .. } = planted()
+    expect ann.open_tab("/").is_visible("The next harvest is still growing")
+    _ = open_week(sam, "2027-03-06")
+    pick(sam, [(basil, 3), (kale, 5), (tomatoes, 1), (pumpkins, 0)])
+    rank(ann, [pumpkins, tomatoes, kale])
+    expect ann.open_tab("/").texts(css(".picked :is(strong, small, .badge)")).join(", ")
+      == "Tomatoes, 1 basket, 1st choice, Kale, 5 bunches, 2nd choice, Basil, 3 bunches"
+    expect bo.open_tab("/").has_text(css(".alert"), "your basket would be empty")
+  })
+}
+
+test "a steward can answer for a member, who sees that and can change it" with test_tabs {
+  play(() => {
+    Garden { sam, ann, .. } = planted()
+    _ = open_week(sam, "2027-03-06")
+    (shed, tab) = (sam.open_tab("/harvest"), ann.open_tab("/"))
+    shed.click("ann is coming")
+    expect shed.is_visible("1 of 5 coming. No answer counts as away.")
+    expect becomes_true(15s, () => tab.has_text(css(".answer"), "sam answered for you."))
+    tab.click("I'm away")
+    expect not tab.has_text(css(".answer"), "sam answered for you.") and coming(sam) == ""
+  })
+}
+
+test "a member can't answer for another, nor a steward over an answer that they haven't seen" {
+  play(() => {
+    Garden { sam, ann, bo, .. } = planted()
+    id = open_week(sam, "2027-03-06")
+    seen = Seen.of(everyone(sam).first_where(it => it.name == "ann") else never)
+    expect bo.send(Server.this_week.answer_for(id, seen, false)) fails e and e.kind is :forbidden
+    come([ann], id)
+    expect sam.send(Server.this_week.answer_for(id, seen, false)) fails e
+      and e.code == "changed_elsewhere"
+    expect coming(sam) == "ann"
+  })
+}
+
+test "answers that arrive together are all kept" {
+  play(() => {
+    Garden { sam, ann, bo, cy, .. } = planted()
+    (id, members) = (open_week(sam, "2027-03-06"), [ann, bo, cy])
+    _ = tasks.map_index(members.size, i => members[i].post_call(Server.this_week.answer(id, true)))
+    expect coming(sam) == "ann bo cy"
+  })
+}
+
+test "an answer to a canceled week doesn't reach the next" {
+  play(() => {
+    Garden { sam, ann, bo, .. } = planted()
+    canceled = open_week(sam, "2027-03-06")
+    come([ann], canceled)
+    sam.send(Server.weeks.cancel(Seen.of(sam.send(Server.weeks.plan()) else never)))
+    _ = open_week(sam, "2027-03-06")
+    expect come([bo], canceled) fails e and e.message.contains("confirmed or canceled")
+    expect coming(sam) == ""
+  })
+}
+
+test "someone whose account is disabled drops out of the week" {
+  play(() => {
+    Garden { sam, ann, ann_id, bo, .. } = planted()
+    come([ann, bo], open_week(sam, "2027-03-06"))
+    sam.send(Server.people.set_disabled(ann_id, true))
+    expect coming(sam) == "bo"
+  })
+}
