@@ -29,3 +29,9 @@ pub fn read_own(user: User, stored: Private<Ranking>?) -> List<Text> {
   ranking = stored else return []
   ranking.read(private_rows.read_as(user.id))?.crop_ids else []
 }
+
+// A division has to read everyone's ranking, though a steward is shown only what comes of it.
+pub fn ranking_to_divide_by(db: State, _: Staff, member_id: Str) -> List<Text> {
+  ranking = db.rankings.get(member_id) else return []
+  ranking.read(private_rows.read_as(member_id))?.crop_ids else []
+}

@@ -79,6 +79,7 @@ fn set_up_users(name: Str) -> Customer {
     staff_only: [
       "/_calls/people/*",
       "/_calls/weeks/*",
+      "/_calls/dividing/*",
       "/_calls/this_week/answer_for",
       "/_calls/crops/* except /_calls/crops/list",
     ],

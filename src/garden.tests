@@ -1,9 +1,11 @@
 // The garden that most scenes start from.
-import calls { Edit }
+import calls { Edit, Seen }
 import time
 import server/scenarios { TestClient }
 import ../share/produce { CropName, Picture, Unit }
 import ./crops { CropDetails }
+import ./dividing { Preview }
+import ./outcome { Outcome }
 import ./people { invited }
 import ./rankings
 import ./this_week
@@ -59,4 +61,36 @@ pub fn pick(steward: TestClient, counts: [(Text, Int)]) {
 
 pub fn come(members: [TestClient], week_id: Str) {
   for member in members { member.send(Server.this_week.answer(week_id, true)) }
+}
+
+// Gets a week ready to divide, and returns its id. By hand, its turns go like this:
+//
+//   Round 1: Ann takes tomatoes, Bo the last tomatoes, and Cy misses them and takes kale.
+//   Round 2: Cy, Bo and Ann take the rest of the kale.
+//   Rounds 3 and 4: Cy takes the basil, which nobody else wants. The pumpkins are left over.
+pub fn first_week(garden: Garden) -> Text {
+  Garden { sam, ann, bo, cy, basil, kale, pumpkins, tomatoes, .. } = garden
+  rank(ann, [tomatoes, kale])
+  rank(bo, [tomatoes, kale])
+  rank(cy, [tomatoes, kale, basil])
+  id = open_week(sam, "2027-03-06")
+  pick(sam, [(tomatoes, 2), (kale, 4), (basil, 2), (pumpkins, 3)])
+  come([ann, bo, cy], id)
+  id
+}
+
+pub fn previewed(steward: TestClient) -> Preview {
+  :ready(preview) = steward.send(Server.dividing.preview()) else panic("it isn't ready to divide")
+  preview
+}
+
+pub fn confirm_week(steward: TestClient) {
+  steward.send(Server.dividing.confirm(Seen.of(previewed(steward).proposal)))
+}
+
+pub fn baskets_in(shown: Outcome) -> List<Text> {
+  shown.baskets.map(basket => {
+    contents = basket.portions.map(portion => "{portion.count} {portion.crop.name}")
+    "{basket.name}: {contents.join(", ")}"
+  })
 }

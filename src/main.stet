@@ -13,12 +13,14 @@ import server/http
 import server/private_rows
 import server/saved_state
 import ./access
+import ./dividing
 import ./people
 import ./routes
 import ./state { database }
 
-// Nothing else can look inside a saved ranking.
-claim never uses private_rows.read_as except [access.read_own]
+// A saved ranking is read only for its owner, or to divide a harvest.
+claim never uses private_rows.read_as except [access.read_own, access.ranking_to_divide_by]
+claim never uses access.ranking_to_divide_by except [dividing.takers_of]
 
 fn main() {
   system.private_file_modes()  // so that this machine's other users can't read what it saves

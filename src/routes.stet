@@ -4,6 +4,7 @@ import server/http
 import ./account
 import ./account_mail
 import ./crops
+import ./dividing
 import ./people
 import ./rankings
 import ./reset
@@ -22,6 +23,7 @@ pub fn config() -> http.Config {
 pub fn add(edit router: backend.Router) {
   account.add_routes(edit router)
   crops.add_routes(edit router)
+  dividing.add_routes(edit router)
   people.add_routes(edit router)
   rankings.add_routes(edit router)
   reset.add_routes(edit router)

@@ -4,7 +4,13 @@ import time
 import ./division { Division }
 
 // A week whose division has been confirmed. Seasons count from 1.
-pub data DividedWeek { day: time.Date, note: Text, season: Int, division: Division }
+pub data DividedWeek {
+  day: time.Date,
+  note: Text,
+  season: Int,
+  confirmed_at: Moment,
+  division: Division,
+}
 
 // `last_place` is where they started the last time that they came, in any season.
 pub data Standing { member_id: Text, misses: Size, last_place: Size?, joined: Moment }

@@ -3,7 +3,13 @@ import ./division { harvest_of, taker }
 // These people come, in this starting order, and all want figs. Those after the first `figs` miss.
 fn week(came: [Str], figs: Int, season: Int = 1) -> DividedWeek {
   divided = division.divide(harvest_of([("fig", figs)]), came.map(id => taker(id, ["fig"])))
-  DividedWeek { day: time.date(Moment.epoch()), note: "", season, division: divided }
+  DividedWeek {
+    day: time.date(Moment.epoch()),
+    note: "",
+    season,
+    confirmed_at: Moment.epoch(),
+    division: divided,
+  }
 }
 
 // They joined in the reverse of the alphabet's order.

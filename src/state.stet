@@ -7,7 +7,7 @@ import server/saved_state
 import server/store
 import ../share/produce { CropName, Picture, Quantity, Unit }
 import ./roles { Role }
-import ./standings { Standing }
+import ./standings { DividedWeek, Standing }
 
 // A form shows the message that follows each `where`.
 pub type UserName = Text
@@ -35,20 +35,32 @@ pub data OpenWeek {
   answers: Map<Text, Answer> = Map(),   // by account id
 }
 
+// Someone who hasn't answered counts as away.
+pub fn OpenWeek.is_coming(self, member_id: Str) -> Bool {
+  @answers.get(member_id)?.is_coming else false
+}
+
 pub type State {
   pub gardeners: store.Table<Text, Gardener> = store.Table(),         // by account id
   pub crops: store.Table<Text, Crop> = store.Table(),                 // by id
   pub rankings: store.Table<Text, Private<Ranking>> = store.Table(),  // by account id
   pub open_week: OpenWeek? = none,
+  pub divided: store.Table<Text, DividedWeek> = store.Table(),  // by week id, so oldest first
 }
 
 pub State is store.Tables
 
+pub fn State.history(self) -> List<DividedWeek> { @divided.all().values() }
+
+// The season that the next division belongs to.
+pub fn State.season(self) -> Int { @history().last()?.season else 1 }
+
 // Everyone who takes part, in the order that they'd start if they all came to the next division.
 pub fn State.starting_order(self) -> List<Standing> {
+  (history, season) = (@history(), @season())
   taking_part = @gardeners.all().to_list().filter(((_, gardener)) => gardener.takes_part)
   standings.starting_order(
-    taking_part.map(((id, gardener)) => standings.standing_of(id, gardener.joined, [], 1))
+    taking_part.map(((id, gardener)) => standings.standing_of(id, gardener.joined, history, season))
   )
 }
 
@@ -73,7 +85,7 @@ pub State is saved_state.Stored {
   // This runs after every change, whichever mutation, job or sign-up made it. If a rule is broken,
   // nothing is saved.
   fn rules(before: State, after: State, edit tx: saved_state.Tx) {
-    State { gardeners, crops, rankings, open_week } = after
+    State { gardeners, crops, rankings, open_week, divided } = after
     is_steward = tx.role >= Role.steward.rank()
 
     only_own_name = gardeners.all_changes(before.gardeners, (id, was, now) => {
@@ -94,6 +106,9 @@ pub State is saved_state.Stored {
     only_own_ranking =
       rankings.all_changes(before.rankings, (id, _, now) => id == tx.user_id and now?.owner == id)
     tx.guard_rule("only I can change my ranking", only_own_ranking)
+
+    is_final = divided.all_old_rows(before.divided, _ => false)
+    tx.guard_rule("a confirmed division never changes", is_final)
   }
 }
 

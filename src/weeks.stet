@@ -40,7 +40,7 @@ export mutation open(_: Staff, edit db: State, edit tx: Tx, details: WeekDetails
   }
 
   WeekDetails { day, note } = details
-  check_day(day, tx.now)
+  check_day(db, day, tx.now)
   id = tx.new_id()
   db.open_week = OpenWeek { id, day, note }
   id
@@ -56,12 +56,12 @@ export mutation update(
   week = still_open(db, id)
   details = change.over(plan_of(db, week).details)
   WeekDetails { day, note } = details
-  if day != week.day { check_day(day, tx.now) }
+  if day != week.day { check_day(db, day, tx.now) }
   db.open_week = OpenWeek { ..week, day, note }
   details
 }
 
-fn check_day(day: time.Date, now: Moment) {
+fn check_day(db: State, day: time.Date, now: Moment) {
   // In the evening, a garden that's west of Greenwich is still on the day before.
   days_ahead = Int(day.day_number()) - time.date(now).day_number()
   if days_ahead < -1 {
@@ -70,6 +70,10 @@ fn check_day(day: time.Date, now: Moment) {
 
   if days_ahead > max_days_ahead {
     fail calls.invalid("Choose a day within the next four weeks.", field: "day")
+  }
+
+  if db.history().any(week => week.day == day) {
+    fail calls.invalid("That day's harvest has been divided already.", field: "day")
   }
 }
 

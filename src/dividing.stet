@@ -1,0 +1,83 @@
+// A steward previews the open week's division, and confirms it.
+import calls { Seen }
+import codec
+import json
+import sha256
+import time
+import server/backend { Staff, Tx }
+import ./access
+import ./division { Harvest, Lot, Taker }
+import ./outcome { Outcome }
+import ./standings { DividedWeek }
+import ./state { OpenWeek, State }
+import ./weeks
+
+// This stands for everything in a preview, which may be too large to send back.
+pub data Proposal { week_id: Text, day: time.Date, fingerprint: Text }
+
+pub data Preview { proposal: Proposal, outcome: Outcome }
+
+pub type Readiness = ready(Preview) | not_ready(reason: Text)
+
+export query preview(staff: Staff, db: State) -> Readiness {
+  week = db.open_week else return :not_ready("No week is open.")
+  takers = takers_of(db, staff, week)
+  if obstacle(week, takers) is some(reason) { return :not_ready(reason) }
+  shown = outcome.describe(db, division.divide(harvest_of(db, week), takers), staff.id)
+  :ready(Preview { proposal: proposal_of(week, shown), outcome: shown })
+}
+
+export mutation confirm(staff: Staff, edit db: State, edit tx: Tx, seen: Seen<Proposal>) {
+  week = weeks.still_open(db, seen.value.week_id)
+  takers = takers_of(db, staff, week)
+  if obstacle(week, takers) is some(reason) { fail calls.invalid(reason) }
+  divided = division.divide(harvest_of(db, week), takers)
+  seen.check_unchanged(
+    proposal_of(week, outcome.describe(db, divided, staff.id)),
+    message: "The division has changed since you saw it. Look it over, and confirm again.",
+  )
+
+  confirmed = DividedWeek {
+    day: week.day,
+    note: week.note,
+    season: db.season(),
+    confirmed_at: tx.now,
+    division: divided,
+  }
+
+  db.divided.insert(week.id, confirmed)
+  db.open_week = none
+}
+
+fn obstacle(week: OpenWeek, takers: [Taker]) -> Text? {
+  if week.picked.is_empty() {
+    return "There's nothing to divide until the harvest is saved."
+  }
+
+  if takers.is_empty() { return "Nobody has said that they're coming yet." }
+  none
+}
+
+pub fn takers_of(db: State, staff: Staff, week: OpenWeek) -> List<Taker> {
+  coming = db.starting_order().filter(standing => week.is_coming(standing.member_id))
+  coming.map(standing => Taker {
+    member_id: standing.member_id,
+    misses: standing.misses,
+    choices: access.ranking_to_divide_by(db, staff, standing.member_id),
+  })
+}
+
+fn harvest_of(db: State, week: OpenWeek) -> Harvest {
+  var harvest = Harvest()
+  for id, picked in week.picked {
+    crop = db.crops.get(id) else panic("a crop that's been picked can't be removed")
+    harvest[id] = Lot { name: crop.name, unit: crop.unit, picture: crop.picture, picked }
+  }
+
+  harvest
+}
+
+fn proposal_of(week: OpenWeek, shown: Outcome) -> Proposal {
+  fingerprint = codec.hex(sha256.sha256(json.encode(shown)))
+  Proposal { week_id: week.id, day: week.day, fingerprint }
+}
