@@ -59,8 +59,14 @@ fn obstacle(week: OpenWeek, takers: [Taker]) -> Text? {
 }
 
 pub fn takers_of(db: State, staff: Staff, week: OpenWeek) -> List<Taker> {
-  coming = db.starting_order().filter(standing => week.is_coming(standing.member_id))
-  coming.map(standing => Taker {
+  claim every taker in result {
+    taker.misses == standings.misses_of(taker.member_id, db.history(), db.season())
+  }
+
+  claim every i in 1..result.size { result[i - 1].misses >= result[i].misses }
+
+  coming = db.standings().filter(standing => week.is_coming(standing.member_id))
+  standings.starting_order(coming).map(standing => Taker {
     member_id: standing.member_id,
     misses: standing.misses,
     choices: access.ranking_to_divide_by(db, staff, standing.member_id),
@@ -68,6 +74,8 @@ pub fn takers_of(db: State, staff: Staff, week: OpenWeek) -> List<Taker> {
 }
 
 fn harvest_of(db: State, week: OpenWeek) -> Harvest {
+  claim every id, lot in result { week.picked.get(id) == lot.picked }
+
   var harvest = Harvest()
   for id, picked in week.picked {
     crop = db.crops.get(id) else panic("a crop that's been picked can't be removed")

@@ -26,6 +26,7 @@ pub fn add_first_admin() {
     database,
     Role.admin.rank(),
     (draft, admin) => {
+      if draft.tx.role < Role.admin.rank() { panic("this change is made as the new admin") }
       gardener = Gardener { name: "Admin", joined: draft.tx.now, takes_part: true }
       draft.state.gardeners.insert(admin.id, gardener)
     },

@@ -7,6 +7,7 @@ import server/saved_state
 import server/store
 import ../share/produce { CropName, Picture, Quantity, Unit }
 import ./roles { Role }
+import ./rules
 import ./standings { DividedWeek, Standing }
 
 // A form shows the message that follows each `where`.
@@ -55,13 +56,11 @@ pub fn State.history(self) -> List<DividedWeek> { @divided.all().values() }
 // The season that the next division belongs to.
 pub fn State.season(self) -> Int { @history().last()?.season else 1 }
 
-// Everyone who takes part, in the order that they'd start if they all came to the next division.
-pub fn State.starting_order(self) -> List<Standing> {
+// How everyone who takes part stands for the next division.
+pub fn State.standings(self) -> List<Standing> {
   (history, season) = (@history(), @season())
   taking_part = @gardeners.all().to_list().filter(((_, gardener)) => gardener.takes_part)
-  standings.starting_order(
-    taking_part.map(((id, gardener)) => standings.standing_of(id, gardener.joined, history, season))
-  )
+  taking_part.map(((id, gardener)) => standings.standing_of(id, gardener.joined, history, season))
 }
 
 pub const database = saved_state.Database<State>.new()
@@ -83,7 +82,7 @@ pub State is saved_state.Stored {
   staff_role = Role.steward.rank()  // The lowest rank for an export that takes `Staff`.
 
   // This runs after every change, whichever mutation, job or sign-up made it. If a rule is broken,
-  // nothing is saved.
+  // nothing is saved. `stet prove` shows that no change can break one.
   fn rules(before: State, after: State, edit tx: saved_state.Tx) {
     State { gardeners, crops, rankings, open_week, divided } = after
     is_steward = tx.role >= Role.steward.rank()
@@ -92,30 +91,57 @@ pub State is saved_state.Stored {
       id == tx.user_id and now?.takes_part == (was?.takes_part else false)
     })
 
-    tx.guard_rule("only a steward can let someone in", is_steward or only_own_name)
+    kept_gardeners = tx.keeps_rule("only a steward can let someone in", is_steward or only_own_name)
+    proved require kept_gardeners
 
     same_crops = crops.all_changes(before.crops, (_, _, _) => false)
-    tx.guard_rule("only a steward can change the crops", is_steward or same_crops)
+    kept_crops = tx.keeps_rule("only a steward can change the crops", is_steward or same_crops)
+    proved require kept_crops
 
-    only_own_answer = differs_only_in_answer(before.open_week, open_week, tx.user_id)
-    tx.guard_rule(
+    only_own_answer = rules.differs_only_in_answer(before.open_week, open_week, tx.user_id)
+    kept_week = tx.keeps_rule(
       "a member changes nothing of the week but their answer",
       is_steward or only_own_answer,
     )
+    proved require kept_week
 
     only_own_ranking =
       rankings.all_changes(before.rankings, (id, _, now) => id == tx.user_id and now?.owner == id)
-    tx.guard_rule("only I can change my ranking", only_own_ranking)
+    kept_rankings = tx.keeps_rule("only I can change my ranking", only_own_ranking)
+    proved require kept_rankings
 
     is_final = divided.all_old_rows(before.divided, _ => false)
-    tx.guard_rule("a confirmed division never changes", is_final)
-  }
-}
+    kept_is_final = tx.keeps_rule("a confirmed division never changes", is_final)
+    proved require kept_is_final
 
-fn differs_only_in_answer(before: OpenWeek?, after: OpenWeek?, member_id: Str) -> Bool {
-  was = before else return after is none
-  now = after else return false
-  now == OpenWeek { ..was, answers: now.answers }
-    and now.answers.all((id, answer) => id == member_id or was.answers.get(id) == answer)
-    and was.answers.all((id, _) => now.answers.has(id))
+    same_divisions = divided.all_changes(before.divided, (_, _, _) => false)
+    kept_divisions =
+      tx.keeps_rule("only a steward can confirm a division", is_steward or same_divisions)
+    proved require kept_divisions
+
+    within_harvest = divided.all_new_values(
+      before.divided,
+      week => week.division,
+      it => rules.hands_out_only_what_was_picked(before, it),
+    )
+    kept_within_harvest =
+      tx.keeps_rule("no crop is handed out beyond what was picked", within_harvest)
+    proved require kept_within_harvest
+
+    all_came = divided.all_new_values(
+      before.divided,
+      week => week.division,
+      it => rules.has_only_those_who_came(before, it),
+    )
+    kept_all_came = tx.keeps_rule("someone who is away gets no basket and no miss", all_came)
+    proved require kept_all_came
+
+    in_order = divided.all_new_values(
+      before.divided,
+      week => week.division,
+      it => rules.starts_with_most_misses(before, it),
+    )
+    kept_in_order = tx.keeps_rule("members with more misses start earlier", in_order)
+    proved require kept_in_order
+  }
 }

@@ -5,6 +5,7 @@ import server/backend { Staff, Tx, User }
 import ./access
 import ./account
 import ./crops { Crop }
+import ./standings
 import ./state { Answer, OpenWeek, State }
 import ./weeks
 
@@ -50,7 +51,7 @@ fn ranked_harvest(db: State, week: OpenWeek, ranking: [Text]) -> List<PickedCrop
 }
 
 fn attendees(db: State, week: OpenWeek, viewer_id: Str) -> List<Attendee> {
-  db.starting_order().map(standing => Attendee {
+  standings.starting_order(db.standings()).map(standing => Attendee {
     id: standing.member_id,
     name: account.name_of(db, standing.member_id),
     misses: standing.misses,

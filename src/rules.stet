@@ -1,0 +1,31 @@
+// What the longer rules in `State.rules` test.
+import ./division { Division }
+import ./standings
+import ./state { OpenWeek, State }
+
+pub fn differs_only_in_answer(before: OpenWeek?, after: OpenWeek?, member_id: Str) -> Bool {
+  was = before else return after is none
+  now = after else return false
+  now == OpenWeek { ..was, answers: now.answers }
+    and now.answers.all((id, answer) => id == member_id or was.answers.get(id) == answer)
+    and was.answers.all((id, _) => now.answers.has(id))
+}
+
+// The rest judge a division that's being confirmed, by the garden as it was just before.
+
+pub fn hands_out_only_what_was_picked(before: State, divided: Division) -> Bool {
+  week = before.open_week else return false
+  divided.is_within_harvest()
+    and divided.harvest.all((id, lot) => week.picked.get(id) == lot.picked)
+}
+
+pub fn has_only_those_who_came(before: State, divided: Division) -> Bool {
+  week = before.open_week else return false
+  divided.shares.all(share => week.is_coming(share.member_id))
+}
+
+pub fn starts_with_most_misses(before: State, divided: Division) -> Bool {
+  (history, season, shares) = (before.history(), before.season(), divided.shares)
+  shares.all(share => share.misses_before == standings.misses_of(share.member_id, history, season))
+    and every i in 1..shares.size { shares[i - 1].misses_before >= shares[i].misses_before }
+}
