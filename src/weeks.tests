@@ -19,7 +19,9 @@ test "a steward opens a week, enters the harvest, and cancels it" with test_tabs
     expect tab.is_visible("Enter a number from 0 to 999.")
     tab.type("Tomatoes, in baskets", "12")
     tab.type("Kale, in bunches", "0")
+    expect tab.is_disabled("Preview the division")
     tab.click("Save the harvest")
+    expect not tab.is_disabled("Preview the division")
     tab.reload()
     expect tab.value("Tomatoes, in baskets") == "12" and tab.value("Kale, in bunches") == ""
 

@@ -8,6 +8,7 @@ import ./crops_screen
 import ./harvest_screen
 import ./home_screen
 import ./people_screen
+import ./preview_screen
 import ./ranking_screen
 import ./reset_screens
 import ./sign_in { SignInForm }

@@ -2,6 +2,7 @@
 import calls
 import editing { Draft }
 import locale
+import router
 import widgets/dialog
 import widgets/toasts
 import ../../src/crops { Crop }
@@ -73,6 +74,7 @@ view WeekHeader(plan: WeekPlan) {
 
 view HarvestForm(plan: WeekPlan, grown: [Crop]) {
   var draft = Draft.of(plan.harvest)
+  live is_saved = @draft.value() == plan.harvest
 
   <form
     edits={edit @draft}
@@ -100,6 +102,17 @@ view HarvestForm(plan: WeekPlan, grown: [Crop]) {
         </li>
       }
     </ul>
-    <footer><button class="primary">"Save the harvest"</button></footer>
+    <footer>
+      <button class.primary={not @is_saved}>"Save the harvest"</button>
+      // A preview goes by what's saved, so it would leave out counts that have only been typed.
+      <button
+        type="button"
+        class.primary={@is_saved}
+        disabled={not @is_saved}
+        on.click={router.push("/harvest/preview")}
+      >
+        "Preview the division"
+      </button>
+    </footer>
   </form>
 }

@@ -1,0 +1,65 @@
+// Every pick of a division, with a row for each member and a column for each round.
+import extra/data_table
+import extra/data_table/pagination { Pagination }
+import ../../src/outcome { CropTotal, Outcome, Turn }
+import ./attendance_views { MemberName }
+
+// A glut that only one member wants can take hundreds of rounds.
+const rounds_per_page = 6
+
+pub view TurnTable(shown: Outcome) {
+  var wanted_page = 1
+  live rounds = shown.baskets.map(basket => Int(basket.turns.size)).max() else 0
+  live page_count = max(1, @rounds.ceil_div(rounds_per_page))
+  live page = min(@wanted_page, @page_count)
+  live columns = columns_for((@page - 1) * rounds_per_page, min(@page * rounds_per_page, @rounds))
+  live table =
+    data_table.table(shown.baskets, basket => basket.member_id, @columns, is_paged: false)
+
+  <p class="muted">
+    "Follow the numbers down one round and up the next. A member passes once nothing on their list is left."
+  </p>
+  <data_table.Table
+    table={@table}
+    label="Turns"
+    cards={false}
+    class="turns pin-first"
+    style.max-height="80vh"
+  >
+    view cell(basket, field) {
+      if field.to_int() is some(round) {
+        <TurnCell turn={basket.turns.get(round)} totals={shown.totals}/>
+      } else {
+        <MemberName name={basket.name} is_me={basket.is_me}/>
+      }
+    }
+  </data_table.Table>
+  if @page_count > 1 {
+    <Pagination
+      page={@page}
+      page_count={@page_count}
+      label="Rounds"
+      on.change={@wanted_page = value}
+    />
+  }
+}
+
+// A round's column has the round's index as its field.
+fn columns_for(first_round: Int, end_round: Int) -> List<data_table.Column> {
+  var columns: List<data_table.Column> = [data_table.column("name", "Member", sortable: false)]
+  for round in first_round..end_round {
+    direction = if round % 2 == 0 { "↓" } else { "↑" }
+    columns.push(data_table.column("{round}", "Round {round + 1} {direction}", has_data: false))
+  }
+
+  columns
+}
+
+view TurnCell(turn: Turn?, totals: [CropTotal]) {
+  if turn is some(taken) and totals.first_where(it => it.crop.id == taken.crop_id) is some(total) {
+    <span class="turn-number">{taken.number}</span>
+    " {total.crop.picture.emoji} {total.crop.name}"
+  } else {
+    <span class="muted">"pass"</span>
+  }
+}
