@@ -5,11 +5,12 @@ import json
 import sha256
 import time
 import server/backend { Staff, Tx }
+import server/private_rows { Private }
 import ./access
 import ./division { Harvest, Lot, Taker }
 import ./outcome { Outcome }
 import ./standings { DividedWeek }
-import ./state { OpenWeek, State }
+import ./state { OpenWeek, Ranking, State }
 import ./weeks
 
 // This stands for everything in a preview, which may be too large to send back.
@@ -46,7 +47,15 @@ export mutation confirm(staff: Staff, edit db: State, edit tx: Tx, seen: Seen<Pr
   }
 
   db.divided.insert(week.id, confirmed)
+  keep_rankings(edit db, week.id, takers)
   db.open_week = none
+}
+
+fn keep_rankings(edit db: State, week_id: Str, takers: [Taker]) {
+  for taker in takers {
+    ranking = Private(taker.member_id, Ranking { crop_ids: taker.choices })
+    db.rankings_used.insert((week_id, taker.member_id), ranking)
+  }
 }
 
 fn obstacle(week: OpenWeek, takers: [Taker]) -> Text? {

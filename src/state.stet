@@ -47,6 +47,9 @@ pub type State {
   pub rankings: store.Table<Text, Private<Ranking>> = store.Table(),  // by account id
   pub open_week: OpenWeek? = none,
   pub divided: store.Table<Text, DividedWeek> = store.Table(),  // by week id, so oldest first
+
+  // Each ranking as it was when a week was confirmed, by week id and account id.
+  pub rankings_used: store.Table<(Text, Text), Private<Ranking>> = store.Table(),
 }
 
 pub State is store.Tables
@@ -84,7 +87,7 @@ pub State is saved_state.Stored {
   // This runs after every change, whichever mutation, job or sign-up made it. If a rule is broken,
   // nothing is saved. `stet prove` shows that no change can break one.
   fn rules(before: State, after: State, edit tx: saved_state.Tx) {
-    State { gardeners, crops, rankings, open_week, divided } = after
+    State { gardeners, crops, rankings, open_week, divided, rankings_used } = after
     is_steward = tx.role >= Role.steward.rank()
 
     only_own_name = gardeners.all_changes(before.gardeners, (id, was, now) => {
@@ -111,6 +114,7 @@ pub State is saved_state.Stored {
     proved require kept_rankings
 
     is_final = divided.all_old_rows(before.divided, _ => false)
+      and rankings_used.all_old_rows(before.rankings_used, _ => false)
     kept_is_final = tx.keeps_rule("a confirmed division never changes", is_final)
     proved require kept_is_final
 

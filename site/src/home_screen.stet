@@ -1,37 +1,58 @@
 // A member's first screen: whether they're coming, what's been picked, and who starts where.
 import icons { Icon }
 import locale
+import ../../src/baskets { WeekReport }
 import ../../src/this_week { PickedCrop, ThisWeek }
 import ./attendance_views { StartingOrder }
 import ./layout { Shell }
 import ./produce_views { CropPicture }
+import ./week_screen { BasketBanner }
 import ./wording
 
 view HomeScreen() at "/" in Shell {
   live open_week = await Server.this_week.get()
+  live latest = await Server.baskets.latest()
+  var today = locale.local_date(Clock.now())
+
+  // A basket that's still to be collected comes before the next week.
+  live is_basket_first = @latest is some(report) and @today is some(day) and report.day >= day
 
   <title>"This week"</title>
-  if @open_week is some(week) {
-    <Invitation week={week}/>
-    <div class="columns">
-      <section class="wide">
-        <header><h2>"What's been picked"</h2><a href="/ranking">"Change my ranking"</a></header>
-        <PickedCrops harvest={week.harvest}/>
-      </section>
-      <section>
-        <h2>"Starting order so far"</h2>
-        <StartingOrder everyone={week.everyone}/>
-      </section>
-    </div>
-  } else {
-    <div class="banner">
-      <hgroup>
-        <h1>"The next harvest is still growing"</h1>
-        <p>"When a steward opens the week, you can say here whether you're coming."</p>
-      </hgroup>
-      <a class="button primary" href="/ranking">"Rank the crops"</a>
-    </div>
-  }
+  if @is_basket_first { <LatestBasket latest={@latest}/> }
+  if @open_week is some(week) { <OpenWeek week={week}/> } else { <BetweenWeeks/> }
+  if not @is_basket_first { <LatestBasket latest={@latest}/> }
+}
+
+view LatestBasket(latest: WeekReport?) {
+  report = latest else return
+
+  <BasketBanner report={report} title="Your basket for {locale.date(report.day, :month_and_day)}">
+    <a href="/season/weeks/{report.id}">"See everyone's"</a>
+  </BasketBanner>
+}
+
+view BetweenWeeks() {
+  <div class="banner">
+    <hgroup>
+      <h1>"The next harvest is still growing"</h1>
+      <p>"When a steward opens the week, you can say here whether you're coming."</p>
+    </hgroup>
+    <a class="button primary" href="/ranking">"Rank the crops"</a>
+  </div>
+}
+
+view OpenWeek(week: ThisWeek) {
+  <Invitation week={week}/>
+  <div class="columns">
+    <section class="wide">
+      <header><h2>"What's been picked"</h2><a href="/ranking">"Change my ranking"</a></header>
+      <PickedCrops harvest={week.harvest}/>
+    </section>
+    <section>
+      <h2>"Starting order so far"</h2>
+      <StartingOrder everyone={week.everyone}/>
+    </section>
+  </div>
 }
 
 view Invitation(week: ThisWeek) {

@@ -27,7 +27,7 @@ view ReadyToConfirm(preview: Preview) {
     detail = "Members will see their baskets, and any misses go on the record. It can't be undone."
     if await dialog.confirm("Confirm this division?", detail, accept: "Confirm") {
       await Server.dividing.confirm(@decision.seen)
-      router.push("/")
+      router.push("/season/weeks/{preview.proposal.week_id}")
     }
   }
 

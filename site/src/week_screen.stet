@@ -1,0 +1,62 @@
+// A confirmed week: the member's own basket, and then everyone's.
+import icons { Icon }
+import locale
+import ../../src/baskets { MyBasket, WeekReport }
+import ./layout { Shell }
+import ./outcome_views { OutcomeTabs }
+import ./produce_views { CropPicture }
+import ./wording
+
+view WeekScreen(id: Text) at "/season/weeks/{id}" in Shell {
+  live report = await Server.baskets.of_week(id)
+
+  <title>"Baskets for {locale.date(@report.day)}"</title>
+  <header>
+    <h1>{locale.date(@report.day, :full)}</h1>
+    <button class="ghost screen-only" on.click={Window.print()}>
+      <Icon name={icons.printer}/>"Print"
+    </button>
+  </header>
+  <BasketBanner report={@report} title="Your basket"/>
+  <OutcomeTabs shown={@report.outcome}/>
+}
+
+pub view BasketBanner(report: WeekReport, title: Str, children: view()) {
+  <div class="banner my-basket screen-only">
+    <hgroup>
+      <h2>{title}</h2>
+      <p class="verdict">
+        {report.mine.map(verdict) else "You weren't there, so this week doesn't count as a miss."}
+      </p>
+    </hgroup>
+    children()
+    if report.mine is some(mine) {
+      <ul class="tiles">
+        for position, choice in mine.choices key choice.crop.id {
+          if choice.count == 0 { continue }
+          <li>
+            <CropPicture picture={choice.crop.picture}/>
+            <div>
+              <strong>{choice.crop.name}</strong>
+              <small>
+                "{wording.amount(choice.count, choice.crop.unit)} · {wording.ordinal(position + 1)} choice"
+              </small>
+            </div>
+          </li>
+        }
+      </ul>
+      if not report.note.is_blank() { <p class="muted">"From the steward: {report.note}"</p> }
+    }
+  </div>
+}
+
+fn verdict(mine: MyBasket) -> Text {
+  start = "You started {wording.ordinal(mine.place)}"
+  favorite =
+    mine.choices.first()?.crop.name else return "{start}, but hadn't ranked any of this harvest."
+  if mine.first_choice is :missed {
+    "{start} and missed your first choice, {favorite}. That counts toward an earlier start."
+  } else {
+    "{start} and got your first choice, {favorite}."
+  }
+}

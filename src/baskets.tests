@@ -1,0 +1,76 @@
+import calls { Seen }
+import test_tabs { css }
+import server/scenarios { wait }
+import ./crops
+import ./dividing
+import ./garden { baskets_in, come, confirm_week, first_week, open_week, pick, planted, previewed }
+import ./main { play }
+import ./rankings
+import ./weeks
+
+with scenarios
+
+test "each member sees their own basket, and what became of their first choice" with test_tabs {
+  play(() => {
+    garden = planted()
+    id = first_week(garden)
+    expect garden.ann.open_tab("/season/weeks/{id}").is_visible("No such week has been confirmed.")
+    confirm_week(garden.sam)
+
+    cy = garden.cy.open_tab("/")
+    expect cy.has_text(css(".verdict"), "You started 3rd and missed your first choice, Tomatoes.")
+    expect cy.texts(css(".my-basket :is(strong, small)"))
+      == ["Kale", "2 bunches · 2nd choice", "Basil", "2 bunches · 3rd choice"]
+    cy.click("See everyone's")
+    expect cy.texts(css(".baskets h3")) == ["ann", "bo", "cy (you)"]
+
+    expect garden.bo.open_tab("/")
+      .is_visible("You started 2nd and got your first choice, Tomatoes.")
+    expect garden.sam.open_tab("/").has_text(css(".verdict"), "doesn't count as a miss")
+  })
+}
+
+test "later changes to rankings and crops affect only future weeks" {
+  play(() => {
+    garden = planted()
+    id = first_week(garden)
+    confirm_week(garden.sam)
+    as_confirmed = garden.cy.send(Server.baskets.of_week(id))
+
+    garden.cy.send(Server.rankings.remove(garden.tomatoes))
+    garden.sam.send(Server.crops.remove(Seen.of(garden.sam.send(Server.crops.list())[0])))
+    come([garden.cy], open_week(garden.sam, "2027-03-13"))
+    pick(garden.sam, [(garden.tomatoes, 2), (garden.kale, 1)])
+    confirm_week(garden.sam)
+    expect garden.cy.send(Server.baskets.of_week(id)) == as_confirmed
+    expect baskets_in((garden.cy.send(Server.baskets.latest()) else never).outcome)
+      == ["cy: 1 Kale"]
+  })
+}
+
+test "a steward lands on the confirmed week, whatever the network does" with test_tabs {
+  play(() => {
+    garden = planted()
+    id = first_week(garden)
+    tab = garden.sam.open_tab("/harvest/preview")
+    tab.click("Confirm the division")
+    tab.set_network(each(:lost_request(1), :lost_reply(1), :repeat(5s)))
+    tab.click("Confirm")
+    wait(45s)
+    expect tab.address() == "/season/weeks/{id}" and tab.count(css(".baskets h3")) == 3
+  })
+}
+
+test "a division is saved whole, even if the server crashes or its disk fails" {
+  set_time_limit(2m)
+  play(() => {
+    garden = planted()
+    (id, shown) = (first_week(garden), previewed(garden.sam))
+    confirming = Server.dividing.confirm(Seen.of(shown.proposal))
+    same_call = garden.sam.with_header("idempotency-key", "first-week")
+    _ = simulate(() => same_call.post_call(confirming))
+    same_call.send(confirming)
+    expect garden.sam.send(Server.baskets.of_week(id)).outcome == shown.outcome
+    expect garden.sam.send(Server.weeks.plan()) is none
+  })
+}
