@@ -16,6 +16,7 @@ test "each route keeps users apart" with scenarios {
     :shared("/_calls/reset/*"),
     :shared("/_calls/baskets/*"),
     :shared("/_calls/crops/list"),
+    :shared("/_calls/record/of_season"),
     :shared("/_calls/this_week/get"),
     :shared("/_calls/this_week/answer"),
     // The crops are everyone's. A test below shows that how someone ranks them stays their own.

@@ -8,6 +8,7 @@ import ./crops
 import ./dividing
 import ./people
 import ./rankings
+import ./record
 import ./reset
 import ./state { database }
 import ./this_week
@@ -28,6 +29,7 @@ pub fn add(edit router: backend.Router) {
   dividing.add_routes(edit router)
   people.add_routes(edit router)
   rankings.add_routes(edit router)
+  record.add_routes(edit router)
   reset.add_routes(edit router)
   this_week.add_routes(edit router)
   weeks.add_routes(edit router)

@@ -11,6 +11,7 @@ import ./people_screen
 import ./preview_screen
 import ./ranking_screen
 import ./reset_screens
+import ./season_screen
 import ./sign_in { SignInForm }
 import ./week_screen
 

@@ -4,6 +4,7 @@ import icons { Icon }
 import router
 import widgets/dialog
 import widgets/toasts
+import widgets/tooltips
 import ../../src/account
 import ./sign_in { SignInAgain }
 
@@ -19,6 +20,7 @@ pub view Layout(children: view()) {
   <div class.signed-out={Server.session_ended}>children()</div>
   <dialog.ConfirmDialog/>
   <toasts.ToastList/>
+  <tooltips.Tooltips/>
 
   // The last title wins, and the screen's may be private.
   if Server.session_ended { <title>"Sign in again"</title> }
@@ -34,6 +36,7 @@ pub view Shell(children: view()) in Layout {
       <nav>
         <NavLink section=""><Icon name={icons.shopping_basket}/>"Week"</NavLink>
         <NavLink section="ranking"><Icon name={icons.list_ordered}/>"Ranking"</NavLink>
+        <NavLink section="season"><Icon name={icons.calendar_days}/>"Season"</NavLink>
         if @me.is_steward {
           <NavLink section="harvest"><Icon name={icons.wheat}/>"Harvest"</NavLink>
           <NavLink section="crops"><Icon name={icons.carrot}/>"Crops"</NavLink>

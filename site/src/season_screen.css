@@ -1,0 +1,1 @@
+.marks { display: inline-flex; flex-wrap: wrap; gap: 0.2rem; vertical-align: middle }
