@@ -14,7 +14,7 @@ import ./state { OpenWeek, Ranking, State }
 import ./weeks
 
 // This stands for everything in a preview, which may be too large to send back.
-pub data Proposal { week_id: Text, day: time.Date, fingerprint: Text }
+pub data Proposal { week_id: Text, day: time.Date, starts_season: Bool, fingerprint: Text }
 
 pub data Preview { proposal: Proposal, outcome: Outcome }
 
@@ -96,5 +96,5 @@ fn harvest_of(db: State, week: OpenWeek) -> Harvest {
 
 fn proposal_of(week: OpenWeek, shown: Outcome) -> Proposal {
   fingerprint = codec.hex(sha256.sha256(json.encode(shown)))
-  Proposal { week_id: week.id, day: week.day, fingerprint }
+  Proposal { week_id: week.id, day: week.day, starts_season: week.starts_season, fingerprint }
 }

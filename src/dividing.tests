@@ -58,7 +58,13 @@ test "dividing needs something picked, and someone coming" {
   play(() => {
     Garden { sam, kale, .. } = planted()
     day = time.date(Clock.now())
-    made_up = Seen.of(Proposal { week_id: open_week(sam, "2027-03-06"), day, fingerprint: "" })
+    made_up = Seen.of(Proposal {
+      week_id: open_week(sam, "2027-03-06"),
+      day,
+      starts_season: false,
+      fingerprint: "",
+    })
+
     expect sam.send(Server.dividing.confirm(made_up)) fails e and e.message.contains("nothing to")
     pick(sam, [(kale, 1)])
     expect sam.send(Server.dividing.confirm(made_up)) fails e and e.message.contains("Nobody has")

@@ -66,3 +66,40 @@ test "a new garden has an empty first season, and no other" with test_tabs {
     expect ann.open_tab("/season?number=2").is_visible("There's no such season.")
   })
 }
+
+test "a new season clears the misses, and the old one can still be read" with test_tabs {
+  play(() => {
+    garden = two_weeks_on()
+    shed = garden.sam.open_tab("/harvest")
+    shed.type("Pickup day", "2027-03-20")
+    shed.click("Start a new season, with no misses")
+    shed.click("Open the week")
+    for name in ["bo", "cy"] { shed.click("{name} is coming") }
+    pick(garden.sam, [(garden.tomatoes, 1)])
+    confirm_week(garden.sam)
+
+    // Cy's earlier miss no longer counted, so Bo went first.
+    tab = garden.cy.open_tab("/season")
+    expect rows(tab)
+      == ["cy (you) 1st 1 1 ✕", "sam 2nd 0 0 –", "ann 3rd 0 0 –", "bo 4th 0 1 ✓", "Admin 5th 0 0 –"]
+    tab.type("Which season", "Season 1")
+    expect rows(tab) == ["ann 1 2 ✓ ✕", "cy (you) 1 2 ✕ ✓", "sam 0 1 – ?", "bo 0 1 ✓ –"]
+  })
+}
+
+test "a new season that was started by mistake can be taken back" with test_tabs {
+  play(() => {
+    garden = two_weeks_on()
+    _ = open_week(garden.sam, "2027-03-20")
+    (shed, as_it_was) =
+      (garden.sam.open_tab("/harvest"), garden.bo.send(Server.record.of_season(none)))
+    for expected in [2, 1] {
+      shed.click("Edit details")
+      shed.click("Start a new season, with no misses")
+      shed.click("Save details")
+      expect garden.bo.send(Server.record.of_season(none)).season == expected
+    }
+
+    expect garden.bo.send(Server.record.of_season(none)) == as_it_was
+  })
+}

@@ -32,6 +32,7 @@ pub data OpenWeek {
   id: Text,
   day: time.Date,
   note: Note,
+  starts_season: Bool = false,
   picked: Map<Text, Quantity> = Map(),  // by crop id
   answers: Map<Text, Answer> = Map(),   // by account id
 }
@@ -56,8 +57,12 @@ pub State is store.Tables
 
 pub fn State.history(self) -> List<DividedWeek> { @divided.all().values() }
 
-// The season that the next division belongs to.
-pub fn State.season(self) -> Int { @history().last()?.season else 1 }
+// The season that the next division belongs to. A new one begins with the open week that's marked
+// so, and can be taken back until that week is confirmed.
+pub fn State.season(self) -> Int {
+  latest = @history().last()?.season else return 1
+  if @open_week?.starts_season == true { latest + 1 } else { latest }
+}
 
 // How everyone who takes part stands for the next division.
 pub fn State.standings(self) -> List<Standing> {

@@ -8,7 +8,7 @@ import ./state { Note, OpenWeek, State }
 
 const max_days_ahead = 28
 
-pub data WeekDetails { day: time.Date, note: Note = "" }
+pub data WeekDetails { day: time.Date, note: Note = "", starts_season: Bool = false }
 
 // There's a line for each of the garden's crops. `picked` is none if there's none this week.
 pub data HarvestLine { key crop_id: Text, picked: Count? }
@@ -29,7 +29,7 @@ fn plan_of(db: State, week: OpenWeek) -> WeekPlan {
     .map(crop => HarvestLine { crop_id: crop.id, picked: week.picked.get(crop.id) })
   WeekPlan {
     id: week.id,
-    details: WeekDetails { day: week.day, note: week.note },
+    details: WeekDetails { day: week.day, note: week.note, starts_season: week.starts_season },
     harvest: HarvestSheet { lines },
   }
 }
@@ -39,10 +39,10 @@ export mutation open(_: Staff, edit db: State, edit tx: Tx, details: WeekDetails
     fail calls.invalid("A week is open already. Confirm or cancel it first.")
   }
 
-  WeekDetails { day, note } = details
+  WeekDetails { day, note, starts_season } = details
   check_day(db, day, tx.now)
   id = tx.new_id()
-  db.open_week = OpenWeek { id, day, note }
+  db.open_week = OpenWeek { id, day, note, starts_season }
   id
 }
 
@@ -55,9 +55,9 @@ export mutation update(
 ) -> WeekDetails {
   week = still_open(db, id)
   details = change.over(plan_of(db, week).details)
-  WeekDetails { day, note } = details
+  WeekDetails { day, note, starts_season } = details
   if day != week.day { check_day(db, day, tx.now) }
-  db.open_week = OpenWeek { ..week, day, note }
+  db.open_week = OpenWeek { ..week, day, note, starts_season }
   details
 }
 

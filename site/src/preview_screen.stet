@@ -43,5 +43,8 @@ view ReadyToConfirm(preview: Preview) {
       <button class="primary" on.click={await confirm()}>"Confirm the division"</button>
     </div>
   </header>
+  if preview.proposal.starts_season {
+    <p class="alert">"This week starts a new season, so everyone begins with no misses."</p>
+  }
   <OutcomeTabs shown={preview.outcome}/>
 }

@@ -1,1 +1,2 @@
 .marks { display: inline-flex; flex-wrap: wrap; gap: 0.2rem; vertical-align: middle }
+select { width: auto }

@@ -1,5 +1,6 @@
 // The season's record of missed first choices, which sets the next starting order.
 import locale
+import router
 import extra/data_table
 import ../../src/record { MemberRecord, SeasonRecord, WeekSummary }
 import ./attendance_views { MemberName }
@@ -19,6 +20,7 @@ view SeasonScreen(number: Int? = none) at "/season" in Shell {
         "More missed first choices mean an earlier start. Among equals, whoever started later last time goes first."
       </p>
     </hgroup>
+    if @shown.current_season > 1 { <SeasonPicker shown={@shown}/> }
   </header>
   if @mine is some(me) { <MyFigures me={me}/> }
   <div class="columns">
@@ -32,6 +34,18 @@ view SeasonScreen(number: Int? = none) at "/season" in Shell {
       <WeekList weeks={@shown.weeks} mine={@mine}/>
     </section>
   </div>
+}
+
+view SeasonPicker(shown: SeasonRecord) {
+  <select
+    aria-label="Which season"
+    value={shown.season}
+    on.change={router.push("/season?number={value}")}
+  >
+    for season in reverse 1..=shown.current_season {
+      <option value={season}>"Season {season}"</option>
+    }
+  </select>
 }
 
 view MyFigures(me: MemberRecord) {

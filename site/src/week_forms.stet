@@ -47,4 +47,8 @@ view WeekFields(edit week: Draft<WeekDetails>) {
     value={edit @week.note}
     placeholder="At the shed from 10. Bring a bag."
   />
+  <label>
+    <input type="checkbox" checked={edit @week.starts_season}/>
+    "Start a new season, with no misses"
+  </label>
 }
