@@ -1,6 +1,6 @@
 // Joining, signing in, and a user's own account.
-import calls
-import server/backend { Password, Session, User }
+import calls { Edit }
+import server/backend { Password, Session, Tx, User }
 import ../share/joining { anyone_may_join }
 import ./access
 import ./account_mail
@@ -9,7 +9,7 @@ import ./state { database, Gardener, State }
 pub type UserName = state.UserName
 
 // The page goes by this to offer only what the server would allow.
-pub data Me { name: UserName, is_member: Bool, is_steward: Bool, is_admin: Bool }
+pub data Me { name: UserName, is_steward: Bool, is_admin: Bool }
 
 pub fn name_of(db: State, user_id: Str) -> UserName {
   db.gardeners.get(user_id)?.name else "Someone"
@@ -18,14 +18,20 @@ pub fn name_of(db: State, user_id: Str) -> UserName {
 export query me(user: User, db: State) -> Me {
   Me {
     name: name_of(db, user.id),
-    is_member: access.is_at_least(user, :member),
     is_steward: access.is_at_least(user, :steward),
     is_admin: access.is_at_least(user, :admin),
   }
 }
 
+export mutation rename(_: User, edit db: State, edit tx: Tx, change: Edit<UserName>) -> UserName {
+  gardener = db.gardeners.get(tx.user_id) else panic("every account has a gardener")
+  name = change.over(gardener.name)
+  db.gardeners.put(tx.user_id, Gardener { ..gardener, name })
+  name
+}
+
 // The page calls this twice: the first call mails a code, and the second brings it. Without that, a
-// stranger could take someone's address, and be given their records by staff who go by it. The
+// stranger could take someone's address, and be given their records by stewards who go by it. The
 // function that's passed last runs in the transaction that adds the user. It can refuse them or
 // save rows.
 export mutation join(
