@@ -13,7 +13,12 @@
 
 h2 { font-family: var(--font-heading); font-size: 1.25rem }
 .flow section { border-color: var(--border) }
+.list > li { align-items: center }
 .short-form { max-width: 34rem }
+
+@media (min-width: 60rem) {
+  .columns { display: grid; grid-template-columns: minmax(0, 1fr) var(--side-width, 23rem) }
+}
 
 .gate { display: grid; align-content: center; gap: 1.25rem; max-width: 26rem; min-height: 100dvh; margin-inline: auto; padding: 2rem 1rem }
 .gate hgroup { text-align: center; text-wrap: balance }
@@ -32,7 +37,7 @@ fieldset[name=code] { display: contents }
 .crop-picture { display: inline-grid; flex: none; place-items: center; width: 2.75rem; height: 2.75rem; border-radius: 50%; background: var(--leaf-wash); font-size: 1.5rem; line-height: 1 }
 
 /* A grid of small cards, each with a picture, a name and a detail. */
-.tiles { display: grid; grid-template-columns: repeat(auto-fill, minmax(min(var(--tile-width, 16rem), 100%), 1fr)); gap: 0.6rem; padding: 0; list-style: none }
+.tiles { display: grid; grid-template-columns: repeat(auto-fill, minmax(min(var(--tile-width, 16rem), 100%), 1fr)); gap: 0.6rem; margin: 0; padding: 0; list-style: none }
 .tiles:empty { display: none }
 .tiles > li { display: flex; align-items: center; gap: 0.6rem; margin: 0; padding: 0.6rem 0.75rem; border: 1px solid var(--border); border-radius: var(--radius); background: var(--card) }
 .tiles > li > div { display: grid; flex: 1; min-width: 0; overflow-wrap: anywhere }

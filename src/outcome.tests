@@ -48,7 +48,7 @@ test "a glut's rounds are shown a few at a time" with test_tabs {
     expect tab.is_visible("999 bunches")
     tab.click("Turn by turn")
     tab.click("Next page")
-    expect tab.texts(css(".turn-number")) == ["7", "8", "9", "10", "11", "12"]
+    expect tab.texts(css(".turn-number")) == ["6", "7", "8", "9", "10"]
   })
 }
 

@@ -1,3 +1,4 @@
 .tiles > li { flex-wrap: wrap }
 .tiles input { flex: none; width: 4.5rem; font-weight: 600; text-align: center }
 .tiles input::placeholder { font-weight: 400 }
+form { max-width: none }

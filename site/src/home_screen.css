@@ -2,3 +2,4 @@
 .answer button { flex: 1; min-height: 3rem; border: 1px solid var(--input); background: var(--card); white-space: nowrap }
 .answer button[aria-pressed=true] { border-color: var(--primary); background: var(--primary); color: var(--primary-foreground) }
 .answer p { font-size: 0.9rem; text-align: center }
+.picked { --tile-width: 19rem }

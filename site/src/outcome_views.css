@@ -4,6 +4,7 @@
 .baskets .badge { align-self: start }
 .owner { display: grid; grid-template-columns: auto 1fr; align-items: center; column-gap: 0.6rem; overflow-wrap: anywhere }
 .owner .rank { grid-row: span 2; font-size: 1.75rem }
-.portions { flex: 1; padding: 0; list-style: none }
+.owner h3 { margin: 0 }
+.portions { flex: 1; margin: 0; padding: 0; list-style: none }
 .portions li { display: flex; justify-content: space-between; gap: 0.5rem; margin: 0; padding-block: 0.3rem; border-top: 1px dashed var(--border); overflow-wrap: anywhere }
 .portions strong { white-space: nowrap }

@@ -45,11 +45,15 @@ view NewcomerRow(person: Person) {
   <li>
     <Avatar name={person.name}/>
     <div>{person.name}<small>{person.email}</small></div>
-    <button aria-label="Let {person.email} in" on.click={await Server.people.let_in(person.id)}>
+    <button
+      class="small"
+      aria-label="Let {person.email} in"
+      on.click={await Server.people.let_in(person.id)}
+    >
       "Let in"
     </button>
     <button
-      class="ghost"
+      class="ghost small"
       aria-label="Turn {person.email} away"
       on.click={await Server.people.set_disabled(person.id, true)}
     >

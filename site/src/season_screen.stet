@@ -50,8 +50,8 @@ view SeasonPicker(shown: SeasonRecord) {
 
 view MyFigures(me: MemberRecord) {
   <dl class="stats">
-    <div><dt>"First choices you missed"</dt><dd>{me.misses}</dd></div>
-    <div><dt>"First choices you got"</dt><dd>{me.marks.count(mark => mark is :received)}</dd></div>
+    <div><dt>"Your misses"</dt><dd>{me.misses}</dd></div>
+    <div><dt>"Got first choice"</dt><dd>{me.marks.count(mark => mark is :received)}</dd></div>
     <div><dt>"Weeks away"</dt><dd>{me.marks.count(mark => mark is :away)}</dd></div>
     if me.next_place is some(place) {
       <div><dt>"Next start, if all come"</dt><dd>{wording.ordinal(place)}</dd></div>
@@ -62,9 +62,14 @@ view MyFigures(me: MemberRecord) {
 view RecordTable(shown: SeasonRecord) {
   live columns = [
     data_table.column("name", "Member"),
-    data_table.column("next_place", "Starts", hidden: shown.season < shown.current_season),
+    data_table.column(
+      "next_place",
+      "Starts",
+      hidden: shown.season < shown.current_season,
+      cell_class: "card-top",
+    ),
     data_table.column("misses", "Misses"),
-    data_table.column("weeks_came", "Came"),
+    data_table.column("weeks_came", "Came", cell_class: "wide-only"),
     data_table.column("by_week", "Week by week", cell_class: "wrap", has_data: false),
   ]
   live table = data_table.table(shown.members, member => member.id, @columns)

@@ -5,7 +5,7 @@ import ../../src/outcome { CropTotal, Outcome, Turn }
 import ./attendance_views { MemberName }
 
 // A glut that only one member wants can take hundreds of rounds.
-const rounds_per_page = 6
+const rounds_per_page = 5
 
 pub view TurnTable(shown: Outcome) {
   var wanted_page = 1
@@ -13,19 +13,21 @@ pub view TurnTable(shown: Outcome) {
   live page_count = max(1, @rounds.ceil_div(rounds_per_page))
   live page = min(@wanted_page, @page_count)
   live columns = columns_for((@page - 1) * rounds_per_page, min(@page * rounds_per_page, @rounds))
-  live table =
-    data_table.table(shown.baskets, basket => basket.member_id, @columns, is_paged: false)
+  live table = data_table.table(shown.baskets, basket => basket.member_id, @columns)
 
-  <p class="muted">
-    "Follow the numbers down one round and up the next. A member passes once nothing on their list is left."
-  </p>
-  <data_table.Table
-    table={@table}
-    label="Turns"
-    cards={false}
-    class="turns pin-first"
-    style.max-height="80vh"
-  >
+  <div class="row">
+    <p class="muted">"Follow the numbers down one round and up the next."</p>
+    if @page_count > 1 {
+      <span class="end muted">"More rounds"</span>
+      <Pagination
+        page={@page}
+        page_count={@page_count}
+        label="Rounds"
+        on.change={@wanted_page = value}
+      />
+    }
+  </div>
+  <data_table.Table table={@table} label="Turns" cards={false} class="turns pin-first">
     view cell(basket, field) {
       if field.to_int() is some(round) {
         <TurnCell turn={basket.turns.get(round)} totals={shown.totals}/>
@@ -34,14 +36,7 @@ pub view TurnTable(shown: Outcome) {
       }
     }
   </data_table.Table>
-  if @page_count > 1 {
-    <Pagination
-      page={@page}
-      page_count={@page_count}
-      label="Rounds"
-      on.change={@wanted_page = value}
-    />
-  }
+  if shown.baskets.size > 10 { <data_table.Footer table={@table} label="Members"/> }
 }
 
 // A round's column has the round's index as its field.
@@ -60,6 +55,6 @@ view TurnCell(turn: Turn?, totals: [CropTotal]) {
     <span class="turn-number">{taken.number}</span>
     " {total.crop.picture.emoji} {total.crop.name}"
   } else {
-    <span class="muted">"pass"</span>
+    <span class="muted" data-tip="Nothing on their list was left">"pass"</span>
   }
 }

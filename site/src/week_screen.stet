@@ -13,7 +13,7 @@ view WeekScreen(id: Text) at "/season/weeks/{id}" in Shell {
   <title>"Baskets for {locale.date(@report.day)}"</title>
   <header>
     <h1>{locale.date(@report.day, :full)}</h1>
-    <button class="ghost screen-only" on.click={Window.print()}>
+    <button class="ghost wide-only screen-only" on.click={Window.print()}>
       <Icon name={icons.printer}/>"Print"
     </button>
   </header>
