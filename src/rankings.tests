@@ -1,7 +1,7 @@
 import calls { Seen }
 import test_tabs { css }
 import server/scenarios { TestClient, wait }
-import ./garden { Garden, planted, rank }
+import ./garden { Garden, open_week, pick, planted, rank }
 import ./main { play }
 
 with scenarios
@@ -63,5 +63,16 @@ test "a removed crop drops out of every ranking" {
     expect ranked_names(ann) == "Kale"
     expect ann.send(Server.rankings.add(basil)) fails e
       and e.message == "That crop has been removed."
+  })
+}
+
+test "the list says how much of each crop has been picked this week" with test_tabs {
+  play(() => {
+    Garden { sam, ann, basil, kale, tomatoes, .. } = planted()
+    rank(ann, [basil, kale])
+    _ = open_week(sam, "2027-03-06")
+    pick(sam, [(kale, 4), (tomatoes, 1)])
+    expect ann.open_tab("/ranking").texts(css(".crop-label > *")).join(", ")
+      == "Basil, Kale, 4 bunches picked, Pumpkins, Tomatoes, 1 basket picked"
   })
 }

@@ -1,3 +1,3 @@
 .choice { display: flex; flex: 1; align-items: center; gap: 0.5rem; min-width: 0 }
-.choice strong { flex: 1; min-width: 0; overflow-wrap: anywhere }
+.crop-label { display: grid; flex: 1; min-width: 0; overflow-wrap: anywhere }
 section > .muted { margin-top: 0.75rem }

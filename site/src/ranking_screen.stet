@@ -3,11 +3,15 @@ import icons { Icon }
 import extra/sortable { Sortable }
 import ../../src/crops { Crop }
 import ../../src/rankings
+import ../../src/this_week { PickedCrop }
 import ./layout { Shell }
 import ./produce_views { CropPicture }
+import ./wording
 
 view RankingScreen() at "/ranking" in Shell {
   live mine = await Server.rankings.mine()
+  live open_week = await Server.this_week.get()
+  live harvest = @open_week?.harvest else []
 
   <title>"My ranking"</title>
   <header>
@@ -24,7 +28,7 @@ view RankingScreen() at "/ranking" in Shell {
       if @mine.ranked.is_empty() {
         <p class="empty">"You haven't ranked anything, so your basket would be empty."</p>
       } else {
-        <RankedCrops saved={@mine.ranked}/>
+        <RankedCrops saved={@mine.ranked} harvest={@harvest}/>
         <p class="muted">
           "Changes are saved as you go, and never affect a week that's been confirmed."
         </p>
@@ -36,7 +40,7 @@ view RankingScreen() at "/ranking" in Shell {
         <p class="empty">"There are no more crops to add."</p>
       } else {
         <ul class="tiles unranked">
-          for crop in @mine.unranked { <UnrankedCrop crop={crop}/> }
+          for crop in @mine.unranked { <UnrankedCrop crop={crop} harvest={@harvest}/> }
         </ul>
         <p class="muted">"You're never handed these."</p>
       }
@@ -44,7 +48,7 @@ view RankingScreen() at "/ranking" in Shell {
   </div>
 }
 
-view RankedCrops(saved: List<Crop>) {
+view RankedCrops(saved: List<Crop>, harvest: [PickedCrop]) {
   // A row stays where it was dropped while the move is being saved.
   live ranked = {
     var rows = copy saved
@@ -65,7 +69,7 @@ view RankedCrops(saved: List<Crop>) {
   >
     view row(crop) {
       position = @ranked.find_where(other => other.id == crop.id) else return
-      <RankedCrop crop={crop} rank={position + 1} above={@ranked.get(position - 1)?.id}/>
+      <RankedCrop crop={crop} harvest={harvest} rank={position + 1} above={@ranked.get(position - 1)?.id}/>
     }
   </Sortable>
 }
@@ -75,11 +79,10 @@ fn show_move(edit rows: List<Crop>, crop_id: Str, above: Text?) {
   rows.insert(rows.find_where(crop => crop.id == above) else rows.size, moved)
 }
 
-view RankedCrop(crop: Crop, rank: Int, above: Text?) {
+view RankedCrop(crop: Crop, harvest: [PickedCrop], rank: Int, above: Text?) {
   <div class="choice">
     <span class="rank">{rank}</span>
-    <CropPicture picture={crop.picture}/>
-    <strong>{crop.name}</strong>
+    <CropLabel crop={crop} harvest={harvest}/>
     <button
       class="ghost icon"
       aria-label="Move {crop.name} up"
@@ -98,10 +101,9 @@ view RankedCrop(crop: Crop, rank: Int, above: Text?) {
   </div>
 }
 
-view UnrankedCrop(crop: Crop) {
+view UnrankedCrop(crop: Crop, harvest: [PickedCrop]) {
   <li>
-    <CropPicture picture={crop.picture}/>
-    <div><strong>{crop.name}</strong></div>
+    <CropLabel crop={crop} harvest={harvest}/>
     <button
       class="small"
       aria-label="Add {crop.name}"
@@ -110,4 +112,14 @@ view UnrankedCrop(crop: Crop) {
       <Icon name={icons.plus}/>"Add"
     </button>
   </li>
+}
+
+view CropLabel(crop: Crop, harvest: [PickedCrop]) {
+  <CropPicture picture={crop.picture}/>
+  <div class="crop-label">
+    <strong>{crop.name}</strong>
+    if harvest.first_where(it => it.crop.id == crop.id) is some(lot) {
+      <small class="muted">"{wording.amount(lot.picked, crop.unit)} picked"</small>
+    }
+  </div>
 }
