@@ -38,6 +38,7 @@ pub data Person {
   name: Text,
   email: Text,
   role: Role,
+  is_waiting: Bool,
   is_invited: Bool,
   is_disabled: Bool,
   may_change: Bool,
@@ -51,6 +52,7 @@ export query list(staff: Staff) -> List<Person> {
     name: account.name_of(database.state(), member.id),
     email: member.name,
     role: roles.with_rank(member.role),
+    is_waiting: member.role == Role.newcomer.rank() and not member.disabled,
     is_invited: member.invited,
     is_disabled: member.disabled,
     may_change: member.role < staff.role

@@ -1,4 +1,4 @@
-import test_tabs { open_tab }
+import test_tabs { css, open_tab }
 import server/scenarios { TestClient, anonymous, becomes_true, checkpoint }
 import ./account { join_by_form, joined, mailed_code, signed_in }
 import ./main { play }
@@ -67,8 +67,11 @@ test "a newcomer sees the garden once a steward lets them in" with scenarios, te
     ((steward, _), tab) = (invited("sam", :steward), open_tab("/"))
     join_by_form(tab, "ann")
     expect tab.is_visible("A steward hasn't let you in yet.")
-    steward.open_tab("/people").click("Let ann@example.com in")
-    expect becomes_true(2m, () => not tab.is_visible("A steward hasn't let you in yet."))
+    shed = steward.open_tab("/people")
+    expect shed.has_text(css(".waiting-count"), "1")
+    shed.click("Let ann@example.com in")
+    expect shed.count(css(".waiting-count")) == 0
+    expect becomes_true(2m, () => tab.is_visible("Rank the crops"))
   })
 }
 

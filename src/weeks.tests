@@ -1,4 +1,4 @@
-import test_tabs
+import test_tabs { css }
 import server/scenarios { wait }
 import ./crops { CropDetails }
 import ./garden { Garden, open_week, pick, planted }
@@ -51,12 +51,16 @@ test "a pickup day can't be past, or far off" with test_tabs {
   })
 }
 
-test "one week is open at a time, and stays open after its day" {
+test "one week is open at a time, and stays open after its day" with test_tabs {
   play(() => {
     sam = planted().sam
     id = open_week(sam, "2027-03-02")
     expect open_week(sam, "2027-03-13") fails e and e.message.contains("open already")
+    tab = sam.open_tab("/")
+    expect not tab.screen().contains("has passed")
+    tab.close()
     wait(96h)
+    expect sam.open_tab("/").has_text(css(".alert"), "This pickup day has passed")
     details = (sam.send(Server.weeks.plan()) else never).details
     late = WeekDetails { ..details, note: "Sorry for the wait." }
     expect sam.send(Server.weeks.update(id, Edit.of(details, late))) == late

@@ -1,6 +1,7 @@
 // A member's first screen: whether they're coming, what's been picked, and who starts where.
 import icons { Icon }
 import locale
+import ../../src/account
 import ../../src/baskets { WeekReport }
 import ../../src/this_week { PickedCrop, ThisWeek }
 import ./attendance_views { StartingOrder }
@@ -12,6 +13,7 @@ import ./wording
 view HomeScreen() at "/" in Shell {
   live open_week = await Server.this_week.get()
   live latest = await Server.baskets.latest()
+  live me = await Server.account.me()
   var today = locale.local_date(Clock.now())
 
   // A basket that's still to be collected comes before the next week.
@@ -19,7 +21,16 @@ view HomeScreen() at "/" in Shell {
 
   <title>"This week"</title>
   if @is_basket_first { <LatestBasket latest={@latest}/> }
-  if @open_week is some(week) { <OpenWeek week={week}/> } else { <BetweenWeeks/> }
+  if @open_week is some(week) and @today is some(day) and week.day < day {
+    <p class="alert warning">
+      "This pickup day has passed, but its harvest hasn't been divided yet."
+    </p>
+  }
+  if @open_week is some(week) {
+    <OpenWeek week={week}/>
+  } else {
+    <BetweenWeeks is_steward={@me.is_steward}/>
+  }
   if not @is_basket_first { <LatestBasket latest={@latest}/> }
 }
 
@@ -31,13 +42,17 @@ view LatestBasket(latest: WeekReport?) {
   </BasketBanner>
 }
 
-view BetweenWeeks() {
+view BetweenWeeks(is_steward: Bool) {
   <div class="banner">
     <hgroup>
       <h1>"The next harvest is still growing"</h1>
       <p>"When a steward opens the week, you can say here whether you're coming."</p>
     </hgroup>
-    <a class="button primary" href="/ranking">"Rank the crops"</a>
+    if is_steward {
+      <a class="button primary" href="/harvest">"Open the next week"</a>
+    } else {
+      <a class="button primary" href="/ranking">"Rank the crops"</a>
+    }
   </div>
 }
 

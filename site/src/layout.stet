@@ -6,6 +6,7 @@ import widgets/dialog
 import widgets/toasts
 import widgets/tooltips
 import ../../src/account
+import ../../src/people
 import ./sign_in { SignInAgain }
 
 // Goes around every screen.
@@ -40,7 +41,7 @@ pub view Shell(children: view()) in Layout {
         if @me.is_steward {
           <NavLink section="harvest"><Icon name={icons.wheat}/>"Harvest"</NavLink>
           <NavLink section="crops"><Icon name={icons.carrot}/>"Crops"</NavLink>
-          <NavLink section="people"><Icon name={icons.users}/>"People"</NavLink>
+          <NavLink section="people"><Icon name={icons.users}/>"People"<WaitingCount/></NavLink>
         }
       </nav>
       <div class="row">
@@ -58,6 +59,15 @@ view NavLink(section: Str, children: view()) {
   <a href="/{section}" aria-current={if @is_current { "page" }}>
     children()
   </a>
+}
+
+view WaitingCount() {
+  live everyone = Server.people.list()
+  live count = @everyone?.count(person => person.is_waiting) else 0
+
+  if @count > 0 {
+    <span class="waiting-count">{@count}<span class="sr-only">" waiting"</span></span>
+  }
 }
 
 // Goes around what's shown outside the garden, such as the sign-in form.

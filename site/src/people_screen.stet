@@ -16,7 +16,7 @@ const given_roles: List<Role> = [:member, :steward, :admin]
 view PeopleScreen() at "/people" in Shell {
   live everyone = await Server.people.list()
   live me = await Server.account.me()
-  live waiting = @everyone.filter(person => person.role is :newcomer and not person.is_disabled)
+  live waiting = @everyone.filter(person => person.is_waiting)
   var is_inviting = false
 
   <title>"People"</title>
@@ -33,7 +33,7 @@ view PeopleScreen() at "/people" in Shell {
     </div>
   }
   <PeopleTable
-    everyone={@everyone.filter(person => not @waiting.has(person))}
+    everyone={@everyone.filter(person => not person.is_waiting)}
     is_admin={@me.is_admin}
   />
   if @is_inviting {

@@ -69,7 +69,12 @@ view RankedCrops(saved: List<Crop>, harvest: [PickedCrop]) {
   >
     view row(crop) {
       position = @ranked.find_where(other => other.id == crop.id) else return
-      <RankedCrop crop={crop} harvest={harvest} rank={position + 1} above={@ranked.get(position - 1)?.id}/>
+      <RankedCrop
+        crop={crop}
+        harvest={harvest}
+        rank={position + 1}
+        above={@ranked.get(position - 1)?.id}
+      />
     }
   </Sortable>
 }
