@@ -1,7 +1,7 @@
 import test_tabs { css }
 import server/scenarios { wait }
 import ./crops { CropDetails }
-import ./garden { Garden, open_week, pick, planted }
+import ./garden { Garden, confirm_week, first_week, open_week, pick, planted }
 import ./account { signed_in }
 import ./main { play }
 
@@ -94,5 +94,18 @@ test "a crop that's been picked keeps its unit, and can't be removed" {
     change = Edit.of(was, CropDetails { ..was, unit: :basket })
     expect sam.send(Server.crops.update(basil, change)) fails e
       and e.message.contains("this week's harvest")
+  })
+}
+
+test "the next pickup is suggested for a week after the last" with test_tabs {
+  play(() => {
+    garden = planted()
+    _ = first_week(garden)
+    confirm_week(garden.sam)
+    tab = garden.sam.open_tab("/")
+    tab.click("Open the next week")
+    tab.click("Open the week")
+    expect tab.is_visible("For pickup on Saturday, March 13, 2027")
+    expect tab.is_visible("0 of 5 coming. No answer counts as away.")
   })
 }

@@ -5,6 +5,7 @@ import locale
 import router
 import widgets/dialog
 import widgets/toasts
+import ../../src/baskets
 import ../../src/crops { Crop }
 import ../../src/this_week
 import ../../src/weeks { WeekPlan }
@@ -17,6 +18,7 @@ import ./week_forms { EditWeekDialog, OpenWeekForm }
 view HarvestScreen() at "/harvest" in Shell {
   live open_week = await Server.weeks.plan()
   live gathering = await Server.this_week.get()
+  live latest = await Server.baskets.latest()
   live grown = await Server.crops.list()
 
   <title>"Harvest"</title>
@@ -39,7 +41,7 @@ view HarvestScreen() at "/harvest" in Shell {
         <p>"Members can then say whether they're coming, and you can enter the harvest."</p>
       </hgroup>
     </header>
-    <OpenWeekForm/>
+    <OpenWeekForm latest={@latest}/>
   }
 }
 

@@ -1,11 +1,17 @@
 // The forms that open a week, and change its details.
 import editing { Draft }
 import widgets/dialog
+import ../../src/baskets { WeekReport }
 import ../../src/weeks { WeekDetails, WeekPlan }
 import ./layout { Field }
 
-pub view OpenWeekForm() {
-  var draft = Draft<WeekDetails>.blank()
+// Most weeks are like the one before, so that's what this suggests.
+pub view OpenWeekForm(latest: WeekReport?) {
+  var draft = Draft<WeekDetails>.blank().preset((edit new) => {
+    previous = latest else return
+    new.note.set(previous.note)
+    if previous.day.plus_days(7) is some(day) { new.day.set(day) }
+  })
 
   <form
     class="card short-form"
