@@ -2,10 +2,14 @@ import server/access_test { Customer }
 import server/scenarios { anonymous }
 import server/two_worlds
 import ./account { joined, signed_in }
-import ./garden { plant, planted, rank }
+import ./baskets
+import ./crops
+import ./garden { come, confirm_week, first_week, open_week, pick, plant, planted, rank }
 import ./main { play }
 import ./people { invited }
 import ./rankings
+import ./record
+import ./this_week
 
 // This fails if a member can see or change what's another's, or use what's only for stewards. It
 // finds each export by itself, and the list has what the garden is meant to share.
@@ -41,16 +45,45 @@ test "only stewards can tell what a member's email address is" with scenarios {
   })
 }
 
-test "nobody else can tell how a member ranks the crops" with scenarios {
-  set_time_limit(5m)
+// Ann's secret is a crop that isn't picked, since anyone may see what she's handed.
+test "nobody else can tell more of a ranking than its baskets show" with scenarios {
+  set_time_limit(10m)
   two_worlds.run(play, worlds => {
     garden = planted()
+    _ = first_week(garden)
+    pick(garden.sam, [(garden.tomatoes, 2)])
     _ = worlds.secretly_either(
       owner: garden.ann,
       outsiders: [garden.sam, garden.bo, anonymous()],
-      () => garden.ann.post_call(Server.rankings.add(garden.kale)),
+      () => garden.ann.post_call(Server.rankings.add(garden.pumpkins)),
       () => garden.ann.post_call(Server.rankings.add(garden.basil)),
     )
+
+    confirm_week(garden.sam)
+    come([garden.ann, garden.bo], open_week(garden.sam, "2027-03-13"))
+    pick(garden.sam, [(garden.kale, 2)])
+    garden.bo.send(Server.rankings.move(garden.kale, garden.tomatoes))
+  })
+}
+
+test "a newcomer or a visitor gets nothing from a garden that's under way" with scenarios {
+  play(() => {
+    garden = planted()
+    divided = first_week(garden)
+    confirm_week(garden.sam)
+    open = open_week(garden.sam, "2027-03-13")
+    for (stranger, refusal) in [(joined("mal"), 403), (anonymous(), 401)] {
+      replies = [
+        stranger.post_call(Server.baskets.latest()),
+        stranger.post_call(Server.baskets.of_week(divided)),
+        stranger.post_call(Server.crops.list()),
+        stranger.post_call(Server.rankings.add(garden.kale)),
+        stranger.post_call(Server.record.of_season(none)),
+        stranger.post_call(Server.this_week.get()),
+        stranger.post_call(Server.this_week.answer(open, true)),
+      ]
+      expect replies.all(reply => reply.status() == refusal)
+    }
   })
 }
 

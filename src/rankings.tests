@@ -76,3 +76,16 @@ test "the list says how much of each crop has been picked this week" with test_t
       == "Basil, Kale, 4 bunches picked, Pumpkins, Tomatoes, 1 basket picked"
   })
 }
+
+test "a crop can be dragged to a new place" with test_tabs {
+  play(() => {
+    Garden { ann, basil, kale, tomatoes, .. } = planted()
+    rank(ann, [basil, kale, tomatoes])
+    ann.open_tab("/ranking").drag(
+      css("strong", text: "Basil"),
+      css("p", text: "Changes are saved as you go, and never affect a week that's been confirmed."),
+    )
+    wait(1s)
+    expect ranked_names(ann) == "Kale Tomatoes Basil"
+  })
+}
