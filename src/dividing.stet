@@ -60,7 +60,7 @@ fn keep_rankings(edit db: State, week_id: Str, takers: [Taker]) {
 
 fn obstacle(week: OpenWeek, takers: [Taker]) -> Text? {
   if week.picked.is_empty() {
-    return "There's nothing to divide until the harvest is saved."
+    return "There's nothing to divide until the harvest is entered."
   }
 
   if takers.is_empty() { return "Nobody has said that they're coming yet." }

@@ -1,5 +1,5 @@
 // The garden that most scenes start from.
-import calls { Edit, Seen }
+import calls { Seen }
 import time
 import server/scenarios { TestClient }
 import ../share/produce { CropName, Picture, Unit }
@@ -9,7 +9,7 @@ import ./outcome { Outcome }
 import ./people { invited }
 import ./rankings
 import ./this_week
-import ./weeks { HarvestLine, HarvestSheet, WeekDetails }
+import ./weeks { WeekDetails }
 
 // Sam is the steward. The members joined in this order, after the admin and Sam.
 pub data Garden {
@@ -55,8 +55,10 @@ pub fn open_week(steward: TestClient, day: Str) -> Text {
 // Replaces the open week's harvest.
 pub fn pick(steward: TestClient, counts: [(Text, Int)]) {
   plan = steward.send(Server.weeks.plan()) else panic("no week is open")
-  lines = counts.map(((crop_id, picked)) => HarvestLine { crop_id, picked })
-  _ = steward.send(Server.weeks.set_harvest(plan.id, Edit.of(plan.harvest, HarvestSheet { lines })))
+  for line in plan.harvest {
+    count = counts.first_where(it => it.0 == line.crop.id)?.1 else 0
+    steward.send(Server.weeks.set_count(plan.id, Seen.of(line), count))
+  }
 }
 
 pub fn come(members: [TestClient], week_id: Str) {

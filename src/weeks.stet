@@ -3,18 +3,17 @@ import calls { Edit, Seen }
 import time
 import server/backend { Staff, Tx }
 import ../share/produce { Count, Quantity }
-import ./crops
+import ./crops { Crop }
 import ./state { Note, OpenWeek, State }
 
 const max_days_ahead = 28
 
 pub data WeekDetails { day: time.Date, note: Note = "", starts_season: Bool = false }
 
-// There's a line for each of the garden's crops. `picked` is none if there's none this week.
-pub data HarvestLine { key crop_id: Text, picked: Count? }
-pub data HarvestSheet { lines: List<HarvestLine> }
+pub data HarvestLine { crop: Crop, picked: Count }
 
-pub data WeekPlan { id: Text, details: WeekDetails, harvest: HarvestSheet }
+// `harvest` has a line for each of the garden's crops.
+pub data WeekPlan { id: Text, details: WeekDetails, harvest: List<HarvestLine> }
 
 // Each change names the week that it's meant for, so one that arrives late can't land in the next.
 pub fn still_open(db: State, id: Str) -> OpenWeek {
@@ -25,13 +24,15 @@ pub fn still_open(db: State, id: Str) -> OpenWeek {
 export query plan(_: Staff, db: State) -> WeekPlan? { db.open_week.map(week => plan_of(db, week)) }
 
 fn plan_of(db: State, week: OpenWeek) -> WeekPlan {
-  lines = crops.by_name(db)
-    .map(crop => HarvestLine { crop_id: crop.id, picked: week.picked.get(crop.id) })
   WeekPlan {
     id: week.id,
     details: WeekDetails { day: week.day, note: week.note, starts_season: week.starts_season },
-    harvest: HarvestSheet { lines },
+    harvest: crops.by_name(db).map(crop => line_for(crop, week)),
   }
+}
+
+fn line_for(crop: Crop, week: OpenWeek) -> HarvestLine {
+  HarvestLine { crop, picked: week.picked.get(crop.id) else 0 }
 }
 
 export mutation open(_: Staff, edit db: State, edit tx: Tx, details: WeekDetails) -> Text {
@@ -77,22 +78,26 @@ fn check_day(db: State, day: time.Date, now: Moment) {
   }
 }
 
-export mutation set_harvest(
+// Each crop is saved by itself, so several stewards can count at once.
+export mutation set_count(
   _: Staff,
   edit db: State,
   id: Text,
-  change: Edit<HarvestSheet>,
-) -> HarvestSheet {
+  seen: Seen<HarvestLine>,
+  count: Count,
+) {
   var week = still_open(db, id)
-  sheet = change.over(plan_of(db, week).harvest)
-  week.picked = Map()
-  for line in sheet.lines {
-    picked = Quantity.of(line.picked else 0) else continue
-    week.picked[crops.find(db, line.crop_id).id] = picked
+  crop = crops.find(db, seen.value.crop.id)
+  seen.check_unchanged(
+    line_for(crop, week),
+    message: "That crop's count has just been changed. Check it, and try again.",
+  )
+  match Quantity.of(count) {
+    some(picked) => week.picked[crop.id] = picked
+    none => _ = week.picked.swap_remove(crop.id)
   }
 
   db.open_week = week
-  plan_of(db, week).harvest
 }
 
 export mutation cancel(_: Staff, edit db: State, seen: Seen<WeekPlan>) {

@@ -15,13 +15,11 @@ test "a steward opens a week, enters the harvest, and cancels it" with test_tabs
     expect tab.is_visible("For pickup on Saturday, March 6, 2027")
 
     tab.type("Tomatoes, in baskets", "-2")
-    tab.click("Save the harvest")
+    tab.press("tab")
     expect tab.is_visible("Enter a number from 0 to 999.")
     tab.type("Tomatoes, in baskets", "12")
     tab.type("Kale, in bunches", "0")
-    expect tab.is_disabled("Preview the division")
-    tab.click("Save the harvest")
-    expect not tab.is_disabled("Preview the division")
+    tab.press("tab")
     tab.reload()
     expect tab.value("Tomatoes, in baskets") == "12" and tab.value("Kale, in bunches") == ""
 
@@ -74,12 +72,10 @@ test "two stewards who count different crops keep both counts" with test_tabs {
     (first, second) = (sam.open_tab("/harvest"), signed_in("admin").open_tab("/harvest"))
     first.type("Kale, in bunches", "4")
     second.type("Basil, in bunches", "7")
-    first.click("Save the harvest")
-
-    // The first press only shows them the other's change.
-    for _ in 0..2 { second.click("Save the harvest") }
-    lines = (sam.send(Server.weeks.plan()) else never).harvest.lines
-    expect lines.map(line => line.picked else 0) == [7, 4, 0, 0]
+    first.press("tab")
+    second.press("tab")
+    lines = (sam.send(Server.weeks.plan()) else never).harvest
+    expect lines.map(line => line.picked) == [7, 4, 0, 0]
   })
 }
 
@@ -107,5 +103,49 @@ test "the next pickup is suggested for a week after the last" with test_tabs {
     tab.click("Open the week")
     expect tab.is_visible("For pickup on Saturday, March 13, 2027")
     expect tab.is_visible("0 of 5 coming. No answer counts as away.")
+  })
+}
+
+test "adding a crop in the middle of counting keeps what was typed" with test_tabs {
+  play(() => {
+    sam = planted().sam
+    _ = open_week(sam, "2027-03-06")
+    tab = sam.open_tab("/harvest")
+    tab.type("Kale, in bunches", "4")
+    tab.click("Add a crop")
+    tab.type("Name", "Dill")
+    tab.click("Save crop")
+    tab.type("Dill, in bunches", "2")
+    tab.press("tab")
+    lines = (sam.send(Server.weeks.plan()) else never).harvest
+    expect lines.map(line => line.picked) == [0, 2, 4, 0, 0]
+  })
+}
+
+test "a count doesn't overwrite one that the steward hasn't seen" with test_tabs {
+  play(() => {
+    Garden { sam, kale, .. } = planted()
+    _ = open_week(sam, "2027-03-06")
+    tab = sam.open_tab("/harvest")
+    tab.set_network(:late_request(5s))
+    tab.type("Kale, in bunches", "4")
+    tab.press("tab")
+    pick(signed_in("admin"), [(kale, 9)])
+    wait(8s)
+    expect tab.has_text(css("body"), "That crop's count has just been changed.")
+    tab.set_network(:ok)
+    wait(15s)
+    expect tab.value("Kale, in bunches") == "9"
+  })
+}
+
+test "a count that's typed just before the preview is in it" with test_tabs {
+  play(() => {
+    garden = planted()
+    _ = first_week(garden)
+    tab = garden.sam.open_tab("/harvest")
+    tab.type("Pumpkins, in baskets", "8")
+    tab.click("Preview the division")
+    expect tab.has_text(css(".alert"), "Pumpkins (8 baskets)")
   })
 }

@@ -1,4 +1,3 @@
-.tiles > li { flex-wrap: wrap }
 .tiles input { flex: none; width: 4.5rem; font-weight: 600; text-align: center }
 .tiles input::placeholder { font-weight: 400 }
-form { max-width: none }
+.next-step { margin-top: 1.25rem }

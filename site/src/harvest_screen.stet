@@ -1,14 +1,11 @@
 // Where a steward opens the week, and enters what's been picked.
-import calls
-import editing { Draft }
+import calls { Seen }
 import locale
-import router
 import widgets/dialog
-import widgets/toasts
+import ../../share/produce { Count }
 import ../../src/baskets
-import ../../src/crops { Crop }
 import ../../src/this_week
-import ../../src/weeks { WeekPlan }
+import ../../src/weeks { HarvestLine, WeekPlan }
 import ./attendance_views { RollCall }
 import ./crop_forms { AddCropButton }
 import ./layout { Shell }
@@ -19,7 +16,6 @@ view HarvestScreen() at "/harvest" in Shell {
   live open_week = await Server.weeks.plan()
   live gathering = await Server.this_week.get()
   live latest = await Server.baskets.latest()
-  live grown = await Server.crops.list()
 
   <title>"Harvest"</title>
   if @open_week is some(plan) {
@@ -27,7 +23,7 @@ view HarvestScreen() at "/harvest" in Shell {
     <div class="columns">
       <section class="wide">
         <header><h2>"What's been picked"</h2><AddCropButton class="ghost small"/></header>
-        <HarvestForm plan={plan} grown={@grown}/>
+        <HarvestSheet plan={plan} key={plan.id}/>
       </section>
       <section>
         <h2>"Who's coming"</h2>
@@ -74,47 +70,38 @@ view WeekHeader(plan: WeekPlan) {
   }
 }
 
-view HarvestForm(plan: WeekPlan, grown: [Crop]) {
-  var draft = Draft.of(plan.harvest)
-  live is_saved = @draft.value() == plan.harvest
+view HarvestSheet(plan: WeekPlan) {
+  if plan.harvest.is_empty() {
+    <p class="empty">"There are no crops to count yet." <a href="/crops">"Choose some"</a></p>
+  }
+  <ul class="tiles">
+    for line in plan.harvest key line.crop.id { <CountTile week_id={plan.id} line={line}/> }
+  </ul>
+  <div class="row next-step">
+    <p class="muted">"Each count is saved when you leave its box."</p>
+    <a class="button primary end" href="/harvest/preview">"Preview the division"</a>
+  </div>
+}
 
-  <form
-    edits={edit @draft}
-    key={plan.id}
-    on.submit={
-      await Server.weeks.set_harvest(plan.id, form)
-      toasts.show("The harvest is saved.", kind: :success)
-    }
-  >
-    if grown.is_empty() {
-      <p class="empty">"There are no crops to count yet." <a href="/crops">"Choose some"</a></p>
-    }
-    <ul class="tiles">
-      for i, line in @draft.lines {
-        crop = grown.first_where(it => it.id == line.crop_id.value()) else continue
-        <li>
-          <CropPicture picture={crop.picture}/>
-          <div><strong>{crop.name}</strong><small>{crop.unit.plural}</small></div>
-          <input
-            aria-label="{crop.name}, in {crop.unit.plural}"
-            inputmode="numeric"
-            placeholder="none"
-            value={edit @draft.lines[i].picked}
-          />
-        </li>
-      }
-    </ul>
-    <footer>
-      <button class.primary={not @is_saved}>"Save the harvest"</button>
-      // A preview goes by what's saved, so it would leave out counts that have only been typed.
-      <button
-        type="button"
-        class.primary={@is_saved}
-        disabled={not @is_saved}
-        on.click={router.push("/harvest/preview")}
-      >
-        "Preview the division"
-      </button>
-    </footer>
-  </form>
+view CountTile(week_id: Str, line: HarvestLine) {
+  fn save(typed: Str) {
+    count = read_count(typed) else fail calls.invalid("Enter a number from 0 to 999.")
+    await Server.weeks.set_count(week_id, Seen.of(line), count)
+  }
+
+  <li>
+    <CropPicture picture={line.crop.picture}/>
+    <div><strong>{line.crop.name}</strong><small>{line.crop.unit.plural}</small></div>
+    <input
+      aria-label="{line.crop.name}, in {line.crop.unit.plural}"
+      inputmode="numeric"
+      placeholder="none"
+      value={if line.picked > 0 { "{line.picked}" } else { "" }}
+      on.change={await save(value)}
+    />
+  </li>
+}
+
+fn read_count(typed: Str) -> Count? {
+  if typed.is_blank() { 0 } else { Count.of(try typed.trim().to_int()) }
 }
