@@ -1,5 +1,5 @@
 // Where a steward opens the week, and enters what's been picked.
-import calls { Seen }
+import calls
 import locale
 import widgets/dialog
 import ../../share/produce { Count }
@@ -84,9 +84,11 @@ view HarvestSheet(plan: WeekPlan) {
 }
 
 view CountTile(week_id: Str, line: HarvestLine) {
+  live decision = calls.deciding_on(line)
+
   fn save(typed: Str) {
     count = read_count(typed) else fail calls.invalid("Enter a number from 0 to 999.")
-    await Server.weeks.set_count(week_id, Seen.of(line), count)
+    await Server.weeks.set_count(week_id, @decision.seen, count)
   }
 
   <li>
