@@ -24,13 +24,17 @@ pub fn take_turns(stock: Stock, choices: List<Choices>) -> List<Pick> {
   while choices.any(wanted => highest_left(wanted, turns.left) is not none) {
     invariant identical(turns.stock, stock) and identical(turns.choices, choices)
 
-    turns.take_next()
+    for _ in 0..choices.size {
+      invariant identical(turns.stock, stock) and identical(turns.choices, choices)
+
+      turns.take_next()
+    }
   }
 
   turns.picks
 }
 
-pub fn highest_left(wanted: [Text], left: Stock) -> Text? {
+fn highest_left(wanted: [Text], left: Stock) -> Text? {
   wanted.first_where(crop_id => (left.get(crop_id) else 0) > 0)
 }
 

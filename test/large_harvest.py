@@ -1,0 +1,94 @@
+#!/usr/bin/env python3
+"""Has the built server divide the most that it allows of 30 crops, and checks every basket."""
+
+import datetime
+import json
+import os
+import pathlib
+import re
+import subprocess
+import time
+import urllib.request
+
+CROPS, UNITS, MEMBERS = 30, 999, 10
+LOG = pathlib.Path("server.log")
+SETTINGS = {
+    "ADMIN_EMAIL": "admin@example.com",
+    "ADMIN_PASSWORD": "a-password",
+    "SMTP": "log",
+}
+
+
+class Client:
+    def __init__(self):
+        self.opener = urllib.request.build_opener(
+            urllib.request.ProxyHandler({}), urllib.request.HTTPCookieProcessor()
+        )
+
+    def call(self, export, **arguments):
+        request = urllib.request.Request(
+            f"{os.environ['URL']}/_calls/{export}",
+            json.dumps(arguments).encode(),
+            {"content-type": "application/json"},
+        )
+        with self.opener.open(request, timeout=60) as reply:
+            return json.load(reply)
+
+
+def wait_for_log(pattern, count=1):
+    """Returns the last match, once the server has logged that many."""
+    for _ in range(600):
+        matches = re.findall(pattern, LOG.read_text())
+        if len(matches) >= count:
+            return matches[-1]
+        time.sleep(0.1)
+    raise TimeoutError(f"The server never logged {pattern}:\n{LOG.read_text()}")
+
+
+def signed_in(email):
+    client = Client()
+    client.call("account/sign_in", email=email, password="a-password")
+    return client
+
+
+def invited(admin, number):
+    email = f"member{number}@example.com"
+    admin.call("people/invite", name=f"Member {number}", email=email, role="member")
+    code = wait_for_log(r"/reset#([\w-]+)", count=number)
+    Client().call("reset/set_password", code=code, password="a-password")
+    return signed_in(email)
+
+
+def divide_large_harvest():
+    admin = signed_in("admin@example.com")
+    crop_ids = [admin.call("crops/add", details={"name": f"Crop {i}"}) for i in range(CROPS)]
+    week_id = admin.call("weeks/open", details={"day": datetime.date.today().isoformat()})
+    for line in admin.call("weeks/plan")["harvest"]:
+        admin.call("weeks/set_count", id=week_id, seen=line, count=UNITS)
+
+    for number in range(1, MEMBERS + 1):
+        member = invited(admin, number)
+        member.call("this_week/answer", week_id=week_id, is_coming=True)
+        for crop_id in crop_ids:
+            member.call("rankings/add", crop_id=crop_id)
+
+    proposal = admin.call("dividing/preview")["ready"]["proposal"]
+    started = time.monotonic()
+    admin.call("dividing/confirm", seen=proposal)
+    print(f"Confirming took {time.monotonic() - started:.2f} s.")
+
+    baskets = admin.call("baskets/latest")["outcome"]["baskets"]
+    sizes = [sum(portion["count"] for portion in basket["portions"]) for basket in baskets]
+    assert sizes == [CROPS * UNITS // MEMBERS] * MEMBERS, sizes
+
+
+with LOG.open("w") as log:
+    server = subprocess.Popen(
+        [os.environ["PROGRAM"]], env=os.environ | SETTINGS, stdout=log, stderr=log
+    )
+    try:
+        wait_for_log("listening on")
+        divide_large_harvest()
+    finally:
+        server.terminate()
+        server.wait()
