@@ -73,6 +73,12 @@ pub fn takers_of(db: State, staff: Staff, week: OpenWeek) -> List<Taker> {
   }
 
   claim every i in 1..result.size { result[i - 1].misses >= result[i].misses }
+  claim every entry in db.gardeners.entries() {
+    (id, gardener) = entry
+    if gardener.takes_part and week.is_coming(id) {
+      any taker in result { taker.member_id == id }
+    }
+  }
 
   coming = db.standings().filter(standing => week.is_coming(standing.member_id))
   standings.starting_order(coming).map(standing => Taker {

@@ -1,7 +1,7 @@
-// One week's harvest, divided among those who came. A division has its own copy of everything that
-// it's about, so it reads the same whatever changes later.
+// One week's harvest, divided among those who came. A division has its own copy of each crop, so
+// it reads the same if one is edited or removed later.
 import ../share/produce { CropName, Picture, Quantity, Unit }
-import ./turns { Choices, Pick, Stock, handed_out }
+import ./turns { Choices, Pick, Stock }
 
 // What was picked of one crop.
 pub data Lot { name: CropName, unit: Unit, picture: Picture, picked: Quantity }
@@ -28,6 +28,11 @@ pub fn divide(harvest: Harvest, takers: [Taker]) -> Division {
   claim every place in 0..takers.size {
     result.shares[place].member_id == takers[place].member_id
       and result.shares[place].misses_before == takers[place].misses
+  }
+
+  claim every place in 0..takers.size {
+    (result.shares[place].first_choice is :missed)
+      == gets_no_first_choice(takers[place].choices, harvest, result.picks, place)
   }
 
   // Nobody is handed a crop that they didn't rank.
@@ -57,24 +62,24 @@ spec fn picked_of(harvest: Harvest, id: Str) -> Int {
   if harvest.get(id) is some(lot) { lot.picked } else { 0 }
 }
 
-// A member's first choice is the crop that they rank highest among those that were picked.
-pub fn first_choice_in(harvest: Harvest, choices: [Text]) -> Text? {
-  choices.first_where(id => harvest.has(id))
+spec fn gets_no_first_choice(choices: [Text], harvest: Harvest, picks: [Pick], place: Int) -> Bool {
+  any rank in 0..choices.size {
+    harvest.has(choices[rank])
+      and (every higher in 0..rank { not harvest.has(choices[higher]) })
+      and (every pick in picks { pick.place != place or pick.crop_id != choices[rank] })
+  }
 }
 
+// A member's first choice is the crop that they rank highest among those that were picked.
 fn judge_first_choice(
   choices: [Text],
   harvest: Harvest,
   picks: [Pick],
   place: Size,
 ) -> FirstChoice {
-  claim (result is :missed) == any rank in 0..choices.size {
-    harvest.has(choices[rank])
-      and (every higher in 0..rank { not harvest.has(choices[higher]) })
-      and (every pick in picks { pick.place != place or pick.crop_id != choices[rank] })
-  }
+  claim (result is :missed) == gets_no_first_choice(choices, harvest, picks, place)
 
-  favorite = first_choice_in(harvest, choices) else return :not_picked
+  favorite = choices.first_where(id => harvest.has(id)) else return :not_picked
   if picks.any(pick => pick.place == place and pick.crop_id == favorite) {
     :received
   } else {

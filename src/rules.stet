@@ -24,6 +24,14 @@ pub fn has_only_those_who_came(before: State, divided: Division) -> Bool {
   divided.shares.all(share => week.is_coming(share.member_id))
 }
 
+pub fn leaves_nobody_out(before: State, divided: Division) -> Bool {
+  week = before.open_week else return false
+  before.gardeners.all().to_list().all(((id, gardener)) => {
+    not (gardener.takes_part and week.is_coming(id))
+      or divided.shares.any(share => share.member_id == id)
+  })
+}
+
 pub fn starts_with_most_misses(before: State, divided: Division) -> Bool {
   (history, season, shares) = (before.history(), before.season(), divided.shares)
   shares.all(share => share.misses_before == standings.misses_of(share.member_id, history, season))

@@ -66,6 +66,13 @@ pub fn State.season(self) -> Int {
 
 // How everyone who takes part stands for the next division.
 pub fn State.standings(self) -> List<Standing> {
+  claim every entry in @gardeners.entries() {
+    (id, gardener) = entry
+    if gardener.takes_part {
+      any standing in result { standing.member_id == id }
+    }
+  }
+
   (history, season) = (@history(), @season())
   taking_part = @gardeners.all().to_list().filter(((_, gardener)) => gardener.takes_part)
   taking_part.map(((id, gardener)) => standings.standing_of(id, gardener.joined, history, season))
@@ -78,8 +85,7 @@ pub const store_options: saved_state.Options = saved_state.Options {
   members: members.Options {
     token_transport: :cookie,
     names: :confirmed_emails,
-    // So that an admin who leaves can be removed by another. Any admin can then demote or disable
-    // the rest, so say that in your README.
+    // So that an admin who leaves can be removed by another.
     top_role: Role.admin.rank(),
   },
 }
@@ -144,6 +150,14 @@ pub State is saved_state.Stored {
     )
     kept_all_came = tx.keeps_rule("someone who is away gets no basket and no miss", all_came)
     proved require kept_all_came
+
+    none_left_out = divided.all_new_values(
+      before.divided,
+      week => week.division,
+      it => rules.leaves_nobody_out(before, it),
+    )
+    kept_none_left_out = tx.keeps_rule("every member who is coming takes turns", none_left_out)
+    proved require kept_none_left_out
 
     in_order = divided.all_new_values(
       before.divided,

@@ -16,6 +16,7 @@ fn sample_week() -> OpenWeek {
 // Returns whether the rules let `user_id` make this edit. Bo missed the week before.
 fn is_allowed(user_id: Str, role: Int = 0, make_edit: fn(edit State)) -> Bool {
   var before = State { open_week: sample_week() }
+  before.gardeners.insert("bo", gardener(true))
   before.divided.insert("1", confirmed(kale_among([("ann", 0), ("bo", 0)], bunches: 1)))
   var after = copy before, tx = saved_state.fake_tx(user_id, Moment.epoch(), role)
   make_edit(edit after)
@@ -106,3 +107,5 @@ test "members with more misses start earlier" {
   expect not may_confirm(kale_among([("ann", 0), ("bo", 1)]))
   expect not may_confirm(kale_among([("ann", 0), ("bo", 0)]))
 }
+
+test "every member who is coming takes turns" { expect not may_confirm(kale_among([("ann", 0)])) }

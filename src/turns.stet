@@ -70,7 +70,7 @@ fn Turns.take_next(edit self) {
 
 // ## What the claims mean
 
-pub spec fn handed_out(picks: [Pick], crop_id: Str) -> Int {
+spec fn handed_out(picks: [Pick], crop_id: Str) -> Int {
   picks.count(pick => pick.crop_id == crop_id)
 }
 
