@@ -37,7 +37,7 @@ The brief leaves these open. Each says what the app does until the owner decides
 - A pickup day can't be set in the past, more than four weeks ahead, or on a day that has been divided already. The server doesn't know the garden's time zone, so it accepts yesterday's date in UTC.
 - A week whose pickup day has passed stays open until a steward confirms or cancels it.
 - Weeks count in the order that they were confirmed. A canceled week counts for nothing.
-- A new season starts everyone at no misses. Earlier seasons can still be read.
+- A new season starts everyone at no misses. It can be taken back until its first week is confirmed, and earlier seasons can still be read.
 - A harvest has at most 999 units of each crop. Dividing needs something picked, and someone coming.
 - No two crops have the same name. A crop that's in the open week's harvest can't be removed, or have its unit changed.
 - A removed crop drops out of every ranking. Confirmed weeks keep each crop as it was then.
