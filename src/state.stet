@@ -39,6 +39,9 @@ pub data OpenWeek {
 
 // Someone who hasn't answered counts as away.
 pub fn OpenWeek.is_coming(self, member_id: Str) -> Bool {
+  // The rules and the code both call this, so no other claim would notice a mistake in it.
+  claim result == (@answers.get(member_id) is some(answer) and answer.is_coming)
+
   @answers.get(member_id)?.is_coming else false
 }
 
