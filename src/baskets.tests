@@ -74,3 +74,18 @@ test "a division is saved whole, even if the server crashes or its disk fails" {
     expect garden.sam.send(Server.weeks.plan()) is none
   })
 }
+
+test "a basket heads the first screen until its pickup day is over" with test_tabs {
+  play(() => {
+    garden = planted()
+    _ = first_week(garden)
+    confirm_week(garden.sam)
+    wait(24h * 5)
+    on_the_day = garden.ann.open_tab("/")
+    expect on_the_day.texts(css(".banner :is(h1, h2)")).first() == "Your basket for Mar 6"
+    on_the_day.close()
+    wait(24h)
+    expect garden.ann.open_tab("/").texts(css(".banner :is(h1, h2)"))
+      == ["The next harvest is still growing", "Your basket for Mar 6"]
+  })
+}

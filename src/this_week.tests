@@ -1,7 +1,7 @@
 import tasks
 import test_tabs { css }
 import server/scenarios { TestClient, becomes_true }
-import ./garden { Garden, come, open_week, pick, planted, rank }
+import ./garden { Garden, come, confirm_week, first_week, open_week, pick, planted, rank }
 import ./main { play }
 import ./people
 
@@ -95,5 +95,16 @@ test "someone whose account is disabled drops out of the week" {
     come([ann, bo], open_week(sam, "2027-03-06"))
     sam.send(Server.people.set_disabled(ann_id, true))
     expect coming(sam) == "bo"
+  })
+}
+
+test "the starting order shows last week's miss" with test_tabs {
+  play(() => {
+    garden = planted()
+    _ = first_week(garden)
+    confirm_week(garden.sam)
+    come([garden.ann, garden.bo, garden.cy], open_week(garden.sam, "2027-03-13"))
+    expect garden.bo.open_tab("/").texts(css(".order :is(.rank, .member-name, .muted)")).join(", ")
+      == "1, cy, 1 miss, 2, bo (you), No misses, 3, ann, No misses"
   })
 }
