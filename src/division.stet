@@ -23,16 +23,12 @@ pub data Division { harvest: Harvest, shares: List<Share>, picks: List<Pick> }
 
 // `takers` is in the starting order.
 pub fn divide(harvest: Harvest, takers: [Taker]) -> Division {
+  claim result.follows_turns(takers.map(taker => taker.choices))
   claim result.is_within_harvest()
   claim identical(result.harvest, harvest) and result.shares.size == takers.size
   claim every place in 0..takers.size {
     result.shares[place].member_id == takers[place].member_id
       and result.shares[place].misses_before == takers[place].misses
-  }
-
-  claim every place in 0..takers.size {
-    (result.shares[place].first_choice is :missed)
-      == gets_no_first_choice(takers[place].choices, harvest, result.picks, place)
   }
 
   // Nobody is handed a crop that they didn't rank.
@@ -58,6 +54,18 @@ fn stock_of(harvest: Harvest) -> Stock {
   stock
 }
 
+// The picks are what taking turns gives, and each share says what became of its first choice.
+// `choices` has an item for each place.
+pub spec fn Division.follows_turns(self, choices: [Choices]) -> Bool {
+  choices.size == @shares.size
+    and turns.are_fair(@picks, choices, stock_of(@harvest))
+    and every place in 0..choices.size {
+      (wanted, verdict) = (choices[place], @shares[place].first_choice)
+      (verdict is :missed) == gets_no_first_choice(wanted, @harvest, @picks, place)
+        and (verdict is :not_picked) == every id in wanted { not @harvest.has(id) }
+    }
+}
+
 spec fn picked_of(harvest: Harvest, id: Str) -> Int {
   if harvest.get(id) is some(lot) { lot.picked } else { 0 }
 }
@@ -78,6 +86,7 @@ fn judge_first_choice(
   place: Size,
 ) -> FirstChoice {
   claim (result is :missed) == gets_no_first_choice(choices, harvest, picks, place)
+  claim (result is :not_picked) == every id in choices { not harvest.has(id) }
 
   favorite = choices.first_where(id => harvest.has(id)) else return :not_picked
   if picks.any(pick => pick.place == place and pick.crop_id == favorite) {

@@ -12,13 +12,7 @@ pub data Pick { round: Size, place: Size, crop_id: Text }
 
 // Returns the picks in the order that they're made. `choices` has an item for each place.
 pub fn take_turns(stock: Stock, choices: List<Choices>) -> List<Pick> {
-  // Each pick is made in its turn, and is that member's highest remaining choice.
-  claim every i in 0..result.size { is_in_turn(result[i], choices, stock, result[..i]) }
-  claim every i in 0..result.size { is_highest_left(result[i], choices, stock, result[..i]) }
-
-  // No crop is handed out beyond what was picked, and nothing that's wanted goes to waste.
-  claim every crop_id: Text { handed_out(result, crop_id) <= (stock.get(crop_id) else 0) }
-  claim every wanted in choices { not wants_more(wanted, stock, result) }
+  claim are_fair(result, choices, stock)
 
   var turns = Turns { stock, choices, left: stock }
   while choices.any(wanted => highest_left(wanted, turns.left) is not none) {
@@ -69,6 +63,15 @@ fn Turns.take_next(edit self) {
 }
 
 // ## What the claims mean
+
+pub spec fn are_fair(picks: [Pick], choices: [Choices], stock: Stock) -> Bool {
+  // Each pick is made in its turn, and is that member's highest remaining choice.
+  (every i in 0..picks.size { is_in_turn(picks[i], choices, stock, picks[..i]) })
+    and (every i in 0..picks.size { is_highest_left(picks[i], choices, stock, picks[..i]) })
+    // No crop is handed out beyond what was picked, and nothing that's wanted goes to waste.
+    and (every crop_id: Text { handed_out(picks, crop_id) <= (stock.get(crop_id) else 0) })
+    and (every wanted in choices { not wants_more(wanted, stock, picks) })
+}
 
 spec fn handed_out(picks: [Pick], crop_id: Str) -> Int {
   picks.count(pick => pick.crop_id == crop_id)
