@@ -25,6 +25,7 @@ pub data Division { harvest: Harvest, shares: List<Share>, picks: List<Pick> }
 pub fn divide(harvest: Harvest, takers: [Taker]) -> Division {
   claim result.follows_turns(takers.map(taker => taker.choices))
   claim result.is_within_harvest()
+  claim terminates
   claim identical(result.harvest, harvest) and result.shares.size == takers.size
   claim every place in 0..takers.size {
     result.shares[place].member_id == takers[place].member_id

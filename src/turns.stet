@@ -13,13 +13,28 @@ pub data Pick { round: Size, place: Size, crop_id: Text }
 // Returns the picks in the order that they're made. `choices` has an item for each place.
 pub fn take_turns(stock: Stock, choices: List<Choices>) -> List<Pick> {
   claim are_fair(result, choices, stock)
+  claim terminates
 
   var turns = Turns { stock, choices, left: stock }
   while choices.any(wanted => highest_left(wanted, turns.left) is not none) {
     invariant identical(turns.stock, stock) and identical(turns.choices, choices)
+    invariant turns.turn_of(turns.place) == 0
+    decreases turns.units_left()
 
-    for _ in 0..choices.size {
+    spec start = turns
+    for turn in 0..choices.size {
       invariant identical(turns.stock, stock) and identical(turns.choices, choices)
+      invariant if turn < choices.size {
+        turns.round == start.round and turns.turn_of(turns.place) == turn
+      } else {
+        turns.turn_of(turns.place) == 0
+      }
+
+      // A round hands something out, unless nobody that it has passed wanted anything.
+      invariant turns.units_left() < start.units_left()
+        or (identical(turns.left, start.left) and every place in 0..choices.size {
+          start.turn_of(place) >= turn or highest_left(choices[place], start.left) is none
+        })
 
       turns.take_next()
     }
@@ -61,6 +76,13 @@ fn Turns.take_next(edit self) {
   next = if @round % 2 == 0 { Int(@place) + 1 } else { Int(@place) - 1 }
   if 0 <= next < @choices.size { @place = next } else { @round += 1 }
 }
+
+// How many turns of this round come before the one at `place`.
+spec fn Turns.turn_of(self, place: Int) -> Int {
+  if @round % 2 == 0 { place } else { @choices.size - 1 - place }
+}
+
+spec fn Turns.units_left(self) -> Int { @left.values().sum() }
 
 // ## What the claims mean
 

@@ -22,7 +22,6 @@ test "nothing is handed out if there's nothing, nobody or no wish" {
 
 type SampleCrop = fig | kale | leek | okra
 
-// The claims don't say that the turns come to an end, but this would notice.
 test "it matches passing a pile along a line that turns around" (
   pile: List<SampleCrop>,
   wishes: List<List<SampleCrop>>,
