@@ -1,111 +1,160 @@
 // These tests break each rule in `State.rules` on purpose. The mutations never do, so nothing else
-// would notice if a rule were weakened or removed.
+// would notice if a rule were weakened or removed. Each names the rule that has to refuse, since
+// another might refuse the same change and so hide its loss.
 import ./division { Division, Taker, harvest_of }
 
-// Two bunches of kale have been picked. Ann and Bo are coming, and Cy is away.
+// Figs and kale have been picked. Cy is away, Di said yes and has since left, and Ed is silent.
 fn sample_week() -> OpenWeek {
-  var week = OpenWeek { id: "2", day: time.date(Moment.epoch()), note: "" }
+  var week = OpenWeek { id: "2", day: time.date(Moment.epoch() + 168h), note: "" }
+  week.picked["figs"] = 1
   week.picked["kale"] = 2
-  for id in ["ann", "bo", "cy"] {
+  for id in ["ann", "bo", "cy", "di"] {
     week.answers[id] = Answer { is_coming: id != "cy", given_by: id }
   }
 
   week
 }
 
-// Returns whether the rules let `user_id` make this edit. Bo missed the week before.
-fn is_allowed(user_id: Str, role: Int = 0, make_edit: fn(edit State)) -> Bool {
-  var before = State { open_week: sample_week() }
-  before.gardeners.insert("bo", gardener(true))
-  before.divided.insert("1", confirmed(kale_among([("ann", 0), ("bo", 0)], bunches: 1)))
-  var after = copy before, tx = saved_state.fake_tx(user_id, Moment.epoch(), role)
-  make_edit(edit after)
-  saved_state.run_rules(before, after, edit tx)
-  tx.broken_rule is none  // It's an Error, whose text() is the rule's message, or else its name.
+const usual_choices: List<Text> = ["figs", "kale"]
+
+// Everyone has the same ranking, and Bo missed the week before.
+fn sample_garden() -> State {
+  var db = State { open_week: sample_week() }
+  for id in ["figs", "kale", "leeks"] { db.crops.put(id, crop(id)) }
+  for id in ["ann", "bo", "cy", "di", "ed"] {
+    db.gardeners.put(id, gardener(id != "di"))
+    db.rankings.put(id, ranking(id))
+  }
+
+  first = confirmed(among([("ann", 0), ("bo", 0)]))
+  save_week(edit db, "1", DividedWeek { ..first, day: time.date(Moment.epoch()) })
+  db
 }
 
 fn gardener(takes_part: Bool) -> Gardener {
   Gardener { name: "Ann", joined: Moment.epoch(), takes_part }
 }
 
-test "only a steward can let someone in" {
-  expect is_allowed("ann", db => db.gardeners.put("ann", gardener(false)))
-  expect not is_allowed("ann", db => db.gardeners.put("ann", gardener(true)))
-  expect not is_allowed("bo", db => db.gardeners.put("ann", gardener(false)))
-  expect is_allowed("sam", Role.steward.rank(), db => db.gardeners.put("ann", gardener(true)))
-}
+fn crop(name: Str) -> Crop { Crop { name, unit: :bunch, picture: :sprout } }
 
-test "only a steward can change the crops" {
-  kale = Crop { name: "Kale", unit: :bunch, picture: :greens }
-  expect is_allowed("sam", Role.steward.rank(), current => current.crops.put("kale", kale))
-  expect not is_allowed("ann", current => current.crops.put("kale", kale))
-}
-
-test "only I can change my ranking" {
-  (anns, bos) = (Private("ann", Ranking { crop_ids: [] }), Private("bo", Ranking { crop_ids: [] }))
-  expect is_allowed("ann", db => db.rankings.put("ann", anns))
-  expect not is_allowed("ann", db => db.rankings.put("ann", bos))
-  expect not is_allowed("bo", Role.admin.rank(), db => db.rankings.put("ann", anns))
-  expect not is_allowed("bo", Role.admin.rank(), db => db.rankings.put("ann", bos))
-}
-
-fn may_edit_week(user_id: Str, role: Role, make_edit: fn(edit OpenWeek)) -> Bool {
-  var week = sample_week()
-  make_edit(edit week)
-  is_allowed(user_id, role.rank(), db => { db.open_week = week })
-}
-
-test "a member changes nothing of the week but their answer" {
-  away = Answer { is_coming: false, given_by: "ann" }
-  expect may_edit_week("ann", :member, week => { week.answers["ann"] = away })
-  expect not may_edit_week("ann", :member, week => { week.answers["bo"] = away })
-  expect not may_edit_week("ann", :member, week => { _ = week.answers.swap_remove("bo") })
-  expect not may_edit_week("ann", :member, week => { week.picked["kale"] = 9 })
-  expect may_edit_week("sam", :steward, week => { week.picked["kale"] = 9 })
-  expect not is_allowed("ann", Role.member.rank(), db => { db.open_week = none })
+fn ranking(owner: Str, crop_ids: [Text] = usual_choices) -> Private<Ranking> {
+  Private(owner, Ranking { crop_ids })
 }
 
 // Each member comes with their misses so far.
-fn kale_among(order: [(Text, Size)], bunches: Quantity = 2) -> Division {
-  takers = order.map(((member_id, misses)) => Taker { member_id, misses, choices: ["kale"] })
-  division.divide(harvest_of([("kale", bunches)]), takers)
+fn among(order: [(Text, Size)], kale: Quantity = 2, choices: [Text] = usual_choices) -> Division {
+  takers = order.map(((member_id, misses)) => Taker { member_id, misses, choices })
+  division.divide(harvest_of([("figs", 1), ("kale", kale)]), takers)
 }
+
+const fair_order: List<(Text, Size)> = [("bo", 1), ("ann", 0)]
 
 fn confirmed(divided: Division) -> DividedWeek {
-  at = Moment.epoch()
-  DividedWeek { day: time.date(at), note: "", season: 1, confirmed_at: at, division: divided }
+  DividedWeek {
+    day: sample_week().day,
+    note: "",
+    season: 1,
+    confirmed_at: Moment.epoch(),
+    division: divided,
+  }
 }
 
-fn fair_division() -> Division { kale_among([("bo", 1), ("ann", 0)]) }
+fn save_week(edit db: State, id: Str, week: DividedWeek) {
+  db.divided.put(id, week)
+  for share in week.division.shares {
+    db.rankings_used.put((id, share.member_id), ranking(share.member_id))
+  }
+}
 
-fn may_confirm(divided: Division, role: Role = :steward, id: Str = "2") -> Bool {
-  is_allowed("sam", role.rank(), db => db.divided.put(id, confirmed(divided)))
+fn confirm(edit db: State, divided: Division) {
+  save_week(edit db, "2", confirmed(divided))
+  db.open_week = none
+}
+
+// Returns the name of the first rule that `user_id` would break with this edit.
+fn broken_by(user_id: Str, role: Role, make_edit: fn(edit State)) -> Text? {
+  before = sample_garden()
+  var after = copy before, tx = saved_state.fake_tx(user_id, Moment.epoch(), role.rank())
+  make_edit(edit after)
+  saved_state.run_rules(before, after, edit tx)
+  tx.broken_rule.map(rule => "{rule.text()}")
+}
+
+fn broken_by_week(user_id: Str, role: Role, make_edit: fn(edit OpenWeek)) -> Text? {
+  var week = sample_week()
+  make_edit(edit week)
+  broken_by(user_id, role, db => { db.open_week = week })
+}
+
+fn broken_by_confirming(divided: Division) -> Text? {
+  broken_by("sam", :steward, db => confirm(edit db, divided))
+}
+
+test "only a steward can let someone in" {
+  rule = "only a steward can let someone in"
+  expect broken_by("flo", :newcomer, db => db.gardeners.put("flo", gardener(false))) is none
+  expect broken_by("flo", :newcomer, db => db.gardeners.put("flo", gardener(true))) == rule
+  expect broken_by("bo", :member, db => db.gardeners.put("flo", gardener(false))) == rule
+  expect broken_by("sam", :steward, db => db.gardeners.put("flo", gardener(true))) is none
+}
+
+test "only a steward can change the crops" {
+  expect broken_by("sam", :steward, db => db.crops.put("okra", crop("okra"))) is none
+  expect broken_by("ann", :member, db => db.crops.put("okra", crop("okra")))
+    == "only a steward can change the crops"
+}
+
+test "only I can change my ranking" {
+  (rule, anns, bos) = ("only I can change my ranking", ranking("ann", []), ranking("bo", []))
+  expect broken_by("ann", :member, db => db.rankings.put("ann", anns)) is none
+  expect broken_by("ann", :member, db => db.rankings.put("ann", bos)) == rule
+  expect broken_by("bo", :admin, db => db.rankings.put("ann", anns)) == rule
+  expect broken_by("bo", :admin, db => db.rankings.put("ann", bos)) == rule
+  expect broken_by("bo", :admin, db => db.rankings.remove("ann")) == rule
+}
+
+test "a member changes nothing of the week but their answer" {
+  rule = "a member changes nothing of the week but their answer"
+  away = Answer { is_coming: false, given_by: "ann" }
+  expect broken_by_week("ann", :member, week => { week.answers["ann"] = away }) is none
+  expect broken_by_week("ann", :member, week => { week.answers["bo"] = away }) == rule
+  expect broken_by_week("ann", :member, week => { _ = week.answers.swap_remove("bo") }) == rule
+  expect broken_by_week("ann", :member, week => { week.picked["kale"] = 9 }) == rule
+  expect broken_by_week("sam", :steward, week => { week.picked["kale"] = 9 }) is none
+  expect broken_by("ann", :member, db => { db.open_week = none }) == rule
 }
 
 test "only a steward can confirm a division" {
-  expect may_confirm(fair_division())
-  expect not may_confirm(fair_division(), :member)
+  expect broken_by_confirming(among(fair_order)) is none
+  expect broken_by("ann", :member, db => save_week(edit db, "2", confirmed(among(fair_order))))
+    == "only a steward can confirm a division"
 }
 
 test "a confirmed division never changes" {
-  expect not may_confirm(fair_division(), :admin, id: "1")
-  expect not is_allowed("sam", Role.admin.rank(), db => db.divided.remove("1"))
+  (rule, other) = ("a confirmed division never changes", confirmed(among(fair_order)))
+  expect broken_by("sam", :admin, db => db.divided.put("1", other)) == rule
+  expect broken_by("sam", :admin, db => db.divided.remove("1")) == rule
+  expect broken_by("bo", :admin, db => db.rankings_used.put(("1", "bo"), ranking("bo", []))) == rule
+  expect broken_by("bo", :admin, db => db.rankings_used.remove(("1", "bo"))) == rule
 }
 
 test "no crop is handed out beyond what was picked" {
-  too_much = kale_among([("bo", 1), ("ann", 0)], bunches: 3)
-  expect not may_confirm(too_much)
-  expect not may_confirm(Division { ..too_much, harvest: fair_division().harvest })
-  expect not may_confirm(Division { ..too_much, harvest: Map() })
+  (rule, too_much) = ("no crop is handed out beyond what was picked", among(fair_order, kale: 3))
+  expect broken_by_confirming(too_much) == rule
+  expect broken_by_confirming(Division { ..too_much, harvest: among(fair_order).harvest }) == rule
+  expect broken_by_confirming(Division { ..too_much, harvest: Map() }) == rule
 }
 
 test "someone who is away gets no basket and no miss" {
-  expect not may_confirm(kale_among([("bo", 1), ("ann", 0), (each("cy", "a silent member"), 0)]))
+  expect broken_by_confirming(among([("bo", 1), ("ann", 0), (each("cy", "ed"), 0)]))
+    == "someone who is away gets no basket and no miss"
+}
+
+test "every member who is coming takes turns" {
+  expect broken_by_confirming(among([("ann", 0)])) == "every member who is coming takes turns"
 }
 
 test "members with more misses start earlier" {
-  expect not may_confirm(kale_among([("ann", 0), ("bo", 1)]))
-  expect not may_confirm(kale_among([("ann", 0), ("bo", 0)]))
+  expect broken_by_confirming(among([("ann", 0), ("bo", each(0, 1))]))
+    == "members with more misses start earlier"
 }
-
-test "every member who is coming takes turns" { expect not may_confirm(kale_among([("ann", 0)])) }
