@@ -10,7 +10,7 @@ import ./access
 import ./division { Harvest, Lot, Taker }
 import ./outcome { Outcome }
 import ./standings { DividedWeek }
-import ./state { OpenWeek, Ranking, State }
+import ./state { Crop, OpenWeek, Ranking, State }
 import ./weeks
 
 // This stands for everything in a preview, which may be too large to send back.
@@ -73,6 +73,8 @@ pub fn takers_of(db: State, staff: Staff, week: OpenWeek) -> List<Taker> {
   }
 
   claim every i in 1..result.size { result[i - 1].misses >= result[i].misses }
+  claim result.all_distinct(taker => taker.member_id)
+  claim every taker in result { db.gardeners.row(taker.member_id)?.takes_part == true }
   claim every entry in db.gardeners.entries() {
     (id, gardener) = entry
     if gardener.takes_part and week.is_coming(id) {
@@ -90,6 +92,10 @@ pub fn takers_of(db: State, staff: Staff, week: OpenWeek) -> List<Taker> {
 
 fn harvest_of(db: State, week: OpenWeek) -> Harvest {
   claim every id, lot in result { week.picked.get(id) == lot.picked }
+  claim every id, _ in week.picked {
+    result.get(id) is some(lot)
+      and db.crops.row(id) == Crop { name: lot.name, unit: lot.unit, picture: lot.picture }
+  }
 
   var harvest = Harvest()
   for id, picked in week.picked {

@@ -1,7 +1,7 @@
 // What the longer rules in `State.rules` test.
 import ./division { Division }
 import ./standings
-import ./state { OpenWeek, State }
+import ./state { Crop, OpenWeek, State }
 
 pub fn differs_only_in_answer(before: OpenWeek?, after: OpenWeek?, member_id: Str) -> Bool {
   was = before else return after is none
@@ -19,9 +19,26 @@ pub fn hands_out_only_what_was_picked(before: State, divided: Division) -> Bool 
     and divided.harvest.all((id, lot) => week.picked.get(id) == lot.picked)
 }
 
+pub fn has_whole_harvest(before: State, divided: Division) -> Bool {
+  week = before.open_week else return false
+  week.picked.all((id, _) => {
+    divided.harvest.get(id) is some(lot)
+      and before.crops.get(id) == Crop { name: lot.name, unit: lot.unit, picture: lot.picture }
+  })
+}
+
 pub fn has_only_those_who_came(before: State, divided: Division) -> Bool {
   week = before.open_week else return false
   divided.shares.all(share => week.is_coming(share.member_id))
+}
+
+// Someone's answer stays in the week after they've left the garden.
+pub fn has_only_members_once_each(before: State, divided: Division) -> Bool {
+  shares = divided.shares
+  shares.all(share => before.gardeners.get(share.member_id)?.takes_part == true)
+    and every i in 0..shares.size {
+      every earlier in 0..i { shares[earlier].member_id != shares[i].member_id }
+    }
 }
 
 pub fn leaves_nobody_out(before: State, divided: Division) -> Bool {

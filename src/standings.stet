@@ -51,6 +51,7 @@ pub proof fn only_a_missed_share_counts(member_id: Str, history: [DividedWeek], 
 // Among equals, whoever started later last time goes first, so that ties take turns too.
 pub fn starting_order(standings: [Standing]) -> List<Standing> {
   claim is_permutation(result, standings)
+  claim result.all_distinct(it => it.member_id) == standings.all_distinct(it => it.member_id)
   claim every given in standings {
     any placed in result { placed.member_id == given.member_id }
   }

@@ -69,6 +69,12 @@ pub fn State.season(self) -> Int {
 
 // How everyone who takes part stands for the next division.
 pub fn State.standings(self) -> List<Standing> {
+  claim result.all_distinct(standing => standing.member_id)
+  claim every standing in result {
+    @gardeners.row(standing.member_id)?.takes_part == true
+      and standing.misses == standings.misses_of(standing.member_id, @history(), @season())
+  }
+
   claim every entry in @gardeners.entries() {
     (id, gardener) = entry
     if gardener.takes_part {
@@ -146,6 +152,14 @@ pub State is saved_state.Stored {
       tx.keeps_rule("no crop is handed out beyond what was picked", within_harvest)
     proved require kept_within_harvest
 
+    is_whole = divided.all_new_values(
+      before.divided,
+      week => week.division,
+      it => rules.has_whole_harvest(before, it),
+    )
+    kept_is_whole = tx.keeps_rule("every crop that was picked is divided", is_whole)
+    proved require kept_is_whole
+
     all_came = divided.all_new_values(
       before.divided,
       week => week.division,
@@ -153,6 +167,14 @@ pub State is saved_state.Stored {
     )
     kept_all_came = tx.keeps_rule("someone who is away gets no basket and no miss", all_came)
     proved require kept_all_came
+
+    once_each = divided.all_new_values(
+      before.divided,
+      week => week.division,
+      it => rules.has_only_members_once_each(before, it),
+    )
+    kept_once_each = tx.keeps_rule("only a member has a place, and just one", once_each)
+    proved require kept_once_each
 
     none_left_out = divided.all_new_values(
       before.divided,

@@ -145,6 +145,20 @@ test "no crop is handed out beyond what was picked" {
   expect broken_by_confirming(Division { ..too_much, harvest: Map() }) == rule
 }
 
+test "every crop that was picked is divided" {
+  var renamed = harvest_of([("figs", 1), ("kale", 2)]), without_figs = copy renamed
+  renamed["figs"].name = "plums"
+  _ = without_figs.swap_remove("figs")
+  kale_only = among(fair_order, choices: ["kale"])
+  expect broken_by_confirming(Division { ..kale_only, harvest: each(without_figs, renamed) })
+    == "every crop that was picked is divided"
+}
+
+test "only a member has a place, and just one" {
+  expect broken_by_confirming(among([("bo", 1), ("ann", 0), (each("ann", "di"), 0)]))
+    == "only a member has a place, and just one"
+}
+
 test "someone who is away gets no basket and no miss" {
   expect broken_by_confirming(among([("bo", 1), ("ann", 0), (each("cy", "ed"), 0)]))
     == "someone who is away gets no basket and no miss"
