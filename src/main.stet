@@ -18,8 +18,13 @@ import ./people
 import ./routes
 import ./state { database }
 
-// A saved ranking is read only for its owner, or to divide a harvest.
-claim never uses private_rows.read_as except [access.read_own, access.ranking_to_divide_by]
+// A saved ranking is read only for its owner, to divide a harvest, or to check a division.
+claim never uses private_rows.read_as except [
+  access.read_own,
+  access.ranking_to_divide_by,
+  state.State.rules,
+]
+
 claim never uses access.ranking_to_divide_by except [dividing.takers_of]
 
 fn main() {

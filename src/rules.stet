@@ -1,5 +1,6 @@
 // What the longer rules in `State.rules` test.
-import ./division { Division }
+import server/private_rows
+import ./division { Division, Taker }
 import ./standings
 import ./state { Crop, OpenWeek, State }
 
@@ -53,4 +54,26 @@ pub fn starts_with_most_misses(before: State, divided: Division) -> Bool {
   (history, season, shares) = (before.history(), before.season(), divided.shares)
   shares.all(share => share.misses_before == standings.misses_of(share.member_id, history, season))
     and every i in 1..shares.size { shares[i - 1].misses_before >= shares[i].misses_before }
+}
+
+// Dividing again is far quicker than testing each pick against all those before it.
+pub fn follows_the_rankings(before: State, divided: Division) -> Bool {
+  claim if result {
+    divided.follows_turns(divided.shares.map(share => choices_of(before, share.member_id)))
+  }
+
+  takers = divided.shares.map(share => Taker {
+    member_id: share.member_id,
+    misses: share.misses_before,
+    choices: choices_of(before, share.member_id),
+  })
+
+  again = division.divide(divided.harvest, takers)
+  divided.picks == again.picks and divided.shares == again.shares
+}
+
+// This doesn't use src/access.stet, or a mistake there would change the rule along with the code.
+fn choices_of(before: State, member_id: Str) -> List<Text> {
+  ranking = before.rankings.get(member_id) else return []
+  ranking.read(private_rows.read_as(member_id))?.crop_ids else []
 }

@@ -191,5 +191,13 @@ pub State is saved_state.Stored {
     )
     kept_in_order = tx.keeps_rule("members with more misses start earlier", in_order)
     proved require kept_in_order
+
+    took_turns = divided.all_new_values(
+      before.divided,
+      week => week.division,
+      it => rules.follows_the_rankings(before, it),
+    )
+    kept_took_turns = tx.keeps_rule("baskets and misses come from taking turns", took_turns)
+    proved require kept_took_turns
   }
 }

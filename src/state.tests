@@ -172,3 +172,17 @@ test "members with more misses start earlier" {
   expect broken_by_confirming(among([("ann", 0), ("bo", each(0, 1))]))
     == "members with more misses start earlier"
 }
+
+test "baskets and misses come from taking turns" {
+  var divided = among(fair_order)
+  match each("nothing", "waste", "out of turn", "wrong ranking", "extra miss", "lost miss") {
+    "nothing" => divided.picks.clear()
+    "waste" => _ = divided.picks.pop()
+    "out of turn" => divided.picks[2].place = 0
+    "wrong ranking" => divided = among(fair_order, choices: ["kale", "figs"])
+    "extra miss" => divided.shares[0].first_choice = :missed
+    else => divided.shares[1].first_choice = each(:received, :not_picked)
+  }
+
+  expect broken_by_confirming(divided) == "baskets and misses come from taking turns"
+}
