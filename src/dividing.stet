@@ -6,6 +6,7 @@ import sha256
 import time
 import server/backend { Staff, Tx }
 import server/private_rows { Private }
+import server/store
 import ./access
 import ./division { Harvest, Lot, Taker }
 import ./outcome { Outcome }
@@ -47,15 +48,27 @@ export mutation confirm(staff: Staff, edit db: State, edit tx: Tx, seen: Seen<Pr
   }
 
   db.divided.insert(week.id, confirmed)
-  keep_rankings(edit db, week.id, takers)
+  keep_rankings(edit db.rankings_used, week.id, takers)
   db.open_week = none
 }
 
-fn keep_rankings(edit db: State, week_id: Str, takers: [Taker]) {
-  for taker in takers {
-    ranking = Private(taker.member_id, Ranking { crop_ids: taker.choices })
-    db.rankings_used.insert((week_id, taker.member_id), ranking)
+fn keep_rankings(
+  edit used: store.Table<(Text, Text), Private<Ranking>>,
+  week_id: Str,
+  takers: [Taker],
+) {
+  claim every taker in takers { used.row((week_id, taker.member_id)) is not none }
+  claim every key: (Text, Text) {
+    identical(used.row(key), (old used).row(key)) or any taker in takers {
+      key == (week_id, taker.member_id) and used.row(key) == ranking_of(taker)
+    }
   }
+
+  for taker in takers { used.insert((week_id, taker.member_id), ranking_of(taker)) }
+}
+
+fn ranking_of(taker: Taker) -> Private<Ranking> {
+  Private(taker.member_id, Ranking { crop_ids: taker.choices })
 }
 
 fn obstacle(week: OpenWeek, takers: [Taker]) -> Text? {

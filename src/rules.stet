@@ -1,8 +1,8 @@
 // What the longer rules in `State.rules` test.
-import server/private_rows
+import server/private_rows { Private }
 import ./division { Division, Taker }
 import ./standings
-import ./state { Crop, OpenWeek, State }
+import ./state { Crop, OpenWeek, Ranking, State }
 
 pub fn differs_only_in_answer(before: OpenWeek?, after: OpenWeek?, member_id: Str) -> Bool {
   was = before else return after is none
@@ -70,6 +70,23 @@ pub fn follows_the_rankings(before: State, divided: Division) -> Bool {
 
   again = division.divide(divided.harvest, takers)
   divided.picks == again.picks and divided.shares == again.shares
+}
+
+pub fn keeps_each_ranking_used(before: State, after: State) -> Bool {
+  after.divided.all_changes(before.divided, (week_id, _, now) => {
+    now is some(week)
+      and week.division.shares.all(share => after.rankings_used.has((week_id, share.member_id)))
+  })
+}
+
+pub fn keeps_no_other_ranking(before: State, after: State) -> Bool {
+  after.rankings_used.all_changes(before.rankings_used, (key, _, now) => {
+    (week_id, member_id) = key
+    not before.divided.has(week_id)
+      and after.divided.get(week_id) is some(week)
+      and week.division.shares.any(share => share.member_id == member_id)
+      and now == Private(member_id, Ranking { crop_ids: choices_of(before, member_id) })
+  })
 }
 
 // This doesn't use src/access.stet, or a mistake there would change the rule along with the code.

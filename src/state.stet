@@ -199,5 +199,13 @@ pub State is saved_state.Stored {
     )
     kept_took_turns = tx.keeps_rule("baskets and misses come from taking turns", took_turns)
     proved require kept_took_turns
+
+    has_rankings = rules.keeps_each_ranking_used(before, after)
+    kept_has_rankings = tx.keeps_rule("each share is saved with a ranking", has_rankings)
+    proved require kept_has_rankings
+
+    as_used = rules.keeps_no_other_ranking(before, after)
+    kept_as_used = tx.keeps_rule("a week's rankings are those that it was divided by", as_used)
+    proved require kept_as_used
   }
 }

@@ -186,3 +186,24 @@ test "baskets and misses come from taking turns" {
 
   expect broken_by_confirming(divided) == "baskets and misses come from taking turns"
 }
+
+fn broken_by_confirming_and(make_edit: fn(edit State)) -> Text? {
+  broken_by("sam", :steward, db => {
+    confirm(edit db, among(fair_order))
+    make_edit(edit db)
+  })
+}
+
+test "a week is saved with just the rankings that it used" {
+  rule = "a week's rankings are those that it was divided by"
+  for wrong in [ranking("ann", ["kale"]), ranking("bo")] {
+    expect broken_by_confirming_and(db => db.rankings_used.put(("2", "ann"), wrong)) == rule
+  }
+
+  expect broken_by_confirming_and(db => db.rankings_used.remove(("2", "ann")))
+    == "each share is saved with a ranking"
+  expect broken_by_confirming_and(db => db.rankings_used.put(("2", "cy"), ranking("cy"))) == rule
+  for id in ["1", "2"] {
+    expect broken_by("cy", :admin, db => db.rankings_used.put((id, "cy"), ranking("cy"))) == rule
+  }
+}
