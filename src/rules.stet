@@ -14,6 +14,17 @@ pub fn differs_only_in_answer(before: OpenWeek?, after: OpenWeek?, member_id: St
 
 // The rest judge a division that's being confirmed, by the garden as it was just before.
 
+pub fn closes_the_open_week(before: State, after: State) -> Bool {
+  after.divided.all_changes(before.divided, (id, _, now) => {
+    before.open_week is some(week)
+      and after.open_week is none
+      and now is some(confirmed)
+      and id == week.id
+      and confirmed.day == week.day
+      and confirmed.note == week.note
+  })
+}
+
 pub fn hands_out_only_what_was_picked(before: State, divided: Division) -> Bool {
   week = before.open_week else return false
   divided.is_within_harvest()

@@ -58,11 +58,24 @@ pub type State {
 
 pub State is store.Tables
 
-pub fn State.history(self) -> List<DividedWeek> { @divided.all().values() }
+pub fn State.history(self) -> List<DividedWeek> {
+  claim identical(result, @divided.entries().map(entry => entry.1))
+
+  @divided.all().values()
+}
 
 // The season that the next division belongs to. A new one begins with the open week that's marked
 // so, and can be taken back until that week is confirmed.
 pub fn State.season(self) -> Int {
+  // The rules call this too.
+  spec weeks = @divided.entries()
+  spec is_marked = @open_week is some(week) and week.starts_season
+  claim if weeks.last() is some((_, last)) {
+    result - last.season == (if is_marked { 1 } else { 0 })
+  } else {
+    result == 1
+  }
+
   latest = @history().last()?.season else return 1
   if @open_week?.starts_season == true { latest + 1 } else { latest }
 }
@@ -142,6 +155,16 @@ pub State is saved_state.Stored {
     kept_divisions =
       tx.keeps_rule("only a steward can confirm a division", is_steward or same_divisions)
     proved require kept_divisions
+
+    is_closed = rules.closes_the_open_week(before, after)
+    kept_is_closed = tx.keeps_rule("only the open week is confirmed, which closes it", is_closed)
+    proved require kept_is_closed
+
+    in_season =
+      divided.all_new_values(before.divided, week => week.season, it => it == before.season())
+    kept_in_season =
+      tx.keeps_rule("a season lasts until a week is marked to start the next", in_season)
+    proved require kept_in_season
 
     within_harvest = divided.all_new_values(
       before.divided,

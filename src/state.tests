@@ -66,14 +66,17 @@ fn save_week(edit db: State, id: Str, week: DividedWeek) {
   }
 }
 
-fn confirm(edit db: State, divided: Division) {
-  save_week(edit db, "2", confirmed(divided))
+fn confirm(edit db: State, divided: Division, id: Str = "2", season: Int = 1) {
+  save_week(edit db, id, DividedWeek { ..confirmed(divided), season })
   db.open_week = none
 }
 
 // Returns the name of the first rule that `user_id` would break with this edit.
 fn broken_by(user_id: Str, role: Role, make_edit: fn(edit State)) -> Text? {
-  before = sample_garden()
+  broken_from(sample_garden(), user_id, role, make_edit)
+}
+
+fn broken_from(before: State, user_id: Str, role: Role, make_edit: fn(edit State)) -> Text? {
   var after = copy before, tx = saved_state.fake_tx(user_id, Moment.epoch(), role.rank())
   make_edit(edit after)
   saved_state.run_rules(before, after, edit tx)
@@ -206,4 +209,43 @@ test "a week is saved with just the rankings that it used" {
   for id in ["1", "2"] {
     expect broken_by("cy", :admin, db => db.rankings_used.put((id, "cy"), ranking("cy"))) == rule
   }
+}
+
+test "only the open week is confirmed, which closes it" {
+  (rule, fair) = ("only the open week is confirmed, which closes it", confirmed(among(fair_order)))
+  expect broken_by("sam", :steward, db => confirm(edit db, fair.division, id: "3")) == rule
+  expect broken_by_confirming_and(db => save_week(edit db, "3", fair)) == rule
+  expect broken_by_confirming_and(db => { db.open_week = sample_week() }) == rule
+  for wrong in [
+    DividedWeek { ..fair, day: time.date(Moment.epoch()) },
+    DividedWeek { ..fair, note: "Hi" },
+  ] {
+    expect broken_by_confirming_and(db => db.divided.put("2", wrong)) == rule
+  }
+}
+
+// Which seasons the open week may be saved in, after weeks that were in these.
+fn seasons_allowed(earlier: [Int], starts_season: Bool) -> List<Int> {
+  var before = sample_garden()
+  before.open_week = OpenWeek { ..sample_week(), starts_season }
+  before.divided.clear()
+  for i, season in earlier {
+    save_week(edit before, "{i}", DividedWeek { ..confirmed(among([])), season })
+  }
+
+  [0, 1, 2, 3, 4].filter(season => {
+    broken = broken_from(before, "sam", :steward, db => {
+      confirm(edit db, among([("ann", 0), ("bo", 0)]), season: season)
+    })
+
+    expect broken is none or broken == "a season lasts until a week is marked to start the next"
+    broken is none
+  })
+}
+
+test seasons_allowed {
+  [], false     => [1]
+  [], true      => [1]
+  [1, 2], false => [2]
+  [1, 2], true  => [3]
 }
