@@ -33,7 +33,7 @@ export query list(user: User, db: State) -> List<Crop> {
 
 export mutation add(_: Staff, edit db: State, edit tx: Tx, details: CropDetails) -> Text {
   id = tx.new_id()
-  save(edit db, id, details)
+  db.crops.insert(id, to_save(db, id, details))
   id
 }
 
@@ -46,7 +46,7 @@ export mutation update(
   Crop { name, unit, picture, .. } = find(db, id)
   details = change.over(CropDetails { name, unit, picture })
   if details.unit != unit { check_not_picked(db, id) }
-  save(edit db, id, details)
+  db.crops.put(id, to_save(db, id, details))
   details
 }
 
@@ -57,10 +57,10 @@ export mutation remove(_: Staff, edit db: State, seen: Seen<Crop>) {
   db.crops.remove(crop.id)
 }
 
-fn save(edit db: State, id: Str, details: CropDetails) {
+fn to_save(db: State, id: Str, details: CropDetails) -> state.Crop {
   CropDetails { name, unit, picture } = details
   check_name_is_free(db, id, name)
-  db.crops.put(id, state.Crop { name, unit, picture })
+  state.Crop { name, unit, picture }
 }
 
 fn check_name_is_free(db: State, id: Str, name: Str) {

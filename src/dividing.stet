@@ -112,7 +112,7 @@ fn harvest_of(db: State, week: OpenWeek) -> Harvest {
 
   var harvest = Harvest()
   for id, picked in week.picked {
-    crop = db.crops.get(id) else panic("a crop that's been picked can't be removed")
+    crop = db.crops.get(id) else panic("State.invariants keeps each crop that's been counted")
     harvest[id] = Lot { name: crop.name, unit: crop.unit, picture: crop.picture, picked }
   }
 

@@ -12,6 +12,19 @@ pub fn differs_only_in_answer(before: OpenWeek?, after: OpenWeek?, member_id: St
     and was.answers.all((id, _) => now.answers.has(id))
 }
 
+pub fn has_counted_crops(db: State) -> Bool {
+  week = db.open_week else return true
+  week.picked.all((id, _) => db.crops.has(id))
+}
+
+pub fn keeps_counted_units(before: State, after: State) -> Bool {
+  week = before.open_week else return true
+  after.crops.all_changes(before.crops, (id, was, now) => {
+    is_edited = was is not none and now is not none
+    not (is_edited and week.picked.has(id)) or was?.unit == now?.unit
+  })
+}
+
 // The rest judge a division that's being confirmed, by the garden as it was just before.
 
 pub fn closes_the_open_week(before: State, after: State) -> Bool {

@@ -117,6 +117,14 @@ pub State is saved_state.Stored {
   keeps_jobs = true
   staff_role = Role.steward.rank()  // The lowest rank for an export that takes `Staff`.
 
+  // These hold of all the rows. A start tests older data with them, as a change from an empty
+  // State.
+  fn invariants(before: State, after: State, edit checks: saved_state.Checks) {
+    crops_exist = rules.has_counted_crops(after) or not rules.has_counted_crops(before)
+    kept_crops_exist = checks.keeps_rule("a crop that's been counted exists", crops_exist)
+    proved require kept_crops_exist
+  }
+
   // This runs after every change, whichever mutation, job or sign-up made it. If a rule is broken,
   // nothing is saved. `stet prove` shows that no change can break one.
   fn rules(before: State, after: State, edit tx: saved_state.Tx) {
@@ -133,6 +141,10 @@ pub State is saved_state.Stored {
     same_crops = crops.all_changes(before.crops, (_, _, _) => false)
     kept_crops = tx.keeps_rule("only a steward can change the crops", is_steward or same_crops)
     proved require kept_crops
+
+    same_units = rules.keeps_counted_units(before, after)
+    kept_units = tx.keeps_rule("a crop that's been counted keeps its unit", same_units)
+    proved require kept_units
 
     only_own_answer = rules.differs_only_in_answer(before.open_week, open_week, tx.user_id)
     kept_week = tx.keeps_rule(

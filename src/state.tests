@@ -107,6 +107,18 @@ test "only a steward can change the crops" {
     == "only a steward can change the crops"
 }
 
+test "a crop that's been counted exists, and keeps its unit" {
+  in_baskets = Crop { ..crop("kale"), unit: :basket }
+  expect broken_by("sam", :steward, db => db.crops.put("kale", crop("cavolo nero"))) is none
+  expect broken_by("sam", :steward, db => db.crops.remove("leeks")) is none
+  expect broken_by("sam", :steward, db => db.crops.put("kale", in_baskets))
+    == "a crop that's been counted keeps its unit"
+  expect broken_by("sam", :steward, db => db.crops.remove("kale"))
+    == "a crop that's been counted exists"
+  expect broken_by_week("sam", :steward, week => { week.picked["okra"] = 1 })
+    == "a crop that's been counted exists"
+}
+
 test "only I can change my ranking" {
   (rule, anns, bos) = ("only I can change my ranking", ranking("ann", []), ranking("bo", []))
   expect broken_by("ann", :member, db => db.rankings.put("ann", anns)) is none
