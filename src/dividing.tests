@@ -1,12 +1,14 @@
 import tasks
-import server/scenarios { kill, start }
+import server/scenarios { kill, move_clock, start }
 import ./account { signed_in }
+import ./baskets
 import ./garden {
   Garden, baskets_in, come, confirm_week, first_week, open_week, pick, planted, previewed, rank,
 }
 import ./main { play }
 import ./people
 import ./rankings
+import ./record
 import ./this_week
 
 with scenarios
@@ -81,5 +83,24 @@ test "of two stewards and a member who confirm at once, one steward succeeds" {
     expect statuses.sorted() == [200, 400, 403]
     expect come([garden.sam], id) fails e and e.message.contains("confirmed or canceled")
     expect open_week(garden.sam, "2027-03-06") fails e and e.message.contains("divided already")
+  })
+}
+
+test "a week that's confirmed after a restart with the clock set back still comes last" {
+  play(() => {
+    garden = planted()
+    first = first_week(garden)
+    confirm_week(garden.sam)
+
+    kill()
+    move_clock(-24h * 30)
+    start([])
+    second = open_week(garden.sam, "2027-02-06")
+    come([garden.ann], second)
+    pick(garden.sam, [(garden.kale, 1)])
+    confirm_week(garden.sam)
+    weeks_shown = garden.ann.send(Server.record.of_season(none)).weeks
+    expect weeks_shown.map(week => week.id) == [first, second]
+    expect garden.ann.send(Server.baskets.latest())?.id == second
   })
 }

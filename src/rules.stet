@@ -17,6 +17,18 @@ pub fn has_counted_crops(db: State) -> Bool {
   week.picked.all((id, _) => db.crops.has(id))
 }
 
+pub spec fn open_week_is_newest(db: State) -> Bool {
+  week = db.open_week else return true
+  every id: Text { db.divided.row(id) is none or id < week.id }
+}
+
+pub fn has_open_week_last(db: State) -> Bool {
+  claim result == open_week_is_newest(db)
+
+  week = db.open_week else return true
+  db.divided.all().keys().all(id => id < week.id)
+}
+
 pub fn keeps_counted_units(before: State, after: State) -> Bool {
   week = before.open_week else return true
   after.crops.all_changes(before.crops, (id, was, now) => {
@@ -35,6 +47,12 @@ pub fn closes_the_open_week(before: State, after: State) -> Bool {
       and id == week.id
       and confirmed.day == week.day
       and confirmed.note == week.note
+  })
+}
+
+pub fn confirms_in_order(before: State, after: State) -> Bool {
+  after.divided.all_changes(before.divided, (id, _, _) => {
+    before.divided.all().keys().all(earlier => earlier < id)
   })
 }
 

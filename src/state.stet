@@ -117,12 +117,15 @@ pub State is saved_state.Stored {
   keeps_jobs = true
   staff_role = Role.steward.rank()  // The lowest rank for an export that takes `Staff`.
 
-  // These hold of all the rows. A start tests older data with them, as a change from an empty
-  // State.
+  // These hold of all the rows. A start tests older data as a change from an empty State.
   fn invariants(before: State, after: State, edit checks: saved_state.Checks) {
     crops_exist = rules.has_counted_crops(after) or not rules.has_counted_crops(before)
     kept_crops_exist = checks.keeps_rule("a crop that's been counted exists", crops_exist)
     proved require kept_crops_exist
+
+    // `tx.new_id` promises this, even if the clock goes back, but a proof doesn't know that.
+    is_last = rules.has_open_week_last(after)
+    checks.guard_rule("the open week comes after every confirmed one", is_last)
   }
 
   // This runs after every change, whichever mutation, job or sign-up made it. If a rule is broken,
@@ -171,6 +174,13 @@ pub State is saved_state.Stored {
     is_closed = rules.closes_the_open_week(before, after)
     kept_is_closed = tx.keeps_rule("only the open week is confirmed, which closes it", is_closed)
     proved require kept_is_closed
+
+    is_last = rules.confirms_in_order(before, after)
+    tx.guard_rule("weeks count in the order that they were confirmed", is_last)
+    if not tx.skips_proof {
+      // `invariants` guards the condition.
+      proved require if rules.open_week_is_newest(before) { is_last }
+    }
 
     in_season =
       divided.all_new_values(before.divided, week => week.season, it => it == before.season())

@@ -261,3 +261,13 @@ test seasons_allowed {
   [1, 2], false => [2]
   [1, 2], true  => [3]
 }
+
+test "weeks count in the order that they were confirmed" {
+  expect broken_by_week("sam", :steward, week => { week.id = each("0", "1") })
+    == "the open week comes after every confirmed one"
+
+  var before = sample_garden()
+  before.open_week = OpenWeek { ..sample_week(), id: "0" }
+  expect broken_from(before, "sam", :steward, db => confirm(edit db, among(fair_order), id: "0"))
+    == "weeks count in the order that they were confirmed"
+}
