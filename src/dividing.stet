@@ -10,7 +10,7 @@ import server/store
 import ./access
 import ./division { Harvest, Lot, Taker }
 import ./outcome { Outcome }
-import ./standings { DividedWeek }
+import ./standings { DividedWeek, Standing }
 import ./state { Crop, OpenWeek, Ranking, State }
 import ./weeks
 
@@ -81,26 +81,28 @@ fn obstacle(week: OpenWeek, takers: [Taker]) -> Text? {
 }
 
 pub fn takers_of(db: State, staff: Staff, week: OpenWeek) -> List<Taker> {
-  claim every taker in result {
-    taker.misses == standings.misses_of(taker.member_id, db.history(), db.season())
-  }
-
-  claim every i in 1..result.size { result[i - 1].misses >= result[i].misses }
-  claim result.all_distinct(taker => taker.member_id)
-  claim every taker in result { db.gardeners.row(taker.member_id)?.takes_part == true }
-  claim every entry in db.gardeners.entries() {
-    (id, gardener) = entry
-    if gardener.takes_part and week.is_coming(id) {
-      any taker in result { taker.member_id == id }
-    }
-  }
-
-  coming = db.standings().filter(standing => week.is_coming(standing.member_id))
-  standings.starting_order(coming).map(standing => Taker {
+  coming_in_order(db, week).map(standing => Taker {
     member_id: standing.member_id,
     misses: standing.misses,
     choices: access.ranking_to_divide_by(db, staff, standing.member_id),
   })
+}
+
+fn coming_in_order(db: State, week: OpenWeek) -> List<Standing> {
+  claim every standing in result {
+    db.has_standing(standing) and week.is_coming(standing.member_id)
+  }
+
+  claim every i in 1..result.size { standings.may_start_before(result[i - 1], result[i]) }
+  claim result.all_distinct(standing => standing.member_id)
+  claim every entry in db.gardeners.entries() {
+    (id, gardener) = entry
+    if gardener.takes_part and week.is_coming(id) {
+      any standing in result { standing.member_id == id }
+    }
+  }
+
+  standings.starting_order(db.standings().filter(standing => week.is_coming(standing.member_id)))
 }
 
 fn harvest_of(db: State, week: OpenWeek) -> Harvest {

@@ -98,6 +98,17 @@ pub fn starts_with_most_misses(before: State, divided: Division) -> Bool {
     and every i in 1..shares.size { shares[i - 1].misses_before >= shares[i].misses_before }
 }
 
+pub fn breaks_ties_in_turn(before: State, divided: Division) -> Bool {
+  (history, season) = (before.history(), before.season())
+  order = divided.shares.map(share => {
+    // Another rule refuses a place for someone who isn't a gardener.
+    joined = before.gardeners.get(share.member_id)?.joined else Moment.epoch()
+    standings.standing_of(share.member_id, joined, history, season)
+  })
+
+  every i in 1..order.size { standings.may_start_before(order[i - 1], order[i]) }
+}
+
 // Dividing again is far quicker than testing each pick against all those before it.
 pub fn follows_the_rankings(before: State, divided: Division) -> Bool {
   claim if result {

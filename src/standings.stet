@@ -22,12 +22,27 @@ pub fn standing_of(
   history: [DividedWeek],
   season: Int,
 ) -> Standing {
+  // The rules call this too.
+  claim result.member_id == member_id and result.joined == joined
+  claim (result.last_place is none) == every week in history { not came_to(week, member_id) }
+  claim if result.last_place is some(place) {
+    any i in 0..history.size {
+      history[i].division.shares.get(place)?.member_id == member_id
+        and every later in i + 1..history.size { not came_to(history[later], member_id) }
+    }
+  }
+
+  last_visit = history.last_where(week => week.division.place_of(member_id) is not none)
   Standing {
     member_id,
     misses: misses_of(member_id, history, season),
-    last_place: history.filter_map(week => week.division.place_of(member_id)).last(),
+    last_place: last_visit?.division.place_of(member_id),
     joined,
   }
+}
+
+spec fn came_to(week: DividedWeek, member_id: Str) -> Bool {
+  any share in week.division.shares { share.member_id == member_id }
 }
 
 pub fn misses_of(member_id: Str, history: [DividedWeek], season: Int) -> Size {
@@ -48,7 +63,16 @@ pub proof fn only_a_missed_share_counts(member_id: Str, history: [DividedWeek], 
     == (if latest.season == season and has_missed { 1 } else { 0 })
 }
 
-// Among equals, whoever started later last time goes first, so that ties take turns too.
+// Among equals, whoever started later last time goes first, so that ties take turns too. This is
+// for the claims and the rules, so `starting_order` doesn't sort by it.
+pub fn may_start_before(first: Standing, second: Standing) -> Bool {
+  if first.misses != second.misses { return first.misses > second.misses }
+  if first.last_place == second.last_place { return first.joined <= second.joined }
+  first_place = first.last_place else return false
+  second_place = second.last_place else return true
+  first_place > second_place
+}
+
 pub fn starting_order(standings: [Standing]) -> List<Standing> {
   claim is_permutation(result, standings)
   claim result.all_distinct(it => it.member_id) == standings.all_distinct(it => it.member_id)
@@ -57,6 +81,7 @@ pub fn starting_order(standings: [Standing]) -> List<Standing> {
   }
 
   claim every i in 1..result.size { result[i - 1].misses >= result[i].misses }
+  claim every i in 1..result.size { may_start_before(result[i - 1], result[i]) }
 
   standings.sorted_by(
     it => (-Int(it.misses), it.last_place is none, -Int(it.last_place else 0), it.joined)

@@ -83,11 +83,7 @@ pub fn State.season(self) -> Int {
 // How everyone who takes part stands for the next division.
 pub fn State.standings(self) -> List<Standing> {
   claim result.all_distinct(standing => standing.member_id)
-  claim every standing in result {
-    @gardeners.row(standing.member_id)?.takes_part == true
-      and standing.misses == standings.misses_of(standing.member_id, @history(), @season())
-  }
-
+  claim every standing in result { @has_standing(standing) }
   claim every entry in @gardeners.entries() {
     (id, gardener) = entry
     if gardener.takes_part {
@@ -98,6 +94,15 @@ pub fn State.standings(self) -> List<Standing> {
   (history, season) = (@history(), @season())
   taking_part = @gardeners.all().to_list().filter(((_, gardener)) => gardener.takes_part)
   taking_part.map(((id, gardener)) => standings.standing_of(id, gardener.joined, history, season))
+}
+
+// Whether this is how someone who takes part really stands.
+pub spec fn State.has_standing(self, standing: Standing) -> Bool {
+  id = standing.member_id
+  @gardeners.row(id) is some(gardener)
+    and gardener.takes_part
+    and standing.misses == standings.misses_of(id, @history(), @season())
+    and standing == standings.standing_of(id, gardener.joined, @history(), @season())
 }
 
 pub const database = saved_state.Database<State>.new()
@@ -236,6 +241,14 @@ pub State is saved_state.Stored {
     )
     kept_in_order = tx.keeps_rule("members with more misses start earlier", in_order)
     proved require kept_in_order
+
+    ties_in_turn = divided.all_new_values(
+      before.divided,
+      week => week.division,
+      it => rules.breaks_ties_in_turn(before, it),
+    )
+    kept_ties = tx.keeps_rule("a tie goes to whoever started later, or joined first", ties_in_turn)
+    proved require kept_ties
 
     took_turns = divided.all_new_values(
       before.divided,

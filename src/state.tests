@@ -188,6 +188,23 @@ test "members with more misses start earlier" {
     == "members with more misses start earlier"
 }
 
+// In a new season nobody has a miss. Bo started after Ann last week, and Ed joined before Cy.
+test "a tie goes to whoever started later, or joined first" {
+  var before = sample_garden(), week = OpenWeek { ..sample_week(), starts_season: true }
+  for id in ["cy", "ed"] { week.answers[id] = Answer { is_coming: true, given_by: id } }
+  before.open_week = week
+  _ = before.gardeners.update("cy", cy => { cy.joined += 1h })
+
+  order = each("bo ann ed cy", "ann bo ed cy", "bo ed ann cy", "bo ann cy ed")
+  divided = among(order.words().list().map(id => (Text(id), Size(0))))
+  broken = broken_from(before, "sam", :steward, db => confirm(edit db, divided, season: 2))
+  if order == "bo ann ed cy" {
+    expect broken is none
+  } else {
+    expect broken == "a tie goes to whoever started later, or joined first"
+  }
+}
+
 test "baskets and misses come from taking turns" {
   var divided = among(fair_order)
   match each("nothing", "waste", "out of turn", "wrong ranking", "extra miss", "lost miss") {
