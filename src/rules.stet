@@ -12,6 +12,11 @@ pub fn differs_only_in_answer(before: OpenWeek?, after: OpenWeek?, member_id: St
     and was.answers.all((id, _) => now.answers.has(id))
 }
 
+pub fn signs_new_answers(before: OpenWeek?, after: OpenWeek?, user_id: Str) -> Bool {
+  now = after else return true
+  now.answers.all((id, answer) => answer.given_by == user_id or before?.answers.get(id) == answer)
+}
+
 pub fn has_counted_crops(db: State) -> Bool {
   week = db.open_week else return true
   week.picked.all((id, _) => db.crops.has(id))

@@ -146,6 +146,15 @@ pub State is saved_state.Stored {
     kept_gardeners = tx.keeps_rule("only a steward can let someone in", is_steward or only_own_name)
     proved require kept_gardeners
 
+    // It breaks ties in the starting order.
+    same_joining = gardeners.all_changes(
+      before.gardeners,
+      (_, was, now) => now?.joined == (was?.joined else tx.now),
+    )
+    kept_joining =
+      tx.keeps_rule("a member can't choose when they joined", is_steward or same_joining)
+    proved require kept_joining
+
     same_crops = crops.all_changes(before.crops, (_, _, _) => false)
     kept_crops = tx.keeps_rule("only a steward can change the crops", is_steward or same_crops)
     proved require kept_crops
@@ -160,6 +169,10 @@ pub State is saved_state.Stored {
       is_steward or only_own_answer,
     )
     proved require kept_week
+
+    are_signed = rules.signs_new_answers(before.open_week, open_week, tx.user_id)
+    kept_are_signed = tx.keeps_rule("an answer says who gave it", are_signed)
+    proved require kept_are_signed
 
     only_own_ranking =
       rankings.all_changes(before.rankings, (id, _, now) => id == tx.user_id and now?.owner == id)

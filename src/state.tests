@@ -101,6 +101,12 @@ test "only a steward can let someone in" {
   expect broken_by("sam", :steward, db => db.gardeners.put("flo", gardener(true))) is none
 }
 
+test "a member can't choose when they joined" {
+  (id, early) = (each("di", "flo"), Gardener { ..gardener(false), joined: Moment.epoch() - 1h })
+  expect broken_by(id, :newcomer, db => db.gardeners.put(id, early))
+    == "a member can't choose when they joined"
+}
+
 test "only a steward can change the crops" {
   expect broken_by("sam", :steward, db => db.crops.put("okra", crop("okra"))) is none
   expect broken_by("ann", :member, db => db.crops.put("okra", crop("okra")))
@@ -137,6 +143,14 @@ test "a member changes nothing of the week but their answer" {
   expect broken_by_week("ann", :member, week => { week.picked["kale"] = 9 }) == rule
   expect broken_by_week("sam", :steward, week => { week.picked["kale"] = 9 }) is none
   expect broken_by("ann", :member, db => { db.open_week = none }) == rule
+}
+
+test "an answer says who gave it" {
+  signed = Answer { is_coming: false, given_by: "sam" }
+  forged = Answer { ..signed, given_by: "ann" }
+  expect broken_by_week("sam", :steward, week => { week.answers["ann"] = signed }) is none
+  expect broken_by_week("sam", :steward, week => { week.answers["ann"] = forged })
+    == "an answer says who gave it"
 }
 
 test "only a steward can confirm a division" {
