@@ -1,15 +1,18 @@
+import calls { Edit, Seen }
 import server/access_test { Customer }
 import server/scenarios { anonymous }
 import server/two_worlds
 import ./account { joined, signed_in }
 import ./baskets
 import ./crops
-import ./garden { come, confirm_week, first_week, open_week, pick, plant, planted, rank }
+import ./dividing
+import ./garden { come, confirm_week, first_week, open_week, pick, plant, planted, previewed, rank }
 import ./main { play }
-import ./people { invited }
+import ./people { id_of, invited }
 import ./rankings
 import ./record
 import ./this_week
+import ./weeks
 
 // This fails if a member can see or change what's another's, or use what's only for stewards. It
 // finds each export by itself, and the list has what the garden is meant to share.
@@ -35,13 +38,24 @@ test "each route keeps users apart" with scenarios {
 test "only stewards can tell what a member's email address is" with scenarios {
   set_time_limit(5m)
   two_worlds.run(play, worlds => {
-    (admin, (bo, _)) = (signed_in("admin"), invited("bo"))
+    (admin, garden) = (signed_in("admin"), planted())
+    _ = first_week(garden)
+    outsiders = [copy garden.bo, anonymous()]
     _ = worlds.secretly_either(
       owner: admin,
-      outsiders: [bo, anonymous()],
-      () => admin.post_call(Server.people.invite("Ann", "ann@example.com", :member)),
-      () => admin.post_call(Server.people.invite("Ann", "amy@example.com", :member)),
+      outsiders: outsiders,
+      () => admin.post_call(Server.people.invite("Di", "di@example.com", :member)),
+      () => admin.post_call(Server.people.invite("Di", "dy@example.com", :member)),
     )
+
+    (proposal, plan) = (previewed(admin).proposal, admin.send(Server.weeks.plan()) else never)
+    di = admin.send(Server.this_week.get())?.everyone.first_where(it => it.name == "Di") else never
+    for outsider in outsiders {
+      _ = outsider.post_call(Server.account.rename(Edit.of("bo", "di@example.com")))
+      _ = outsider.post_call(Server.this_week.answer_for(plan.id, Seen.of(di), true))
+      _ = outsider.post_call(Server.dividing.confirm(Seen.of(proposal)))
+      _ = outsider.post_call(Server.weeks.cancel(Seen.of(plan)))
+    }
   })
 }
 
@@ -52,9 +66,10 @@ test "nobody else can tell more of a ranking than its baskets show" with scenari
     garden = planted()
     _ = first_week(garden)
     pick(garden.sam, [(garden.tomatoes, 2)])
+    outsiders = [copy garden.sam, copy garden.bo, anonymous()]
     _ = worlds.secretly_either(
       owner: garden.ann,
-      outsiders: [garden.sam, garden.bo, anonymous()],
+      outsiders: outsiders,
       () => garden.ann.post_call(Server.rankings.add(garden.pumpkins)),
       () => garden.ann.post_call(Server.rankings.add(garden.basil)),
     )
@@ -63,6 +78,15 @@ test "nobody else can tell more of a ranking than its baskets show" with scenari
     come([garden.ann, garden.bo], open_week(garden.sam, "2027-03-13"))
     pick(garden.sam, [(garden.kale, 2)])
     garden.bo.send(Server.rankings.move(garden.kale, garden.tomatoes))
+
+    garden.sam.send(Server.people.invite("Di", "di@example.com", :member))
+    invited_id = id_of(garden.sam, "di")
+    for i, name in ["sam", "bo", "nobody"] {
+      _ = outsiders[i].post_call(Server.account.rename(Edit.of(name, "ann")))
+      for id in [garden.ann_id, invited_id] {
+        _ = outsiders[i].post_call(Server.people.withdraw(id))
+      }
+    }
   })
 }
 

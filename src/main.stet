@@ -15,6 +15,7 @@ import server/saved_state
 import ./access
 import ./dividing
 import ./people
+import ./privacy
 import ./routes
 import ./state { database }
 
@@ -26,6 +27,7 @@ claim never uses private_rows.read_as except [
 ]
 
 claim never uses access.ranking_to_divide_by except [dividing.takers_of]
+claim never uses dividing.takers_of except [dividing.preview, dividing.confirm]
 
 fn main() {
   system.private_file_modes()  // so that this machine's other users can't read what it saves

@@ -1,0 +1,69 @@
+// Proves that what someone is shown doesn't depend on anyone else's ranking. Nothing calls this.
+import server/backend { Staff, User }
+import server/private_rows { Private }
+import ./account
+import ./baskets
+import ./crops
+import ./rankings
+import ./record
+import ./state { Ranking, State }
+import ./this_week
+import ./weeks
+
+// A member's ranking as it is now, or as it was in the week with `week_id`.
+pub data Secret { member_id: Text, week_id: Text?, ranking: Private<Ranking> }
+
+// Add a case for each new query. Two are left to src/access.tests: `dividing.preview`, which has to
+// show what comes of the rankings, and `people.list`, which isn't given the State.
+pub type Query =
+  | me
+  | my_ranking
+  | crop_list
+  | open_week
+  | plan(Staff)
+  | latest_baskets
+  | baskets_of(week_id: Text)
+  | season(number: Int?)
+
+pub fn ranking_changes_no_reply(
+  db: State,
+  user: User,
+  query: Query,
+  secret: Secret,
+) -> ProofOnly<Bool> fails nothing {
+  claim result
+
+  if secret.member_id == user.id { return proof_only(true) }
+  other = with_secret(copy db, secret)
+  match query {
+    :me => agree(db, other, it => account.me(user, it))
+    :my_ranking => agree(db, other, it => rankings.mine(user, it))
+    :crop_list => agree(db, other, it => crops.list(user, it))
+    :open_week => agree(db, other, it => this_week.get(user, it))
+    :plan(staff) => agree(db, other, it => weeks.plan(staff, it))
+    :latest_baskets => agree(db, other, it => baskets.latest(user, it))
+    :baskets_of(id) => agree(db, other, it => baskets.of_week(user, it, id))
+    :season(number) => agree(db, other, it => record.of_season(user, it, number))
+  }
+}
+
+fn with_secret(take db: State, secret: Secret) -> State {
+  match secret.week_id {
+    some(id) => db.rankings_used.put((id, secret.member_id), secret.ranking)
+    none => db.rankings.put(secret.member_id, secret.ranking)
+  }
+
+  db
+}
+
+// A refusal could give a ranking away too.
+type Reply<T, E> = sent(T) | refused(E)
+
+fn agree<T, E>(one: State, other: State, ask: fn(State) -> T fails E) -> ProofOnly<Bool> {
+  (first, second) = (reply_to(ask, one), reply_to(ask, other))
+  proof_only(identical(first, second))
+}
+
+fn reply_to<T, E>(ask: fn(State) -> T fails E, db: State) -> Reply<T, E> {
+  :sent(ask(db) catch refusal { return :refused(refusal) })
+}
