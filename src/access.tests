@@ -1,8 +1,9 @@
 import calls { Edit, Seen }
+import test_tabs
 import server/access_test { Customer }
-import server/scenarios { anonymous }
+import server/scenarios { anonymous, checkpoint, wait }
 import server/two_worlds
-import ./account { joined, signed_in }
+import ./account { joined, mailed_code, signed_in }
 import ./baskets
 import ./crops
 import ./dividing
@@ -11,6 +12,7 @@ import ./main { play }
 import ./people { id_of, invited }
 import ./rankings
 import ./record
+import ./reset
 import ./this_week
 import ./weeks
 
@@ -111,9 +113,47 @@ test "a newcomer or a visitor gets nothing from a garden that's under way" with 
   })
 }
 
+// The garden's ids are shared, so the first test's `leavers` would find none to try.
+test "a steward who is disabled can use none of the ids, links or screens that they had"
+    with scenarios, test_tabs {
+  play(() => {
+    (garden, (di, di_id)) = (planted(), invited("di", :steward))
+    divided = first_week(garden)
+    confirm_week(di)
+    open = open_week(di, "2027-03-13")
+    requests = [
+      di.new_call(Server.baskets.of_week(divided)),
+      di.new_call(Server.rankings.add(garden.kale)),
+      di.new_call(Server.this_week.answer(open, true)),
+      di.new_call(Server.people.set_disabled(garden.ann_id, false)),
+    ]
+    for request in requests { expect request.send().status() == 200 }
+    (tab, since) = (di.open_tab("/crops"), checkpoint())
+    expect tab.is_visible("Kale")
+    anonymous().send(Server.reset.send_link("di@example.com"))
+    code = mailed_code("di", since)
+
+    signed_in("admin").send(Server.people.set_disabled(di_id, true))
+    left = checkpoint()
+    for request in requests { expect request.send().status() == 401 }
+    expect anonymous().send(Server.reset.set_password(code, "a-password")) fails _
+    expect anonymous().send(Server.account.sign_in("di@example.com", "a-password")) fails _
+
+    _ = plant(garden.sam, "Okra", :basket, :sprout)
+    wait(90s)
+    expect tab.is_visible("Sign in") and not tab.screen().contains("Okra")
+    expect left.outgoing_calls("MAIL di@example.com").is_empty()
+  })
+}
+
 // List what a lower role may use after `except`, so that a route that's added later is refused too.
 const only_for_members = """
   /_calls/* except /_calls/account/* /_calls/reset/* /_calls/session /_calls/sign_out
+  """
+
+const only_when_signed_in = """
+  /_calls/* except /_calls/account/join /_calls/account/sign_in /_calls/reset/* /_calls/session
+  /_calls/sign_out
   """
 
 const only_for_admins = """
@@ -132,6 +172,7 @@ fn set_up_users(name: Str) -> Customer {
     (plant(admin, "{name} kale", :bunch, :greens), plant(admin, "{name} figs", :basket, :pear))
   rank(user, [kale, figs])
   user.send(Server.rankings.move(figs, kale))
+  admin.send(Server.people.set_disabled(leaver_id, true))
   Customer {
     people: [user],
     staff: [copy admin, copy steward],  // They may see every user's data.
@@ -146,7 +187,7 @@ fn set_up_users(name: Str) -> Customer {
       (signed_out, "/_calls/account/me"),
       (joined("new-{name}"), only_for_members),
       (steward, only_for_admins),
+      (leaver, only_when_signed_in),
     ],
-    leavers: [(leaver, admin.new_call(Server.people.set_disabled(leaver_id, true)))],
   }
 }
