@@ -1,4 +1,5 @@
-// Proves that what someone is shown doesn't depend on anyone else's ranking. Nothing calls this.
+// Proves that what someone is shown doesn't depend on anyone else's ranking, and that a newcomer is
+// shown nothing of the garden. Nothing calls this code.
 import server/backend { Staff, User }
 import server/private_rows { Private }
 import ./account
@@ -6,6 +7,7 @@ import ./baskets
 import ./crops
 import ./rankings
 import ./record
+import ./roles { Role }
 import ./state { Ranking, State }
 import ./this_week
 import ./weeks
@@ -44,6 +46,21 @@ pub fn ranking_changes_no_reply(
     :latest_baskets => agree(db, other, it => baskets.latest(user, it))
     :baskets_of(id) => agree(db, other, it => baskets.of_week(user, it, id))
     :season(number) => agree(db, other, it => record.of_season(user, it, number))
+  }
+}
+
+pub fn newcomer_is_refused(db: State, user: User, query: Query) -> Bool fails nothing {
+  claim result
+
+  if user.role != Role.newcomer.rank() { return true }
+  match query {
+    :me | :plan(_) => true  // One is their own name, and the server makes no Staff for them.
+    :my_ranking => reply_to(it => rankings.mine(user, it), db) is :refused(_)
+    :crop_list => reply_to(it => crops.list(user, it), db) is :refused(_)
+    :open_week => reply_to(it => this_week.get(user, it), db) is :refused(_)
+    :latest_baskets => reply_to(it => baskets.latest(user, it), db) is :refused(_)
+    :baskets_of(id) => reply_to(it => baskets.of_week(user, it, id), db) is :refused(_)
+    :season(number) => reply_to(it => record.of_season(user, it, number), db) is :refused(_)
   }
 }
 
