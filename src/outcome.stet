@@ -32,9 +32,15 @@ pub data Outcome { totals: List<CropTotal>, baskets: List<Basket> }
 pub Outcome is Json
 
 pub fn describe(db: State, divided: Division, viewer_id: Str) -> Outcome {
+  claim result.baskets.size == divided.shares.size
+  claim every place in 0..divided.shares.size { shows_share(result.baskets[place], divided, place) }
+
   totals = totals_of(divided)
   var baskets = List<Basket>()
   for place, share in divided.shares {
+    invariant baskets.size == place
+    invariant every done in 0..place { shows_share(baskets[done], divided, done) }
+
     turns = turns_at(divided, place)
     baskets.push(Basket {
       member_id: share.member_id,
@@ -51,7 +57,29 @@ pub fn describe(db: State, divided: Division, viewer_id: Str) -> Outcome {
   Outcome { totals, baskets }
 }
 
+spec fn shows_share(basket: Basket, divided: Division, place: Int) -> Bool {
+  share = divided.shares.get(place) else return false
+  basket.member_id == share.member_id
+    and basket.place == place + 1
+    and basket.misses_before == share.misses_before
+    and basket.first_choice == share.first_choice
+    and (every portion in basket.portions {
+      portion.count == handed_to(divided, place, portion.crop.id)
+    })
+    and every id, _ in divided.harvest {
+      handed_to(divided, place, id) == 0 or any portion in basket.portions { portion.crop.id == id }
+    }
+}
+
+spec fn handed_to(divided: Division, place: Int, crop_id: Str) -> Int {
+  divided.picks.count(pick => pick.place == place and pick.crop_id == crop_id)
+}
+
 fn totals_of(divided: Division) -> List<CropTotal> {
+  claim every id, _ in divided.harvest {
+    any total in result { total.crop.id == id }
+  }
+
   var totals = divided.harvest.map((id, lot) => CropTotal {
     crop: Crop { id, name: lot.name, unit: lot.unit, picture: lot.picture },
     picked: lot.picked,
@@ -63,6 +91,10 @@ fn totals_of(divided: Division) -> List<CropTotal> {
 }
 
 fn turns_at(divided: Division, place: Size) -> List<Turn> {
+  claim every id: Text {
+    result.count(turn => turn.crop_id == id) == handed_to(divided, place, id)
+  }
+
   var turns = List<Turn>()
   for i, pick in divided.picks {
     if pick.place == place { turns.push(Turn { number: i + 1, crop_id: pick.crop_id }) }
@@ -72,6 +104,11 @@ fn turns_at(divided: Division, place: Size) -> List<Turn> {
 }
 
 fn portions_of(turns: [Turn], totals: [CropTotal]) -> List<Portion> {
+  claim every total in totals {
+    turns.count(turn => turn.crop_id == total.crop.id) == 0
+      or any portion in result { portion.crop.id == total.crop.id }
+  }
+
   totals
     .map(total => Portion {
       crop: total.crop,
