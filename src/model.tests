@@ -1,0 +1,180 @@
+// Plays generated seasons on the server and on a plain model of NOTES.md, and compares what people
+// are shown. The rules would all hold of a server that refused everything, but this wouldn't.
+import calls { Seen }
+import time
+import server/scenarios { TestClient, kill, start }
+import ./account { signed_in }
+import ./baskets
+import ./garden { confirm_week, pick, planted, rank }
+import ./main { play }
+import ./outcome { Outcome }
+import ./people { id_of }
+import ./rankings
+import ./record
+import ./this_week
+import ./weeks { WeekDetails }
+
+type Member = ann | bo | cy           // in the order that they joined
+type Plant = basil | kale | tomatoes  // in the order that a basket lists them
+
+// What happens between opening a week and confirming it.
+type Event =
+  | prefers(Member, Plant)
+  | drops(Member, Plant)
+  | stays_away(Member)
+  | is_demoted(Member)
+  | is_let_in(Member)
+  | crash
+
+type Pile = List<Plant> where 1 <= it.size <= 6
+type Events = List<Event> where it.size <= 5
+data Week { pile: Pile, events: Events, starts_season: Bool }
+type Weeks = List<Week> where 3 <= it.size <= 6
+
+data Person {
+  who: Member,
+  ranking: List<Plant> = [:tomatoes, :kale],
+  is_member: Bool = true,
+  is_coming: Bool = false,
+  misses: Int = 0,
+  last_place: Int = -1,
+}
+
+// Returns a line for each basket, in the starting order.
+fn divide_by_hand(edit everyone: List<Person>, pile: [Plant]) -> List<Text> {
+  order = everyone
+    .filter(it => it.is_member and it.is_coming)
+    .sorted_by(it => (-it.misses, -it.last_place))
+  var rest = pile.map(plant => plant), line = copy order, handed = List<(Member, Plant)>()
+  for _ in 0..pile.size {
+    for person in line {
+      plant = person.ranking.first_where(wish => rest.has(wish)) else continue
+      _ = rest.remove(rest.find(plant) else never)
+      handed.push((person.who, plant))
+    }
+
+    line.reverse()
+  }
+
+  var lines = List<Text>()
+  for place, person in order {
+    basket = handed.filter(it => it.0 == person.who).map(it => it.1)
+    favorite = person.ranking.first_where(wish => pile.has(wish))
+    has_missed = favorite is some(plant) and not basket.has(plant)
+    if has_missed { everyone[Int(person.who)].misses += 1 }
+    everyone[Int(person.who)].last_place = place
+    lines.push(basket_line(person.who.name, basket.map(it => Text(it.name)).sorted(), has_missed))
+  }
+
+  lines
+}
+
+fn basket_line(name: Str, units: [Text], has_missed: Bool) -> Text {
+  "{name}: {units.join(" ")}{if has_missed { " (missed)" } else { "" }}"
+}
+
+fn lines_of(shown: Outcome) -> List<Text> {
+  shown.baskets.map(basket => {
+    units = basket.portions.flat_map(it => List.filled(it.count, it.crop.name.lower_ascii()))
+    basket_line(basket.name, units, basket.first_choice is :missed)
+  })
+}
+
+// The lists are in the order of Member and of Plant.
+data Stage { admin: TestClient, clients: List<TestClient>, crop_ids: List<Text> }
+
+// Opens a week, counts its harvest, and has every member say that they're coming. Returns its id.
+fn begin(week: Week, stage: Stage, days_ahead: Int, edit everyone: List<Person>) -> Text {
+  day = time.date(Clock.now()).plus_days(days_ahead) else never
+  id = stage.admin.send(Server.weeks.open(WeekDetails { day, starts_season: week.starts_season }))
+  counts =
+    Plant.all.map(plant => (stage.crop_ids[Int(plant)], Int(week.pile.count(it => it == plant))))
+  pick(stage.admin, counts)
+  for edit person in everyone {
+    person.is_coming = person.is_member
+    if person.is_member {
+      stage.clients[Int(person.who)].send(Server.this_week.answer(id, true))
+    }
+  }
+
+  id
+}
+
+fn act_out(event: Event, stage: Stage, week_id: Str, edit everyone: List<Person>) {
+  match event {
+    :prefers(who, plant) if everyone[Int(who)].is_member => {
+      (client, crop_id) = (stage.clients[Int(who)], stage.crop_ids[Int(plant)])
+      edit ranking = everyone[Int(who)].ranking
+      ranking.retain(other => other != plant)
+      client.send(Server.rankings.add(crop_id))
+      client.send(
+        Server.rankings.move(crop_id, ranking.first().map(top => stage.crop_ids[Int(top)]))
+      )
+      ranking.insert(0, plant)
+    }
+    :drops(who, plant) if everyone[Int(who)].is_member => {
+      stage.clients[Int(who)].send(Server.rankings.remove(stage.crop_ids[Int(plant)]))
+      everyone[Int(who)].ranking.retain(other => other != plant)
+    }
+    :stays_away(who) if everyone[Int(who)].is_member => {
+      stage.clients[Int(who)].send(Server.this_week.answer(week_id, false))
+      everyone[Int(who)].is_coming = false
+    }
+    :is_demoted(who) => {
+      stage.admin.send(Server.people.set_role(id_of(stage.admin, who.name), :newcomer))
+      everyone[Int(who)].is_member = false
+    }
+    :is_let_in(who) => {
+      stage.admin.send(Server.people.let_in(id_of(stage.admin, who.name)))
+      everyone[Int(who)].is_member = true
+    }
+    :crash => {
+      kill()
+      start([])
+    }
+    else => {}  // A newcomer can't rank or answer.
+  }
+}
+
+test "the server agrees with a garden that's divided by hand" (calendar: Weeks) with scenarios {
+  set_time_limit(2m)
+  play(() => {
+    garden = planted()
+    stage = Stage {
+      admin: signed_in("admin"),
+      clients: [copy garden.ann, copy garden.bo, copy garden.cy],
+      crop_ids: [garden.basil, garden.kale, garden.tomatoes],
+    }
+
+    for client in stage.clients { rank(client, [garden.tomatoes, garden.kale]) }
+
+    var everyone = Member.all.map(who => Person { who }), confirmed = Map<Text, List<Text>>()
+    for i, week in calendar {
+      id = begin(week, stage, i, edit everyone)
+      for event in week.events { act_out(event, stage, id, edit everyone) }
+      if everyone.any(it => it.is_member and it.is_coming) {
+        confirm_week(garden.sam)
+        for edit person in everyone {
+          if week.starts_season { person.misses = 0 }
+        }
+
+        confirmed[id] = divide_by_hand(edit everyone, week.pile)
+      } else {
+        garden.sam.send(
+          Server.weeks.cancel(Seen.of(garden.sam.send(Server.weeks.plan()) else never))
+        )
+      }
+
+      season = garden.sam.send(Server.record.of_season(none))
+      for person in everyone {
+        shown = season.members.first_where(it => it.name == person.who.name)
+        expect (shown?.misses else 0) == person.misses
+      }
+    }
+
+    // These are read last, so that a later change would show.
+    for id, lines in confirmed {
+      expect lines_of(garden.sam.send(Server.baskets.of_week(id)).outcome) == lines
+    }
+  })
+}
