@@ -10,6 +10,7 @@ import ./people
 import ./rankings
 import ./record
 import ./this_week
+import ./weeks { WeekDetails }
 
 with scenarios
 
@@ -45,9 +46,17 @@ test "a division that has changed since the steward saw it isn't confirmed" {
     garden = planted()
     id = first_week(garden)
     seen = Seen.of(previewed(garden.sam).proposal)
-    match each("ranking", "answer", "harvest") {
+    was = (garden.sam.send(Server.weeks.plan()) else never).details
+    (earlier, new_season) = (
+      WeekDetails { ..was, day: time.date(Clock.now()) },
+      WeekDetails { ..was, starts_season: true },
+    )
+    match each("ranking", "answer", "leaver", "day", "season", "harvest") {
       "ranking" => garden.ann.send(Server.rankings.remove(garden.tomatoes))
       "answer" => garden.bo.send(Server.this_week.answer(id, false))
+      "leaver" => garden.sam.send(Server.people.set_disabled(garden.ann_id, true))
+      "day" => _ = garden.sam.send(Server.weeks.update(id, calls.Edit.of(was, earlier)))
+      "season" => _ = garden.sam.send(Server.weeks.update(id, calls.Edit.of(was, new_season)))
       else => pick(garden.sam, [(garden.tomatoes, 1)])
     }
 

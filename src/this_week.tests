@@ -98,6 +98,19 @@ test "someone whose account is disabled drops out of the week" {
   })
 }
 
+test "someone whose invitation is withdrawn drops out of the week" {
+  play(() => {
+    sam = planted().sam
+    id = open_week(sam, "2027-03-06")
+    sam.send(Server.people.invite("di", "di@example.com", :member))
+    di = everyone(sam).first_where(it => it.name == "di") else never
+    sam.send(Server.this_week.answer_for(id, Seen.of(di), true))
+    expect coming(sam) == "di"
+    sam.send(Server.people.withdraw(di.id))
+    expect coming(sam) == ""
+  })
+}
+
 test "the starting order shows last week's miss" with test_tabs {
   play(() => {
     garden = planted()

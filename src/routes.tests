@@ -1,0 +1,45 @@
+import calls { Edit, Seen }
+import server/access_test { Customer }
+import server/request_search
+import server/scenarios { TestClient }
+import ./account { signed_in }
+import ./crops { CropDetails }
+import ./garden { come, confirm_week, open_week, pick, plant, rank }
+import ./main { play }
+import ./people { id_of, invited }
+
+// A proof says nothing of a request that panics, but this fails on one. Each seed takes ten
+// seconds, so for a longer search, try up to 128.
+test "no request panics or breaks a rule" with scenarios {
+  set_time_limit(5m)
+  request_search.run(play, u8(each(0..8)), set_up, except: out_of_reach)
+}
+
+// The search can't make up a mailed code, or what a steward saw of a week. Scenes test these.
+const out_of_reach: [Str] = [
+  "POST /_calls/reset/set_password",
+  "POST /_calls/dividing/confirm",
+  "POST /_calls/weeks/cancel",
+]
+
+// This is called for each of two members. It passes through a whole week, and leaves none open.
+fn set_up(name: Str) -> Customer {
+  ((member, _), admin) = (invited(name), signed_in("admin"))
+  admin.send(Server.people.invite("Di", "di-{name}@example.com", :member))
+  admin.send(Server.people.withdraw(id_of(admin, "di-{name}")))
+  kale = plant(admin, "{name} kale", :bunch, :sprout)
+  was = CropDetails { name: "{name} kale" }
+  _ = admin.send(Server.crops.update(kale, Edit.of(was, CropDetails { ..was, unit: :basket })))
+  rank(member, [kale])
+
+  _ = open_week(admin, "2027-03-20")
+  admin.send(Server.weeks.cancel(Seen.of(admin.send(Server.weeks.plan()) else never)))
+  is_first = member.send(Server.baskets.latest()) is none
+  week_id = open_week(admin, if is_first { "2027-03-06" } else { "2027-03-13" })
+  attendee = (admin.send(Server.this_week.get()) else never).everyone[0]
+  admin.send(Server.this_week.answer_for(week_id, Seen.of(attendee), true))
+  come([member], week_id)
+  pick(admin, [(kale, 1)])
+  confirm_week(admin)
+  Customer { people: [member], staff: [admin] }
+}
