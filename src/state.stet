@@ -76,7 +76,9 @@ pub fn State.season(self) -> Int {
     result == 1
   }
 
-  latest = @history().last()?.season else return 1
+  last_id = @divided.all().keys().last() else return 1
+  prove weeks.last() is some(entry) and entry.0 == last_id
+  latest = @divided.read(last_id, week => week.season) else never
   if @open_week?.starts_season == true { latest + 1 } else { latest }
 }
 
