@@ -19,6 +19,7 @@ test "no request panics or breaks a rule" with scenarios {
 const out_of_reach: [Str] = [
   "POST /_calls/reset/set_password",
   "POST /_calls/dividing/confirm",
+  "POST /_calls/this_week/answer_for",
   "POST /_calls/weeks/cancel",
 ]
 
@@ -31,6 +32,7 @@ fn set_up(name: Str) -> Customer {
   was = CropDetails { name: "{name} kale" }
   _ = admin.send(Server.crops.update(kale, Edit.of(was, CropDetails { ..was, unit: :basket })))
   rank(member, [kale])
+  _ = member.send(Server.account.rename(Edit.of(name, "{name} renamed")))
 
   _ = open_week(admin, "2027-03-20")
   admin.send(Server.weeks.cancel(Seen.of(admin.send(Server.weeks.plan()) else never)))
