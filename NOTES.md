@@ -22,7 +22,8 @@ The brief leaves these open. Each says what the app does until the owner decides
 
 ### Dividing
 - No crop is handed out beyond what was picked.
-- Everyone who is coming takes turns, and nobody else does.
+- Every crop that was picked is divided.
+- Every member who is coming has one place in the order, and nobody else has any.
 - On my turn I get one unit of the highest crop on my list that's left. I'm never handed one that I didn't rank.
 - The direction reverses every round, and I'm never skipped while something that I want is left.
 - Nothing is left over that someone who came had ranked.

@@ -13,25 +13,43 @@ Open http://127.0.0.1:8080 and sign in. The admin is a steward too: add crops un
 `stet run --watch` serves the app while you work on it. That and the tests need Node 22.15 or later, and the scripts in test/ need Chromium and Python. The gate is `stet prove --thorough`, and then `stet test --thorough --scripts`.
 
 ## What's proved
-Of every change that the server can save (`State.rules` in src/state.stet):
-- No crop is handed out beyond what the steward entered as picked.
-- Every member who is coming has a place in the division. Someone who is away, or hasn't answered, has none, and so gets no miss.
-- Members with more misses start earlier. Which season a week counts in, and how ties are broken, are only tested.
-- A confirmed division never changes, and nor do the rankings saved with it.
-- Only a steward lets people in, changes the crops or the week, answers for someone else or confirms a division. Only I change my ranking.
-
-Of the functions that divide, for any harvest and any rankings (src/turns.stet and src/division.stet):
+Of every week that the server can confirm, by any route (`State.rules` in src/state.stet):
+- It's the open week, with its day and note, and confirming closes it. It counts in the last week's season, or in the next if it was marked to start one.
+- It has every crop that the steward entered as picked, and none is handed out beyond that.
+- Every member who is coming has just one place. Someone who is away, hasn't answered or is marked as having left has none, and so gets no miss.
+- Members with more misses this season start earlier. A tie goes to whoever started later the last time they came, and then to whoever joined first.
 - Turns go down the order and back, and skip nobody who still wants something.
-- Each pick is that member's highest choice that's left, and nothing that's wanted is left over.
+- Each pick is the highest crop that's left in that member's saved ranking, and nothing that's wanted is left over.
 - A member misses exactly when they get none of the highest crop on their list that was picked.
+- It's saved with the rankings that it was divided by, and no others. Neither it nor they ever change.
 
-The compiler also checks that a saved ranking is opened only for its owner, or to divide a harvest.
+Of every change that the server can save:
+- Only a steward marks someone as a member, changes the crops or the week, answers for someone else or confirms a division. Only I change my ranking.
+- An answer says who really gave it, and a member can't choose when they joined.
+- A crop that's counted in the open week can't be removed, or have its unit changed.
+
+Of what people are sent (src/privacy.stet and src/outcome.stet):
+- Someone else's ranking, now or in a past week, makes no difference to any reply or refusal that a member's queries get, beyond the baskets that were confirmed. A newcomer is refused by all of those but the one for their own name.
+- `outcome.describe`, which the preview and a confirmed week both use, gives each basket its member's place, miss and count of each crop.
+
+Dividing is also proved to come to an end. The compiler checks that a ranking is opened only for its owner, for a preview or its confirming, or by the rules.
+
+### Where the proofs stop
+- They take the word of Stet's store and sign-in, and say nothing of a request that panics or is refused.
+- They cover this build's changes, and not weeks that an earlier build confirmed.
+- Those about replies cover the queries that `privacy.Query` lists. They leave out the steward's preview, the list of people, mutations and timing.
+
+## What's checked at run time
+All of the rules about saving are checked at each change too, and one that's broken saves nothing. One isn't proved: that the open week's id sorts after every confirmed week's. Given that, it's proved that weeks count in the order that they were confirmed. That rule, and that counted crops exist, are also checked when the server starts on an earlier build's data.
 
 ## What's only tested
-- That those functions come to an end, and are given each member's ranking and the whole harvest.
+- That a valid request is accepted. src/model.tests plays generated seasons against a plain model, and src/routes.tests searches for a request that panics.
 - That the division which is saved is the one the steward saw, even with a stale screen, two stewards at once, a lost reply or a crash.
-- That visitors and newcomers see nothing, that someone who is disabled drops out, and that no reply shows more of a ranking than the baskets do.
-- Dates, the list of crops, editing a ranking, accounts, and everything on the page.
+- That someone who is disabled, demoted or uninvited is marked as having left, and that a disabled account can do nothing.
+- That visitors see nothing, that newcomers change nothing of the garden, and that only stewards see email addresses.
+- That neither the preview nor a mutation's reply shows more of a ranking than the baskets do.
+- That a week can still be opened and confirmed after the clock is set back.
+- Dates, crops' names, editing a ranking, what's shown as left over, the season record, accounts and their roles, and everything on the page.
 
 ## Finding your way
 Start with src/turns.stet, division.stet and standings.stet, which are plain functions. src/state.stet has what's saved, and src/access.stet says who may do what. The other files in src/ serve the screens in site/src/. Most scenes start from the garden in src/garden.tests.
