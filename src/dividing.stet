@@ -81,6 +81,30 @@ fn obstacle(week: OpenWeek, takers: [Taker]) -> Text? {
 }
 
 pub fn takers_of(db: State, staff: Staff, week: OpenWeek) -> List<Taker> {
+  // These say all that the rules need, so that their proof doesn't have to look inside.
+  claim every taker in result {
+    db.gardeners.row(taker.member_id)?.takes_part == true
+      and week.is_coming(taker.member_id)
+      and taker.misses == standings.misses_of(taker.member_id, db.history(), db.season())
+      and taker.choices == access.ranking_to_divide_by(db, staff, taker.member_id)
+  }
+
+  claim every entry in db.gardeners.entries() {
+    (id, gardener) = entry
+    if gardener.takes_part and week.is_coming(id) {
+      any taker in result { taker.member_id == id }
+    }
+  }
+
+  claim every i in 0..result.size {
+    every earlier in 0..i { result[earlier].member_id != result[i].member_id }
+  }
+
+  claim every i in 1..result.size { result[i - 1].misses >= result[i].misses }
+  claim every i in 1..result.size {
+    db.may_start_before(result[i - 1].member_id, result[i].member_id)
+  }
+
   coming_in_order(db, week).map(standing => Taker {
     member_id: standing.member_id,
     misses: standing.misses,

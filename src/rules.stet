@@ -104,6 +104,12 @@ pub fn starts_with_most_misses(before: State, divided: Division) -> Bool {
 }
 
 pub fn breaks_ties_in_turn(before: State, divided: Division) -> Bool {
+  // This keeps the proof for `confirm` short.
+  spec shares = divided.shares
+  claim result or any i in 1..shares.size {
+    not before.may_start_before(shares[i - 1].member_id, shares[i].member_id)
+  }
+
   (history, season) = (before.history(), before.season())
   order = divided.shares.map(share => {
     // Another rule refuses a place for someone who isn't a gardener.

@@ -107,6 +107,18 @@ pub spec fn State.has_standing(self, standing: Standing) -> Bool {
     and standing == standings.standing_of(id, gardener.joined, @history(), @season())
 }
 
+pub spec fn State.may_start_before(self, first_id: Str, second_id: Str) -> Bool {
+  opaque
+
+  any first: Standing {
+    first.member_id == first_id and @has_standing(first) and any second: Standing {
+      second.member_id == second_id
+        and @has_standing(second)
+        and standings.may_start_before(first, second)
+    }
+  }
+}
+
 pub const database = saved_state.Database<State>.new()
 
 // Users sign in with an email address that they've shown is theirs. Their session is in a cookie.
