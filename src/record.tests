@@ -2,6 +2,7 @@ import test_tabs { BrowserTab, css }
 import server/scenarios { wait }
 import ./garden { Garden, come, confirm_week, first_week, open_week, pick, planted }
 import ./main { play }
+import ./people
 import ./people { invited }
 
 with scenarios
@@ -56,6 +57,21 @@ test "someone who has left keeps their record, but has no next start" with test_
     expect rows(garden.bo.open_tab("/season")).last() == "ann Left 1 2 ✓ ✕"
     garden.sam.send(Server.people.set_disabled(garden.ann_id, false))
     expect rows(garden.bo.open_tab("/season")).first() == "ann 1st 1 2 ✓ ✕"
+  })
+}
+
+test "sending an invitation again changes nobody's place or record" {
+  play(() => {
+    (garden, inviting) = (planted(), Server.people.invite("di", "di@example.com", :member))
+    garden.sam.send(inviting)
+    _ = invited("ed")
+    _ = first_week(garden)
+    confirm_week(garden.sam)
+    as_it_was = garden.bo.send(Server.record.of_season(none))
+
+    wait(24h * 8)  // The link has expired.
+    garden.sam.send(inviting)
+    expect garden.bo.send(Server.record.of_season(none)) == as_it_was
   })
 }
 
