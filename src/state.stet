@@ -165,8 +165,7 @@ pub State is saved_state.Stored {
       before.gardeners,
       (_, was, now) => now?.joined == (was?.joined else tx.now),
     )
-    kept_joining =
-      tx.keeps_rule("a member can't choose when they joined", is_steward or same_joining)
+    kept_joining = tx.keeps_rule("everyone keeps the time when they joined", same_joining)
     proved require kept_joining
 
     same_crops = crops.all_changes(before.crops, (_, _, _) => false)

@@ -101,10 +101,12 @@ test "only a steward can let someone in" {
   expect broken_by("sam", :steward, db => db.gardeners.put("flo", gardener(true))) is none
 }
 
-test "a member can't choose when they joined" {
+test "everyone keeps the time when they joined" {
+  rule = "everyone keeps the time when they joined"
   (id, early) = (each("di", "flo"), Gardener { ..gardener(false), joined: Moment.epoch() - 1h })
-  expect broken_by(id, :newcomer, db => db.gardeners.put(id, early))
-    == "a member can't choose when they joined"
+  expect broken_by(id, :newcomer, db => db.gardeners.put(id, early)) == rule
+  expect broken_by("sam", :admin, db => db.gardeners.put(id, early)) == rule
+  expect broken_by("sam", :admin, db => db.gardeners.remove("di")) == rule
 }
 
 test "only a steward can change the crops" {
