@@ -25,7 +25,7 @@ Of every week that the server can confirm, by any route (`State.rules` in src/st
 
 Of every change that the server can save:
 - Only a steward marks someone as a member, changes the crops or the week, answers for someone else or confirms a division. Only I change my ranking.
-- An answer says who really gave it, and a member can't choose when they joined.
+- An answer says who really gave it, and nobody can choose or change when someone joined.
 - A crop that's counted in the open week can't be removed, or have its unit changed.
 
 Of what people are sent (src/privacy.stet and src/outcome.stet):

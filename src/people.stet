@@ -75,7 +75,8 @@ Invitation is backend.Change {
     if @role is not :member { access.check_may_give_roles(staff) }
     member = password_reset.invite(edit tx, @email, members.as_staff(staff), database)
     members.set_role(edit tx, member.id, @role.rank(), members.as_staff(staff), database)
-    db.gardeners.put(member.id, Gardener { name: @name, joined: tx.now, takes_part: false })
+    joined = db.gardeners.get(member.id)?.joined else tx.now
+    db.gardeners.put(member.id, Gardener { name: @name, joined, takes_part: false })
     follow_account(edit db, tx, member.id)
   }
 }
