@@ -1,9 +1,10 @@
 import test_tabs { BrowserTab, css }
 import server/scenarios { wait }
+import ./account { joined }
 import ./garden { Garden, come, confirm_week, first_week, open_week, pick, planted }
 import ./main { play }
 import ./people
-import ./people { invited }
+import ./people { id_of, invited }
 
 with scenarios
 
@@ -72,6 +73,18 @@ test "sending an invitation again changes nobody's place or record" {
     wait(24h * 8)  // The link has expired.
     garden.sam.send(inviting)
     expect garden.bo.send(Server.record.of_season(none)) == as_it_was
+  })
+}
+
+test "a week spent waiting at the gate isn't a week away" {
+  play(() => {
+    (garden, di) = (planted(), joined("di"))
+    _ = first_week(garden)
+    confirm_week(garden.sam)
+    wait(1h)
+    garden.sam.send(Server.people.let_in(id_of(garden.sam, "di")))
+    mine = di.send(Server.record.of_season(none)).members.first_where(it => it.is_me) else never
+    expect mine.marks == [:not_joined]
   })
 }
 
