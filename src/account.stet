@@ -50,6 +50,7 @@ export mutation join(
       name,
       joined: draft.tx.now,
       takes_part: false,
+      admitted: :not_yet,
     })
   })
 }

@@ -123,5 +123,8 @@ export mutation set_disabled(
 fn follow_account(edit db: State, tx: Tx, id: Str) {
   takes_part =
     tx.members.get(id) is some(member) and member.role >= Role.member.rank() and not member.disabled
-  _ = db.gardeners.update(id, gardener => { gardener.takes_part = takes_part })
+  _ = db.gardeners.update(id, gardener => {
+    gardener.takes_part = takes_part
+    if takes_part and gardener.admitted is :not_yet { gardener.admitted = :at(tx.now) }
+  })
 }

@@ -82,6 +82,6 @@ fn mark_for(id: Str, gardener: Gardener, week: DividedWeek) -> Mark {
     some(:received) => :received
     some(:missed) => :missed
     some(:not_picked) => :ranked_none
-    none => if gardener.joined > week.confirmed_at { :not_joined } else { :away }
+    none => if gardener.was_admitted_by(week.confirmed_at) { :away } else { :not_joined }
   }
 }

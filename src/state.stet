@@ -16,8 +16,24 @@ pub type UserName = Text
 
 pub type Note = Text where it.char_count() <= 300, "Keep the note to 300 characters."
 
+// When someone first became a member. Whoever is invited is one as soon as they join.
+pub type Admission = on_joining | not_yet | at(Moment)
+
 // `takes_part` is false for a newcomer, and for someone who has left.
-pub data Gardener { name: UserName, joined: Moment, takes_part: Bool }
+pub data Gardener {
+  name: UserName,
+  joined: Moment,
+  takes_part: Bool,
+  admitted: Admission = :on_joining,
+}
+
+pub fn Gardener.was_admitted_by(self, moment: Moment) -> Bool {
+  match @admitted {
+    :on_joining => @joined <= moment
+    :not_yet => false
+    :at(let_in) => let_in <= moment
+  }
+}
 
 pub data Crop { name: CropName, unit: Unit, picture: Picture }
 
