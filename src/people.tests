@@ -1,5 +1,5 @@
 import test_tabs { css, open_tab }
-import server/scenarios { TestClient, anonymous, becomes_true, checkpoint }
+import server/scenarios { TestClient, anonymous, becomes_true, checkpoint, wait }
 import ./account { join_by_form, joined, mailed_code, signed_in }
 import ./main { play }
 import ./people
@@ -83,5 +83,27 @@ test "nobody lets themselves in, and being let in late demotes nobody" with scen
     admin.send(Server.people.set_role(ann_id, :steward))
     admin.send(Server.people.let_in(ann_id))
     expect ann.send(Server.account.me()).is_steward
+  })
+}
+
+test "of two stewards who disagree about a newcomer, the later one is told"
+    with scenarios, test_tabs {
+  play(() => {
+    (admin, (sam, _), _) = (signed_in("admin"), invited("sam", :steward), joined("ann"))
+    (shed, ann_id) = (sam.open_tab("/people"), id_of(admin, "ann"))
+    shed.set_network(:late_request(5s))
+    news = each("let in", "turned away")
+    if news == "let in" {
+      shed.click("Turn ann@example.com away")
+      admin.send(Server.people.let_in(ann_id))
+    } else {
+      shed.click("Let ann@example.com in")
+      admin.send(Server.people.set_disabled(ann_id, true))
+    }
+
+    as_decided = admin.send(Server.people.list())
+    wait(8s)
+    expect admin.send(Server.people.list()) == as_decided
+    expect shed.has_text(css("body"), "They've already been {news}.")
   })
 }
