@@ -86,24 +86,26 @@ test "nobody lets themselves in, and being let in late demotes nobody" with scen
   })
 }
 
-test "of two stewards who disagree about a newcomer, the later one is told"
+test "a late decision about a newcomer never undoes another, and says if it differs"
     with scenarios, test_tabs {
   play(() => {
-    (admin, (sam, _), _) = (signed_in("admin"), invited("sam", :steward), joined("ann"))
+    (admin, (sam, _), _) =
+      (signed_in("admin"), invited("sam", each(:steward, :admin)), joined("ann"))
     (shed, ann_id) = (sam.open_tab("/people"), id_of(admin, "ann"))
+    is_welcome = each(false, true)
     shed.set_network(:late_request(5s))
-    news = each("let in", "turned away")
-    if news == "let in" {
-      shed.click("Turn ann@example.com away")
-      admin.send(Server.people.let_in(ann_id))
-    } else {
-      shed.click("Let ann@example.com in")
-      admin.send(Server.people.set_disabled(ann_id, true))
-    }
+    shed.click(if is_welcome { "Let ann@example.com in" } else { "Turn ann@example.com away" })
+
+    // If Ann is still a newcomer, she's been turned away.
+    role = Role.all[each(0..Role.all.size)]
+    admin.send(Server.people.set_role(ann_id, role))
+    is_out = role is :newcomer or each(false, true)
+    admin.send(Server.people.set_disabled(ann_id, is_out))
 
     as_decided = admin.send(Server.people.list())
     wait(8s)
     expect admin.send(Server.people.list()) == as_decided
-    expect shed.has_text(css("body"), "They've already been {news}.")
+    news = if is_out { "They've already been turned away." } else { "They've already been let in." }
+    expect shed.has_text(css("body"), news) == (is_welcome == is_out)
   })
 }
