@@ -158,7 +158,7 @@ const only_when_signed_in = """
 
 const only_for_admins = """
   /_calls/people/* except /_calls/people/list /_calls/people/invite /_calls/people/withdraw
-  /_calls/people/set_disabled /_calls/people/let_in
+  /_calls/people/set_disabled /_calls/people/let_in /_calls/people/turn_away
   """
 
 // This is called for each of two users, on one server. If the test can't make an export work, it

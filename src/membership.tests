@@ -35,6 +35,10 @@ fn act_out(step: Step, admin: TestClient, di: Account) -> Account? {
       admin.send(Server.people.withdraw(di.id))
       none
     }
+    :let_in if di.is_disabled => {
+      expect admin.send(Server.people.let_in(di.id)) fails e and e.message.contains("turned away")
+      di
+    }
     :let_in => {
       admin.send(Server.people.let_in(di.id))
       Account { ..di, role: if di.role is :newcomer { :member } else { di.role } }

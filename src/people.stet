@@ -89,10 +89,19 @@ export mutation withdraw(staff: Staff, edit db: State, edit tx: Tx, id: Text) {
 
 export mutation let_in(staff: Staff, edit db: State, edit tx: Tx, id: Text) {
   person = tx.members.get(id) else fail calls.not_found()
+  if person.disabled { fail calls.invalid("They've already been turned away.") }
 
   // A screen that's out of date mustn't demote someone who has been given a role since.
   if person.role > Role.newcomer.rank() { return }
   members.set_role(edit tx, id, Role.member.rank(), members.as_staff(staff), database)
+  follow_account(edit db, tx, id)
+}
+
+export mutation turn_away(staff: Staff, edit db: State, edit tx: Tx, id: Text) {
+  person = tx.members.get(id) else fail calls.not_found()
+  if person.disabled { return }
+  if person.role > Role.newcomer.rank() { fail calls.invalid("They've already been let in.") }
+  members.disable(edit tx, id, members.as_staff(staff), database)
   follow_account(edit db, tx, id)
 }
 

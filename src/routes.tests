@@ -2,11 +2,11 @@ import calls { Edit, Seen }
 import server/access_test { Customer }
 import server/request_search
 import server/scenarios { TestClient }
-import ./account { signed_in }
+import ./account { joined, signed_in }
 import ./crops { CropDetails }
 import ./garden { come, confirm_week, open_week, pick, plant, rank }
 import ./main { play }
-import ./people { id_of, invited }
+import ./people { id_of }
 
 // A proof says nothing of a request that panics, but this fails on one. Each seed takes ten
 // seconds, so for a longer search, try up to 128.
@@ -25,8 +25,13 @@ const out_of_reach: [Str] = [
 
 // This is called for each of two members. It passes through a whole week, and leaves none open.
 fn set_up(name: Str) -> Customer {
-  ((member, _), admin) = (invited(name), signed_in("admin"))
-  admin.send(Server.people.invite("Di", "di-{name}@example.com", :member))
+  (member, _, admin) = (joined(name), joined("mal-{name}"), signed_in("admin"))
+  admin.send(Server.people.let_in(id_of(admin, name)))
+  admin.send(Server.people.turn_away(id_of(admin, "mal-{name}")))
+  for guest in ["di", "ed", "flo"] {  // Two are left for the search to withdraw.
+    admin.send(Server.people.invite(guest, "{guest}-{name}@example.com", :member))
+  }
+
   admin.send(Server.people.withdraw(id_of(admin, "di-{name}")))
   kale = plant(admin, "{name} kale", :bunch, :sprout)
   was = CropDetails { name: "{name} kale" }
