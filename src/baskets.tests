@@ -89,3 +89,16 @@ test "a basket heads the first screen until its pickup day is over" with test_ta
       == ["The next harvest is still growing", "Your basket for Mar 6"]
   })
 }
+
+test "confirming a later pickup doesn't hide a basket that's still to be collected" with test_tabs {
+  play(() => {
+    garden = planted()
+    _ = first_week(garden)
+    confirm_week(garden.sam)
+    come([garden.bo], open_week(garden.sam, "2027-03-07"))
+    pick(garden.sam, [(garden.kale, 1)])
+    confirm_week(garden.sam)
+    expect garden.ann.open_tab("/").texts(css(".verdict")).first()
+      == "You started 1st and got your first choice, Tomatoes."
+  })
+}
