@@ -1,6 +1,7 @@
 import calls { Seen }
-import test_tabs { css }
+import test_tabs { css, open_blank_tab }
 import server/scenarios { wait }
+import ./account { sign_in_by_form }
 import ./crops
 import ./dividing
 import ./garden { baskets_in, come, confirm_week, first_week, open_week, pick, planted, previewed }
@@ -100,5 +101,38 @@ test "confirming a later pickup doesn't hide a basket that's still to be collect
     confirm_week(garden.sam)
     expect garden.ann.open_tab("/").texts(css(".verdict")).first()
       == "You started 1st and got your first choice, Tomatoes."
+  })
+}
+
+type MarchDay = Int where 1 <= it <= 6
+type Pickups = List<MarchDay> where 1 <= it.size <= 4
+
+// The pickups are confirmed in any order, early on March 2 in UTC. In Honolulu it's still March 1.
+test "the first screen has every basket that's waiting, or else the last" (
+  pickups: Pickups,
+  today: MarchDay,
+) with test_tabs {
+  set_time_limit(2m)
+  play(() => {
+    garden = planted()
+    wait(18h)
+    var days = List<Int>()
+    for day in Set.of(pickups) {
+      come([garden.ann], open_week(garden.sam, "2027-03-0{day}"))
+      pick(garden.sam, [(garden.kale, 1)])
+      confirm_week(garden.sam)
+      days.push(day)
+    }
+
+    days.sort()
+    wait(24h * (today - 1))
+    tab = open_blank_tab()
+    tab.set_time_zone("Pacific/Honolulu")
+    tab.visit("/")
+    sign_in_by_form(tab, "ann", "a-password")
+    waiting = days.filter(day => day >= today).map(day => "Your basket for Mar {day}, ").join("")
+    last = if waiting.is_empty() { ", Your basket for Mar {days.last() else never}" } else { "" }
+    expect tab.texts(css(".banner :is(h1, h2)")).join(", ")
+      == "{waiting}The next harvest is still growing{last}"
   })
 }
