@@ -46,3 +46,4 @@ The brief leaves these open. Each says what the app does until the owner decides
 - Someone who is invited joins at once, so a steward can answer for them before they accept. Inviting them again sends a new link, and keeps their place and their record.
 - The season record counts weeks away from when someone was invited or first let in. Weeks while they were disabled after that count as away too.
 - If two stewards decide differently about a newcomer, the first decision stands, and the second steward is told. Someone who is turned away is disabled, and enabling them puts them back at the gate.
+- The first screen leads with each confirmed basket whose pickup day isn't over, soonest first. If there are none, it ends with the last pickup's.

@@ -101,6 +101,7 @@ test "a newcomer or a visitor gets nothing from a garden that's under way" with 
     for (stranger, refusal) in [(joined("mal"), 403), (anonymous(), 401)] {
       replies = [
         stranger.post_call(Server.baskets.latest()),
+        stranger.post_call(Server.baskets.recent()),
         stranger.post_call(Server.baskets.of_week(divided)),
         stranger.post_call(Server.crops.list()),
         stranger.post_call(Server.rankings.add(garden.kale)),

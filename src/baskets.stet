@@ -24,6 +24,22 @@ export query latest(user: User, db: State) -> WeekReport? {
   report(db, user, try db.divided.all().keys().last())
 }
 
+// The last pickup, and any others that may still be to come, soonest first. Only the page knows
+// what day it is in the garden. This goes by the last confirming, since a query that takes the time
+// is run again every two seconds.
+export query recent(user: User, db: State) -> List<WeekReport> {
+  access.check_member(user)
+  ids = db.divided.all().keys()
+  last_id = ids.last() else return []
+  confirmed_at = db.divided.read(last_id, week => week.confirmed_at) else never
+  day_before = time.date(confirmed_at - 24h)  // A garden may be a day behind UTC.
+  pickups = ids.map(id => (db.divided.read(id, week => week.day) else never, id)).sorted()
+  (last_day, _) = pickups.last() else never
+  pickups
+    .filter(((day, _)) => day >= day_before or day == last_day)
+    .map(((_, id)) => report(db, user, id) else never)
+}
+
 fn report(db: State, user: User, id: Str) -> WeekReport? {
   week = try db.divided.get(id)
   shown = outcome.describe(db, week.division, user.id)

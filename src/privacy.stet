@@ -24,6 +24,7 @@ pub type Query =
   | open_week
   | plan(Staff)
   | latest_baskets
+  | recent_baskets
   | baskets_of(week_id: Text)
   | season(number: Int?)
 
@@ -44,6 +45,7 @@ pub fn ranking_changes_no_reply(
     :open_week => agree(db, other, it => this_week.get(user, it))
     :plan(staff) => agree(db, other, it => weeks.plan(staff, it))
     :latest_baskets => agree(db, other, it => baskets.latest(user, it))
+    :recent_baskets => agree(db, other, it => baskets.recent(user, it))
     :baskets_of(id) => agree(db, other, it => baskets.of_week(user, it, id))
     :season(number) => agree(db, other, it => record.of_season(user, it, number))
   }
@@ -59,6 +61,7 @@ pub fn newcomer_is_refused(db: State, user: User, query: Query) -> Bool fails no
     :crop_list => reply_to(it => crops.list(user, it), db) is :refused(_)
     :open_week => reply_to(it => this_week.get(user, it), db) is :refused(_)
     :latest_baskets => reply_to(it => baskets.latest(user, it), db) is :refused(_)
+    :recent_baskets => reply_to(it => baskets.recent(user, it), db) is :refused(_)
     :baskets_of(id) => reply_to(it => baskets.of_week(user, it, id), db) is :refused(_)
     :season(number) => reply_to(it => record.of_season(user, it, number), db) is :refused(_)
   }

@@ -12,15 +12,15 @@ import ./wording
 
 view HomeScreen() at "/" in Shell {
   live open_week = await Server.this_week.get()
-  live latest = await Server.baskets.latest()
+  live recent = await Server.baskets.recent()
   live me = await Server.account.me()
   var today = locale.local_date(Clock.now())
 
   // A basket that's still to be collected comes before the next week.
-  live is_basket_first = @latest is some(report) and @today is some(day) and report.day >= day
+  live waiting = @recent.filter(report => @today is some(day) and report.day >= day)
 
   <title>"This week"</title>
-  if @is_basket_first { <LatestBasket latest={@latest}/> }
+  for report in @waiting key report.id { <DatedBasket report={report}/> }
   if @open_week is some(week) and @today is some(day) and week.day < day {
     <p class="alert warning">
       "This pickup day has passed, but its harvest hasn't been divided yet."
@@ -31,12 +31,10 @@ view HomeScreen() at "/" in Shell {
   } else {
     <BetweenWeeks is_steward={@me.is_steward}/>
   }
-  if not @is_basket_first { <LatestBasket latest={@latest}/> }
+  if @waiting.is_empty() and @recent.last() is some(report) { <DatedBasket report={report}/> }
 }
 
-view LatestBasket(latest: WeekReport?) {
-  report = latest else return
-
+view DatedBasket(report: WeekReport) {
   <BasketBanner report={report} title="Your basket for {locale.date(report.day, :month_and_day)}">
     <a href="/season/weeks/{report.id}">"See everyone's"</a>
   </BasketBanner>
