@@ -1,10 +1,13 @@
 // One person's long text mustn't spoil a screen for everyone. These run in Chromium.
 import calls { Edit }
-import test_tabs { css }
+import test_tabs { BrowserTab, css }
+import time
 import server/scenarios
 import ./account
-import ./garden { first_week, planted }
+import ./account { joined }
+import ./garden { come, confirm_week, first_week, pick, plant, planted, rank }
 import ./main { play }
+import ./weeks { WeekDetails }
 
 with scenarios
 
@@ -18,5 +21,52 @@ test "a long name doesn't cover everyone's turns on a phone" with test_tabs {
     tab.resize(390, 800)
     tab.click("Turn by turn")
     expect tab.bounding_boxes(css(".turn-number"))[0].x < 250.0
+  })
+}
+
+// Returns a steward's tab and a confirmed week's id, in a garden where each text is at its limit.
+fn wordy_garden() -> (BrowserTab, Text) {
+  (garden, newcomer) = (planted(), joined("di"))
+  for (person, name) in [(garden.sam, "sam"), (garden.bo, "bo"), (newcomer, "di")] {
+    _ = person.send(Server.account.rename(Edit.of(name, "W".repeat(100))))
+  }
+
+  crop_id = plant(garden.sam, "W".repeat(30), :bunch, :sprout)
+  rank(garden.sam, [crop_id])
+  var week_ids = List<Text>()
+  for i in 0..2 {
+    details = WeekDetails { day: time.date(Clock.now() + 168h * i), note: "W".repeat(300) }
+    week_ids.push(garden.sam.send(Server.weeks.open(details)))
+    come([garden.sam], week_ids[i])
+    pick(garden.sam, [(crop_id, 2)])
+    if i == 0 { confirm_week(garden.sam) }
+  }
+
+  (garden.sam.open_tab("/"), week_ids[0])
+}
+
+test "no text spills off a screen, or takes most of a table's width" with test_tabs {
+  set_time_limit(2m)
+  play(() => {
+    ((tab, week_id), width) = (wordy_garden(), each(390, 1200))
+    tab.resize(width, 800)
+    screens: List<Text> = [
+      "/", "/ranking", "/season", "/season/weeks/{week_id}", "/harvest", "/harvest/preview",
+      "/crops", "/people", "/account",
+    ]
+
+    var spoiled = List<Text>()
+    for address in screens {
+      tab.visit(address)
+      if tab.overflows_horizontally(css("html")) { spoiled.push("{address} spills") }
+      if tab.is_visible("Turn by turn") { tab.click("Turn by turn") }
+      if not tab.is_visible(css("thead th:first-child")) { continue }  // It has no table, or cards.
+      names = tab.bounding_boxes(css("thead th:first-child"))
+      if names.any(column => column.width > F64(width) / 2.0) {
+        spoiled.push("{address} is covered")
+      }
+    }
+
+    expect spoiled == []
   })
 }
