@@ -48,3 +48,7 @@ fieldset[name=code] { display: contents }
 .banner .eyebrow { color: var(--primary-text); font-size: 0.8rem; font-weight: 700; letter-spacing: 0.06em; text-transform: uppercase }
 .rank { flex: none; min-width: 1.5rem; color: var(--primary-text); font: 700 1.25rem var(--font-heading); text-align: center }
 .member-name.me { font-weight: 700 }
+
+/* A name may be one word of 100 letters, and a table's column is as wide as its longest cell. */
+main p { overflow-wrap: anywhere }
+table .member-name { display: block; width: max-content; max-width: min(14rem, 35vw); white-space: normal; overflow-wrap: anywhere }

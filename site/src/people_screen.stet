@@ -74,6 +74,7 @@ view PeopleTable(everyone: List<Person>, is_admin: Bool) {
   <data_table.DataTable table={@table} label="People">
     view cell(person, field) {
       match field {
+        "name" => <span class="member-name">{person.name}</span>
         "role" => <RoleBadges person={person}/>
         "actions" => if person.may_change { <PersonMenu person={person} is_admin={is_admin}/> }
         else => "{@table.cell_text(person, field)}"
