@@ -46,3 +46,12 @@ test "a member can't add a crop" {
     expect invited("ann").0.send(Server.crops.add(weeds)) fails e and e.kind is :forbidden
   })
 }
+
+test "a doubled space doesn't make a new name" {
+  play(() => {
+    admin = signed_in("admin")
+    _ = admin.send(Server.crops.add(CropDetails { name: "Swiss chard" }))
+    expect admin.send(Server.crops.add(CropDetails { name: "Swiss  chard" })) fails e
+      and e.message.contains("already has")
+  })
+}
