@@ -55,3 +55,31 @@ test "a doubled space doesn't make a new name" {
       and e.message.contains("already has")
   })
 }
+
+table Gap    | text: Str {
+  nothing    | ""
+  space      | " "
+  two_spaces | "  "
+  tab        | "\t"
+  no_break   | "\u{a0}"
+  zero_width | "\u{200b}"
+}
+
+data Spelling { before: Gap, between: Gap, after: Gap, is_shouted: Bool }
+
+fn spelled(it: Spelling) -> CropDetails {
+  name: Text = "{it.before.text}Swiss{it.between.text}chard{it.after.text}"
+  CropDetails { name: if it.is_shouted { name.upper_ascii() } else { name } }
+}
+
+test "no spacing or case gets a name listed twice" (first: Spelling, second: Spelling) {
+  play(() => {
+    (admin, other) = (signed_in("admin"), CropDetails { name: "Swiss mint" })
+    _ = admin.send(Server.crops.add(spelled(first)))
+    other_id = admin.send(Server.crops.add(other))
+    renaming = Server.crops.update(other_id, Edit.of(other, spelled(second)))
+    expect admin.send(renaming) fails e and e.message.contains("already has")
+    expect admin.send(Server.crops.add(spelled(second))) fails e
+      and e.message.contains("already has")
+  })
+}
