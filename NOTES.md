@@ -40,7 +40,7 @@ The brief leaves these open. Each says what the app does until the owner decides
 - Weeks count in the order that they were confirmed. A canceled week counts for nothing.
 - A new season starts everyone at no misses. It can be taken back until its first week is confirmed, and earlier seasons can still be read.
 - A harvest has at most 999 units of each crop. Dividing needs something picked, and someone coming.
-- No two crops have the same name. A crop that's in the open week's harvest can't be removed, or have its unit changed.
+- No two crops have names that differ only in case or spaces. A crop that's in the open week's harvest can't be removed, or have its unit changed.
 - A removed crop drops out of every ranking. Confirmed weeks keep each crop as it was then.
 - Someone whose account is disabled drops out of the open week and the starting order. Their past baskets stay, and their misses count again if they come back.
 - Someone who is invited joins at once, so a steward can answer for them before they accept. Inviting them again sends a new link, and keeps their place and their record.

@@ -64,10 +64,20 @@ fn to_save(db: State, id: Str, details: CropDetails) -> state.Crop {
 }
 
 fn check_name_is_free(db: State, id: Str, name: Str) {
-  wanted = unicode.name_key(name)
-  if by_name(db).any(other => other.id != id and unicode.name_key(other.name) == wanted) {
+  wanted = name_key(name)
+  if by_name(db).any(other => other.id != id and name_key(other.name) == wanted) {
     fail calls.invalid("The garden already has a crop with that name.", field: "name")
   }
+}
+
+// The page doesn't show which spaces a name has, or how many.
+fn name_key(name: Str) -> Text {
+  var letters = ""
+  for char in name.chars {
+    if not "{char}".is_blank() { letters.push_char(char) }
+  }
+
+  unicode.name_key(letters)
 }
 
 fn check_not_picked(db: State, id: Str) {
