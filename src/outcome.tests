@@ -28,6 +28,7 @@ test "the preview shows every basket, turn and total" with test_tabs {
       "bo", "2 🍅 Tomatoes", "5 🥬 Kale", "pass", "pass",
       "cy", "3 🥬 Kale", "4 🥬 Kale", "7 🌿 Basil", "8 🌿 Basil",
     ]
+    expect tab.has_text(css("main"), "nothing on their list was left")
 
     tab.click("Crop totals")
     expect tab.texts(css(".totals small")) == [
