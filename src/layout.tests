@@ -1,11 +1,11 @@
-// One person's long text mustn't spoil a screen for everyone. These run in Chromium.
+// Whether each screen can be read, whatever people have typed and with or without a mouse.
 import calls { Edit }
 import test_tabs { BrowserTab, css }
 import time
 import server/scenarios
 import ./account
 import ./account { joined }
-import ./garden { come, confirm_week, first_week, pick, plant, planted, rank }
+import ./garden { come, confirm_week, first_week, open_week, pick, plant, planted, rank }
 import ./main { play }
 import ./weeks { WeekDetails }
 
@@ -22,6 +22,13 @@ test "a long name doesn't cover everyone's turns on a phone" with test_tabs {
     tab.click("Turn by turn")
     expect tab.bounding_boxes(css(".turn-number"))[0].x < 250.0
   })
+}
+
+fn screens(week_id: Str) -> List<Text> {
+  [
+    "/", "/ranking", "/season", "/season/weeks/{week_id}", "/harvest", "/harvest/preview",
+    "/crops", "/people", "/account",
+  ]
 }
 
 // Returns a steward's tab and a confirmed week's id, in a garden where each text is at its limit.
@@ -50,13 +57,8 @@ test "no text spills off a screen, or takes most of a table's width" with test_t
   play(() => {
     ((tab, week_id), width) = (wordy_garden(), each(390, 1200))
     tab.resize(width, 800)
-    screens: List<Text> = [
-      "/", "/ranking", "/season", "/season/weeks/{week_id}", "/harvest", "/harvest/preview",
-      "/crops", "/people", "/account",
-    ]
-
     var spoiled = List<Text>()
-    for address in screens {
+    for address in screens(week_id) {
       tab.visit(address)
       if tab.overflows_horizontally(css("html")) { spoiled.push("{address} spills") }
       if tab.is_visible("Turn by turn") { tab.click("Turn by turn") }
@@ -68,5 +70,22 @@ test "no text spills off a screen, or takes most of a table's width" with test_t
     }
 
     expect spoiled == []
+  })
+}
+
+// A mark's tooltip only repeats the legend and the list of weeks.
+test "the keyboard can reach every tooltip but a mark's" with test_tabs {
+  play(() => {
+    garden = planted()
+    week_id = first_week(garden)
+    confirm_week(garden.sam)
+    come([garden.ann, garden.cy], open_week(garden.sam, "2027-03-13"))
+    pick(garden.sam, [(garden.kale, 1)])
+    tab = garden.sam.open_tab("/")
+    for address in screens(week_id) {
+      tab.visit(address)
+      if tab.is_visible("Turn by turn") { tab.click("Turn by turn") }
+      expect tab.count(css("[data-tip]:not(a, button, input, [tabindex], .mark)")) == 0
+    }
   })
 }
