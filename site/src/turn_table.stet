@@ -16,7 +16,7 @@ pub view TurnTable(shown: Outcome) {
   live table = data_table.table(shown.baskets, basket => basket.member_id, @columns)
 
   <div class="row">
-    <p class="muted">"Follow the numbers down one round and up the next."</p>
+    <p class="muted">"Follow the numbers down one round and up the next. A pass means that nothing on their list was left."</p>
     if @page_count > 1 {
       <span class="end muted">"More rounds"</span>
       <Pagination
@@ -55,6 +55,6 @@ view TurnCell(turn: Turn?, totals: [CropTotal]) {
     <span class="turn-number">{taken.number}</span>
     " {total.crop.picture.emoji} {total.crop.name}"
   } else {
-    <span class="muted" data-tip="Nothing on their list was left">"pass"</span>
+    <span class="muted">"pass"</span>
   }
 }
