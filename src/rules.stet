@@ -17,6 +17,17 @@ pub fn signs_new_answers(before: OpenWeek?, after: OpenWeek?, user_id: Str) -> B
   now.answers.all((id, answer) => answer.given_by == user_id or before?.answers.get(id) == answer)
 }
 
+// A lost answer would cost someone their basket, and one that's carried over could give them a miss
+// for a week when they were away.
+pub fn keeps_answers_with_their_week(before: OpenWeek?, after: OpenWeek?) -> Bool {
+  now = after else return true
+  if before is some(was) and was.id == now.id {
+    was.answers.all((id, _) => now.answers.has(id))
+  } else {
+    now.answers.is_empty()
+  }
+}
+
 pub fn has_counted_crops(db: State) -> Bool {
   week = db.open_week else return true
   week.picked.all((id, _) => db.crops.has(id))

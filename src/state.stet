@@ -203,6 +203,10 @@ pub State is saved_state.Stored {
     kept_are_signed = tx.keeps_rule("an answer says who gave it", are_signed)
     proved require kept_are_signed
 
+    answers_stay = rules.keeps_answers_with_their_week(before.open_week, open_week)
+    kept_answers = tx.keeps_rule("an answer lasts just as long as its week", answers_stay)
+    proved require kept_answers
+
     only_own_ranking =
       rankings.all_changes(before.rankings, (id, _, now) => id == tx.user_id and now?.owner == id)
     kept_rankings = tx.keeps_rule("only I can change my ranking", only_own_ranking)

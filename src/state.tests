@@ -155,6 +155,12 @@ test "an answer says who gave it" {
     == "an answer says who gave it"
 }
 
+test "an answer lasts just as long as its week" {
+  rule = "an answer lasts just as long as its week"
+  expect broken_by_week("sam", :steward, week => { _ = week.answers.swap_remove("bo") }) == rule
+  expect broken_by_week("sam", :steward, week => { week.id = "3" }) == rule
+}
+
 test "only a steward can confirm a division" {
   expect broken_by_confirming(among(fair_order)) is none
   expect broken_by("ann", :member, db => save_week(edit db, "2", confirmed(among(fair_order))))
@@ -296,7 +302,8 @@ test seasons_allowed {
 }
 
 test "weeks count in the order that they were confirmed" {
-  expect broken_by_week("sam", :steward, week => { week.id = each("0", "1") })
+  too_early = OpenWeek { ..sample_week(), id: each("0", "1"), answers: Map() }
+  expect broken_by("sam", :steward, db => { db.open_week = too_early })
     == "the open week comes after every confirmed one"
 
   var before = sample_garden()

@@ -1,7 +1,7 @@
 import test_tabs { css }
 import server/scenarios { wait }
 import ./crops { CropDetails }
-import ./garden { Garden, confirm_week, first_week, open_week, pick, planted }
+import ./garden { Garden, confirm_week, first_week, open_week, pick, planted, previewed }
 import ./account { signed_in }
 import ./main { play }
 
@@ -62,6 +62,17 @@ test "one week is open at a time, and stays open after its day" with test_tabs {
     details = (sam.send(Server.weeks.plan()) else never).details
     late = WeekDetails { ..details, note: "Sorry for the wait." }
     expect sam.send(Server.weeks.update(id, Edit.of(details, late))) == late
+  })
+}
+
+test "editing a week's details keeps its harvest and its answers" {
+  play(() => {
+    garden = planted()
+    (id, shown) = (first_week(garden), previewed(garden.sam).outcome)
+    was = (garden.sam.send(Server.weeks.plan()) else never).details
+    now = WeekDetails { day: time.date(Clock.now()), note: "Bring a bag.", starts_season: true }
+    _ = garden.sam.send(Server.weeks.update(id, Edit.of(was, now)))
+    expect previewed(garden.sam).outcome == shown
   })
 }
 
