@@ -34,6 +34,10 @@ pub Outcome is Json
 pub fn describe(db: State, divided: Division, viewer_id: Str) -> Outcome {
   claim result.baskets.size == divided.shares.size
   claim every place in 0..divided.shares.size { shows_share(result.baskets[place], divided, place) }
+  claim every basket in result.baskets {
+    basket.name == account.name_of(db, basket.member_id)
+      and basket.is_me == (basket.member_id == viewer_id)
+  }
 
   totals = totals_of(divided)
   var baskets = List<Basket>()

@@ -46,6 +46,8 @@ spec fn came_to(week: DividedWeek, member_id: Str) -> Bool {
 }
 
 pub fn misses_of(member_id: Str, history: [DividedWeek], season: Int) -> Size {
+  claim if history.is_empty() { result == 0 }  // The proof below goes on from here.
+
   history.count(week => week.season == season and week.division.is_miss_for(member_id))
 }
 
