@@ -9,6 +9,12 @@ The brief leaves these open. Each says what the app does until the owner decides
 - **Can one crop come in both bunches and baskets?** Each crop has one unit. A garden that wants both lists the crop twice, under two names.
 - **When does a season end?** When a steward marks a week as the start of a new one.
 - **Can a confirmed division be corrected?** No. The steward sees all of it before confirming.
+- **Should a steward be able to work out a ranking?** They can. If they count one of every crop and mark just one member as coming, the preview's turns are that member's whole list, and canceling the week leaves nothing for the member to see. Hiding the baskets until they're confirmed would stop that, but the steward would confirm unseen.
+- **Does moving the pickup day clear the answers?** No. So someone who said yes to the old day can get a basket, and a miss, on a day when they're away. Clearing them would instead leave out anyone who didn't answer again. To ask afresh, a steward cancels the week and opens another.
+- **May a steward overrule a member's own answer?** Yes. The member is shown that only while the week is open, and afterward just reads that they weren't there. The alternative is to let a steward answer only for those who haven't.
+- **May two people have the same name?** Yes, and the roll call and the baskets then can't tell them apart. The alternative is to refuse a name that's taken, which would tell a stranger who is in the garden.
+- **Should misses survive a withdrawn invitation?** They don't. Someone who has been coming without accepting, and is invited afresh or at another address, starts with none.
+- **Does waiting at the gate count as having joined, in a tie?** Yes. The alternative is to go by when someone was let in.
 
 ## Rules that always hold
 
@@ -18,7 +24,7 @@ The brief leaves these open. Each says what the app does until the owner decides
 - A **member** says whether they're coming, and ranks crops. They see the harvest, who is coming, everyone's confirmed baskets and the season record.
 - A **steward** is a member who also keeps the list of crops, opens each week, enters its harvest, confirms its division and lets people in. A steward can answer for a member, who is shown that they did.
 - An **admin** is a steward who also gives out roles.
-- Only I can read or change my ranking. Others see only what comes of it: what I was handed, and whether I missed my first choice. Stewards see that in the preview too.
+- Only I can read or change my ranking. Others see only what comes of it: what I was handed, and whether I missed my first choice. Stewards see that in the preview too, and can work out a ranking from it.
 
 ### Dividing
 - No crop is handed out beyond what was picked.
@@ -41,8 +47,8 @@ The brief leaves these open. Each says what the app does until the owner decides
 - A new season starts everyone at no misses. It can be taken back until its first week is confirmed, and earlier seasons can still be read.
 - A harvest has at most 999 units of each crop. Dividing needs something picked, and someone coming.
 - No two crops have names that differ only in case or spaces. A crop that's in the open week's harvest can't be removed, or have its unit changed.
-- A removed crop drops out of every ranking. Confirmed weeks keep each crop as it was then.
-- Someone whose account is disabled drops out of the open week and the starting order. Their past baskets stay, and their misses count again if they come back.
+- A renamed crop keeps its place in every ranking. A removed crop drops out of every ranking. Confirmed weeks keep each crop as it was then.
+- Someone whose account is disabled drops out of the open week and the starting order. Their past baskets stay, and their misses and their answer to the open week count again if they come back.
 - Someone who is invited joins at once, so a steward can answer for them before they accept. Inviting them again sends a new link, and keeps their place and their record.
 - The season record counts weeks away from when someone was invited or first let in. Weeks while they were disabled after that count as away too.
 - If two stewards decide differently about a newcomer, the first decision stands, and the second steward is told. Someone who is turned away is disabled, and enabling them puts them back at the gate.

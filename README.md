@@ -25,19 +25,21 @@ Of every week that the server can confirm, by any route (`State.rules` in src/st
 
 Of every change that the server can save:
 - Only a steward marks someone as a member, changes the crops or the week, answers for someone else or confirms a division. Only I change my ranking.
-- An answer says who really gave it, and nobody can choose or change when someone joined.
+- An answer says who really gave it. None is removed while its week is open, and a new week starts with none.
+- Nobody can choose or change when someone joined.
 - A crop that's counted in the open week can't be removed, or have its unit changed.
 
 Of what people are sent (src/privacy.stet and src/outcome.stet):
 - Someone else's ranking, now or in a past week, makes no difference to any reply or refusal that a member's queries get, beyond the baskets that were confirmed. A newcomer is refused by all of those but the one for their own name.
-- `outcome.describe`, which the preview and a confirmed week both use, gives each basket its member's place, miss and count of each crop.
+- `outcome.describe`, which the preview and a confirmed week both use, gives each basket its member's name, place, miss and count of each crop, and marks it as the viewer's only if it's theirs.
 
 Dividing is also proved to come to an end. The compiler checks that a ranking is opened only for its owner, for a preview or its confirming, or by the rules.
 
 ### Where the proofs stop
 - They take the word of Stet's store and sign-in, and say nothing of a request that panics or is refused.
 - They cover this build's changes, and not weeks that an earlier build confirmed.
-- Those about replies cover the queries that `privacy.Query` lists. They leave out the steward's preview, the list of people, mutations and timing.
+- Those about replies cover the queries that `privacy.Query` lists. They leave out the steward's preview, the list of people, mutations and timing. A steward can work out a ranking from previews, as NOTES.md explains.
+- "Coming" and "away" mean the saved answer, even if a steward gave it or the pickup day has moved since.
 
 ## What's checked at run time
 All of the rules about saving are checked at each change too, and one that's broken saves nothing. One isn't proved: that the open week's id sorts after every confirmed week's. Given that, it's proved that weeks count in the order that they were confirmed. That rule, and that counted crops exist, are also checked when the server starts on an earlier build's data.
@@ -45,7 +47,8 @@ All of the rules about saving are checked at each change too, and one that's bro
 ## What's only tested
 - That a valid request is accepted. src/model.tests plays generated seasons against a plain model, and src/routes.tests searches for a request that panics.
 - That the division which is saved is the one the steward saw, even with a stale screen, two stewards at once, a lost reply or a crash.
-- That someone who is disabled, demoted or uninvited is marked as having left, and that a disabled account can do nothing.
+- That someone who is disabled, demoted or uninvited is marked as having left, and that a disabled account can do nothing. src/membership.tests takes an account through generated changes.
+- That the answer or the count that's saved is the one that was sent, and that editing a week's details keeps its counts.
 - That visitors see nothing, that newcomers change nothing of the garden, and that only stewards see email addresses.
 - That neither the preview nor a mutation's reply shows more of a ranking than the baskets do.
 - That a week can still be opened and confirmed after the clock is set back.
