@@ -16,7 +16,9 @@ pub view TurnTable(shown: Outcome) {
   live table = data_table.table(shown.baskets, basket => basket.member_id, @columns)
 
   <div class="row">
-    <p class="muted">"Follow the numbers down one round and up the next. A pass means that nothing on their list was left."</p>
+    <p class="muted">
+      "Follow the numbers down one round and up the next. A pass means that nothing on their list was left."
+    </p>
     if @page_count > 1 {
       <span class="end muted">"More rounds"</span>
       <Pagination
