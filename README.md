@@ -2,7 +2,7 @@
 
 A web app, written in Stet, for a shared garden that divides each week's harvest by taking turns. A steward opens the week and counts what was picked. Members say whether they're coming, and rank the crops. The steward previews the division and confirms it. Everyone then sees their basket, each turn that led to it, and the season's record of missed first choices, which sets the next starting order.
 
-NOTES.md has the garden's rules, and the questions that the brief leaves open.
+NOTES.md has the garden's rules.
 
 ## Starting it
     stet build
@@ -38,7 +38,7 @@ Dividing is also proved to come to an end. The compiler checks that a ranking is
 ### Where the proofs stop
 - They take the word of Stet's store and sign-in, and say nothing of a request that panics or is refused.
 - They cover this build's changes, and not weeks that an earlier build confirmed.
-- Those about replies cover the queries that `privacy.Query` lists. They leave out the steward's preview, the list of people, mutations and timing. A steward can work out a ranking from previews, as NOTES.md explains.
+- Those about replies cover the queries that `privacy.Query` lists. They leave out the steward's preview, the list of people, mutations and timing. A steward can work out a ranking from previews, and is trusted with that.
 - "Coming" and "away" mean the saved answer, even if a steward gave it or the pickup day has moved since.
 
 ## What's checked at run time
