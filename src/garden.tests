@@ -1,5 +1,5 @@
 // The garden that most scenes start from.
-import calls { Seen }
+import calls { Edit, Seen }
 import time
 import server/scenarios { TestClient }
 import ../share/produce { CropName, Picture, Unit }
@@ -49,8 +49,16 @@ pub fn rank(member: TestClient, crop_ids: [Str]) {
 
 // Returns the week's id.
 pub fn open_week(steward: TestClient, day: Str) -> Text {
-  steward.send(Server.weeks.open(WeekDetails { day: time.Date.parse(day) else panic("no date") }))
+  steward.send(Server.weeks.open(WeekDetails { day: date(day) }))
 }
+
+pub fn move_day(steward: TestClient, day: Str) {
+  plan = steward.send(Server.weeks.plan()) else panic("no week is open")
+  moved = WeekDetails { ..plan.details, day: date(day) }
+  _ = steward.send(Server.weeks.update(plan.id, Edit.of(plan.details, moved)))
+}
+
+pub fn date(day: Str) -> time.Date { time.Date.parse(day) else panic("no date") }
 
 // Replaces the open week's harvest.
 pub fn pick(steward: TestClient, counts: [(Text, Int)]) {

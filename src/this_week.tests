@@ -1,7 +1,10 @@
 import tasks
 import test_tabs { css }
 import server/scenarios { TestClient, becomes_true }
-import ./garden { Garden, come, confirm_week, first_week, open_week, pick, planted, rank }
+import ./garden {
+  Garden, baskets_in, come, confirm_week, first_week, move_day, open_week, pick, planted, previewed,
+  rank,
+}
 import ./main { play }
 import ./people
 
@@ -119,5 +122,16 @@ test "the starting order shows last week's miss" with test_tabs {
     come([garden.ann, garden.bo, garden.cy], open_week(garden.sam, "2027-03-13"))
     expect garden.bo.open_tab("/").texts(css(".order :is(.rank, .member-name, .muted)")).join(", ")
       == "1, cy, 1 miss, 2, bo (you), No misses, 3, ann, No misses"
+  })
+}
+
+test "a yes for one day doesn't count for another" {
+  play(() => {
+    garden = planted()
+    id = first_week(garden)
+    move_day(garden.sam, "2027-03-09")
+    come([garden.ann, garden.bo], id)
+    expect baskets_in(previewed(garden.sam).outcome)
+      == ["ann: 2 Kale, 1 Tomatoes", "bo: 2 Kale, 1 Tomatoes"]
   })
 }
