@@ -69,8 +69,19 @@ pub fn pick(steward: TestClient, counts: [(Text, Int)]) {
   }
 }
 
+pub fn say(member: TestClient, week_id: Str, is_coming: Bool) {
+  member.send(Server.this_week.answer(week_id, is_coming))
+}
+
 pub fn come(members: [TestClient], week_id: Str) {
-  for member in members { member.send(Server.this_week.answer(week_id, true)) }
+  for member in members { say(member, week_id, true) }
+}
+
+// The steward answers for someone, from a roll call that's up to date.
+pub fn mark(steward: TestClient, name: Str, is_coming: Bool) {
+  week = steward.send(Server.this_week.get()) else panic("no week is open")
+  member = week.everyone.first_where(it => it.name == name) else panic("not listed")
+  steward.send(Server.this_week.answer_for(week.id, Seen.of(member), is_coming))
 }
 
 // Gets a week ready to divide, and returns its id. By hand, its turns go like this:

@@ -5,7 +5,8 @@ import time
 import server/scenarios { TestClient, kill, start }
 import ./account { signed_in }
 import ./baskets
-import ./garden { confirm_week, pick, planted, rank }
+import ./dividing
+import ./garden { confirm_week, mark, move_day, pick, planted, rank, say }
 import ./main { play }
 import ./outcome { Outcome }
 import ./people { id_of }
@@ -16,35 +17,42 @@ import ./weeks { WeekDetails }
 
 type Member = ann | bo | cy           // in the order that they joined
 type Plant = basil | kale | tomatoes  // in the order that a basket lists them
+type Day = first | second             // A week opens with its pickup on the first.
 
 // What happens between opening a week and confirming it.
 type Event =
   | prefers(Member, Plant)
   | drops(Member, Plant)
-  | stays_away(Member)
+  | says(Member, is_coming: Bool)
+  | is_marked(Member, is_coming: Bool)
+  | moves_day
   | is_demoted(Member)
   | is_let_in(Member)
   | crash
 
 type Pile = List<Plant> where 1 <= it.size <= 6
-type Events = List<Event> where it.size <= 5
+type Events = List<Event> where it.size <= 8
 data Week { pile: Pile, events: Events, starts_season: Bool }
 type Weeks = List<Week> where 3 <= it.size <= 6
+
+data Said { is_coming: Bool, day: Day }
 
 data Person {
   who: Member,
   ranking: List<Plant> = [:tomatoes, :kale],
   is_member: Bool = true,
-  is_coming: Bool = false,
+  said: Said? = none,
   misses: Int = 0,
   last_place: Int = -1,
 }
 
+fn Person.comes_on(self, day: Day) -> Bool {
+  @is_member and @said is some(said) and said.is_coming and said.day == day
+}
+
 // Returns a line for each basket, in the starting order.
-fn divide_by_hand(edit everyone: List<Person>, pile: [Plant]) -> List<Text> {
-  order = everyone
-    .filter(it => it.is_member and it.is_coming)
-    .sorted_by(it => (-it.misses, -it.last_place))
+fn divide_by_hand(edit everyone: List<Person>, pile: [Plant], day: Day) -> List<Text> {
+  order = everyone.filter(it => it.comes_on(day)).sorted_by(it => (-it.misses, -it.last_place))
   var rest = pile.map(plant => plant), line = copy order, handed = List<(Member, Plant)>()
   for _ in 0..pile.size {
     for person in line {
@@ -83,24 +91,32 @@ fn lines_of(shown: Outcome) -> List<Text> {
 // The lists are in the order of Member and of Plant.
 data Stage { admin: TestClient, clients: List<TestClient>, crop_ids: List<Text> }
 
-// Opens a week, counts its harvest, and has every member say that they're coming. Returns its id.
-fn begin(week: Week, stage: Stage, days_ahead: Int, edit everyone: List<Person>) -> Text {
-  day = time.date(Clock.now()).plus_days(days_ahead) else never
+// The open week. `number` counts from 0.
+data Pickup { id: Text, number: Int, day: Day = :first }
+
+fn date_of(number: Int, day: Day) -> time.Date {
+  time.date(Clock.now()).plus_days(2 * number + Int(day)) else never
+}
+
+// Opens a week, counts its harvest, and has every member say that they're coming.
+fn begin(week: Week, stage: Stage, number: Int, edit everyone: List<Person>) -> Pickup {
+  day = date_of(number, :first)
   id = stage.admin.send(Server.weeks.open(WeekDetails { day, starts_season: week.starts_season }))
   counts =
     Plant.all.map(plant => (stage.crop_ids[Int(plant)], Int(week.pile.count(it => it == plant))))
   pick(stage.admin, counts)
   for edit person in everyone {
-    person.is_coming = person.is_member
+    person.said = none
     if person.is_member {
-      stage.clients[Int(person.who)].send(Server.this_week.answer(id, true))
+      say(stage.clients[Int(person.who)], id, true)
+      person.said = Said { is_coming: true, day: :first }
     }
   }
 
-  id
+  Pickup { id, number }
 }
 
-fn act_out(event: Event, stage: Stage, week_id: Str, edit everyone: List<Person>) {
+fn act_out(event: Event, stage: Stage, edit pickup: Pickup, edit everyone: List<Person>) {
   match event {
     :prefers(who, plant) if everyone[Int(who)].is_member => {
       (client, crop_id) = (stage.clients[Int(who)], stage.crop_ids[Int(plant)])
@@ -116,9 +132,17 @@ fn act_out(event: Event, stage: Stage, week_id: Str, edit everyone: List<Person>
       stage.clients[Int(who)].send(Server.rankings.remove(stage.crop_ids[Int(plant)]))
       everyone[Int(who)].ranking.retain(other => other != plant)
     }
-    :stays_away(who) if everyone[Int(who)].is_member => {
-      stage.clients[Int(who)].send(Server.this_week.answer(week_id, false))
-      everyone[Int(who)].is_coming = false
+    :says(who, is_coming) if everyone[Int(who)].is_member => {
+      say(stage.clients[Int(who)], pickup.id, is_coming)
+      everyone[Int(who)].said = Said { is_coming, day: pickup.day }
+    }
+    :is_marked(who, is_coming) if everyone[Int(who)].is_member => {
+      mark(stage.admin, who.name, is_coming)
+      everyone[Int(who)].said = Said { is_coming, day: pickup.day }
+    }
+    :moves_day => {
+      pickup.day = if pickup.day is :first { :second } else { :first }
+      move_day(stage.admin, "{date_of(pickup.number, pickup.day)}")
     }
     :is_demoted(who) => {
       stage.admin.send(Server.people.set_role(id_of(stage.admin, who.name), :newcomer))
@@ -150,16 +174,17 @@ test "the server agrees with a garden that's divided by hand" (calendar: Weeks) 
 
     var everyone = Member.all.map(who => Person { who }), confirmed = Map<Text, List<Text>>()
     for i, week in calendar {
-      id = begin(week, stage, i, edit everyone)
-      for event in week.events { act_out(event, stage, id, edit everyone) }
-      if everyone.any(it => it.is_member and it.is_coming) {
+      var pickup = begin(week, stage, i, edit everyone)
+      for event in week.events { act_out(event, stage, edit pickup, edit everyone) }
+      if everyone.any(it => it.comes_on(pickup.day)) {
         confirm_week(garden.sam)
         for edit person in everyone {
           if week.starts_season { person.misses = 0 }
         }
 
-        confirmed[id] = divide_by_hand(edit everyone, week.pile)
+        confirmed[pickup.id] = divide_by_hand(edit everyone, week.pile, pickup.day)
       } else {
+        expect garden.sam.send(Server.dividing.preview()) is :not_ready(_)
         garden.sam.send(
           Server.weeks.cancel(Seen.of(garden.sam.send(Server.weeks.plan()) else never))
         )
