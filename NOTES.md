@@ -23,6 +23,7 @@ None.
 - Members with more missed first choices this season start earlier. A tie goes to whoever started later the last time they came. Those who have never come follow, and any tie that's left goes to whoever joined first. Waiting at the gate counts as having joined.
 - My first choice is the crop that I rank highest among those picked that week, so a favorite that wasn't picked is no miss.
 - I miss when I came and got none of my first choice. A week away never counts as a miss.
+- Nobody gets a basket or a miss for a day unless they, or a steward for them, said that they were coming on that day.
 - Someone who hasn't answered counts as away: no basket, and no miss.
 - The division that's saved is the one that the steward was looking at.
 - A confirmed division never changes, even to correct it. Later changes to rankings affect only future weeks.
@@ -30,6 +31,9 @@ None.
 ## Other rules that a user would notice
 - One week is open at a time. Confirming or canceling it makes way for the next.
 - My ranking carries over from week to week. My answer doesn't.
+- My latest answer counts only while the pickup is on the day that it was given for. Otherwise I haven't answered. So moving the day back makes it count again, unless I've answered since. Moving the day keeps the harvest's counts, and editing the note or the season changes no answer.
+- An answer from a screen that showed another day is refused, saying that the day has moved. So is one from the roll call.
+- An answer that was saved before answers had a day is for the day that its week had at the upgrade.
 - A pickup day can't be set in the past, more than four weeks ahead, or on a day that has been divided already. The server doesn't know the garden's time zone, so it accepts yesterday's date in UTC.
 - A week whose pickup day has passed stays open until a steward confirms or cancels it.
 - Weeks count in the order that they were confirmed. A canceled week counts for nothing.

@@ -7,7 +7,9 @@ import ./account { joined, mailed_code, signed_in }
 import ./baskets
 import ./crops
 import ./dividing
-import ./garden { come, confirm_week, first_week, open_week, pick, plant, planted, previewed, rank }
+import ./garden {
+  come, confirm_week, date, first_week, open_week, pick, plant, planted, previewed, rank,
+}
 import ./main { play }
 import ./people { id_of, invited }
 import ./rankings
@@ -54,7 +56,9 @@ test "only stewards can tell what a member's email address is" with scenarios {
     di = admin.send(Server.this_week.get())?.everyone.first_where(it => it.name == "Di") else never
     for outsider in outsiders {
       _ = outsider.post_call(Server.account.rename(Edit.of("bo", "di@example.com")))
-      _ = outsider.post_call(Server.this_week.answer_for(plan.id, Seen.of(di), true))
+      _ = outsider.post_call(
+        Server.this_week.answer_for(plan.id, plan.details.day, Seen.of(di), true)
+      )
       _ = outsider.post_call(Server.dividing.confirm(Seen.of(proposal)))
       _ = outsider.post_call(Server.weeks.cancel(Seen.of(plan)))
     }
@@ -107,7 +111,7 @@ test "a newcomer or a visitor gets nothing from a garden that's under way" with 
         stranger.post_call(Server.rankings.add(garden.kale)),
         stranger.post_call(Server.record.of_season(none)),
         stranger.post_call(Server.this_week.get()),
-        stranger.post_call(Server.this_week.answer(open, true)),
+        stranger.post_call(Server.this_week.answer(open, date("2027-03-13"), true)),
       ]
       expect replies.all(reply => reply.status() == refusal)
     }
@@ -125,7 +129,7 @@ test "a steward who is disabled can use none of the ids, links or screens that t
     requests = [
       di.new_call(Server.baskets.of_week(divided)),
       di.new_call(Server.rankings.add(garden.kale)),
-      di.new_call(Server.this_week.answer(open, true)),
+      di.new_call(Server.this_week.answer(open, date("2027-03-13"), true)),
       di.new_call(Server.people.set_disabled(garden.ann_id, false)),
     ]
     for request in requests { expect request.send().status() == 200 }

@@ -4,12 +4,12 @@ import ./account { signed_in }
 import ./baskets
 import ./garden {
   Garden, baskets_in, come, confirm_week, first_week, open_week, pick, planted, previewed, rank,
+  say,
 }
 import ./main { play }
 import ./people
 import ./rankings
 import ./record
-import ./this_week
 import ./weeks { WeekDetails }
 
 with scenarios
@@ -34,7 +34,7 @@ test "the harvest goes around, and a miss starts someone earlier the next week" 
 test "someone who is away, silent or disabled takes no turn" {
   play(() => {
     garden = planted()
-    garden.bo.send(Server.this_week.answer(first_week(garden), false))
+    say(garden.bo, first_week(garden), false)
     garden.sam.send(Server.people.set_disabled(garden.ann_id, true))
     rank(garden.sam, [garden.tomatoes])
     expect baskets_in(previewed(garden.sam).outcome) == ["cy: 2 Basil, 4 Kale, 2 Tomatoes"]
@@ -53,9 +53,12 @@ test "a division that has changed since the steward saw it isn't confirmed" {
     )
     match each("ranking", "answer", "leaver", "day", "season", "harvest") {
       "ranking" => garden.ann.send(Server.rankings.remove(garden.tomatoes))
-      "answer" => garden.bo.send(Server.this_week.answer(id, false))
+      "answer" => say(garden.bo, id, false)
       "leaver" => garden.sam.send(Server.people.set_disabled(garden.ann_id, true))
-      "day" => _ = garden.sam.send(Server.weeks.update(id, calls.Edit.of(was, earlier)))
+      "day" => {
+        _ = garden.sam.send(Server.weeks.update(id, calls.Edit.of(was, earlier)))
+        come([garden.ann, garden.bo, garden.cy], id)  // so that only the day differs
+      }
       "season" => _ = garden.sam.send(Server.weeks.update(id, calls.Edit.of(was, new_season)))
       else => pick(garden.sam, [(garden.tomatoes, 1)])
     }

@@ -69,8 +69,10 @@ pub fn pick(steward: TestClient, counts: [(Text, Int)]) {
   }
 }
 
+// Answers for the day that's showing, or for today if no week is open.
 pub fn say(member: TestClient, week_id: Str, is_coming: Bool) {
-  member.send(Server.this_week.answer(week_id, is_coming))
+  day = member.send(Server.this_week.get())?.day else time.date(Clock.now())
+  member.send(Server.this_week.answer(week_id, day, is_coming))
 }
 
 pub fn come(members: [TestClient], week_id: Str) {
@@ -81,7 +83,7 @@ pub fn come(members: [TestClient], week_id: Str) {
 pub fn mark(steward: TestClient, name: Str, is_coming: Bool) {
   week = steward.send(Server.this_week.get()) else panic("no week is open")
   member = week.everyone.first_where(it => it.name == name) else panic("not listed")
-  steward.send(Server.this_week.answer_for(week.id, Seen.of(member), is_coming))
+  steward.send(Server.this_week.answer_for(week.id, week.day, Seen.of(member), is_coming))
 }
 
 // Gets a week ready to divide, and returns its id. By hand, its turns go like this:

@@ -1,9 +1,8 @@
 // Takes one person through generated changes to their account. The rules go by
 // `Gardener.takes_part` and can't tell whether that follows the account, but this can.
-import calls { Seen }
 import server/scenarios { TestClient }
 import ./account { joined, signed_in }
-import ./garden { confirm_week, open_week, pick, plant }
+import ./garden { confirm_week, mark, open_week, pick, plant }
 import ./main { play }
 import ./people { id_of }
 import ./record { Mark }
@@ -57,10 +56,10 @@ fn act_out(step: Step, admin: TestClient, di: Account) -> Account? {
 
 // Nobody has a ranking, and everyone who can be answered for comes if `is_busy`.
 fn pass_a_week(admin: TestClient, crop_id: Text, number: Int, is_busy: Bool) {
-  id = open_week(admin, "2027-03-{number.zero_pad(2)}")
+  _ = open_week(admin, "2027-03-{number.zero_pad(2)}")
   pick(admin, [(crop_id, 1)])
   for member in (admin.send(Server.this_week.get()) else never).everyone {
-    admin.send(Server.this_week.answer_for(id, Seen.of(member), is_busy or member.is_me))
+    mark(admin, member.name, is_busy or member.is_me)
   }
 
   confirm_week(admin)

@@ -12,7 +12,6 @@ import ./outcome { Outcome }
 import ./people { id_of }
 import ./rankings
 import ./record
-import ./this_week
 import ./weeks { WeekDetails }
 
 type Member = ann | bo | cy           // in the order that they joined

@@ -4,7 +4,7 @@ import server/request_search
 import server/scenarios { TestClient }
 import ./account { joined, signed_in }
 import ./crops { CropDetails }
-import ./garden { come, confirm_week, open_week, pick, plant, rank }
+import ./garden { come, confirm_week, mark, open_week, pick, plant, rank }
 import ./main { play }
 import ./people { id_of }
 
@@ -43,8 +43,7 @@ fn set_up(name: Str) -> Customer {
   admin.send(Server.weeks.cancel(Seen.of(admin.send(Server.weeks.plan()) else never)))
   is_first = member.send(Server.baskets.latest()) is none
   week_id = open_week(admin, if is_first { "2027-03-06" } else { "2027-03-13" })
-  attendee = (admin.send(Server.this_week.get()) else never).everyone[0]
-  admin.send(Server.this_week.answer_for(week_id, Seen.of(attendee), true))
+  mark(admin, "Admin", true)
   come([member], week_id)
   pick(admin, [(kale, 1)])
   confirm_week(admin)

@@ -17,6 +17,12 @@ pub fn signs_new_answers(before: OpenWeek?, after: OpenWeek?, user_id: Str) -> B
   now.answers.all((id, answer) => answer.given_by == user_id or before?.answers.get(id) == answer)
 }
 
+// So moving the day can't take anyone's answer along with it.
+pub fn dates_new_answers(before: OpenWeek?, after: OpenWeek?) -> Bool {
+  now = after else return true
+  now.answers.all((id, answer) => before?.day == answer.day or before?.answers.get(id) == answer)
+}
+
 // A lost answer would cost someone their basket, and one that's carried over could give them a miss
 // for a week when they were away.
 pub fn keeps_answers_with_their_week(before: OpenWeek?, after: OpenWeek?) -> Bool {

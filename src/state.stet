@@ -40,8 +40,9 @@ pub data Crop { name: CropName, unit: Unit, picture: Picture }
 // Best first. It may have the id of a crop that has been removed since.
 pub data Ranking { crop_ids: List<Text> }
 
-// `given_by` is the id of the member, or of the steward who answered for them.
-pub data Answer { is_coming: Bool, given_by: Text }
+// `given_by` is the id of the member, or of the steward who answered for them. `day` is the pickup
+// day that it was given for.
+pub data Answer { is_coming: Bool, given_by: Text, day: time.Date }
 
 // The week that's being gathered, until a steward confirms its division or cancels it.
 pub data OpenWeek {
@@ -50,15 +51,54 @@ pub data OpenWeek {
   note: Note,
   starts_season: Bool = false,
   picked: Map<Text, Quantity> = Map(),  // by crop id
-  answers: Map<Text, Answer> = Map(),   // by account id
+  answers: Map<Text, Answer> = Map(),   // each member's latest, by account id
+}
+
+pub OpenWeek is store.Row {
+  version = 2
+
+  fn upgrade(take old: OpenWeekV1) -> OpenWeek {
+    OpenWeekV1 { id, day, note, starts_season, picked, answers } = old
+    var week = OpenWeek { id, day, note, starts_season, picked }
+    for member_id, answer in answers {
+      week.answers[member_id] = Answer {
+        is_coming: answer.is_coming,
+        given_by: answer.given_by,
+        day,
+      }
+    }
+
+    week
+  }
+}
+
+// The open week as it was saved before answers had a day.
+data OpenWeekV1 {
+  id: Text,
+  day: time.Date,
+  note: Note,
+  starts_season: Bool = false,
+  picked: Map<Text, Quantity> = Map(),
+  answers: Map<Text, AnswerV1> = Map(),
+}
+
+pub OpenWeekV1 is store.Row
+
+data AnswerV1 { is_coming: Bool, given_by: Text }
+
+// An answer counts only while the pickup is on the day that it was given for.
+pub fn OpenWeek.answer_of(self, member_id: Str) -> Answer? {
+  answer = try @answers.get(member_id)
+  if answer.day == @day { answer } else { none }
 }
 
 // Someone who hasn't answered counts as away.
 pub fn OpenWeek.is_coming(self, member_id: Str) -> Bool {
   // The rules and the code both call this, so no other claim would notice a mistake in it.
-  claim result == (@answers.get(member_id) is some(answer) and answer.is_coming)
+  claim result
+    == (@answers.get(member_id) is some(answer) and answer.is_coming and answer.day == @day)
 
-  @answers.get(member_id)?.is_coming else false
+  @answer_of(member_id)?.is_coming else false
 }
 
 pub type State {
@@ -202,6 +242,10 @@ pub State is saved_state.Stored {
     are_signed = rules.signs_new_answers(before.open_week, open_week, tx.user_id)
     kept_are_signed = tx.keeps_rule("an answer says who gave it", are_signed)
     proved require kept_are_signed
+
+    are_dated = rules.dates_new_answers(before.open_week, open_week)
+    kept_are_dated = tx.keeps_rule("an answer says which day it was given for", are_dated)
+    proved require kept_are_dated
 
     answers_stay = rules.keeps_answers_with_their_week(before.open_week, open_week)
     kept_answers = tx.keeps_rule("an answer lasts just as long as its week", answers_stay)

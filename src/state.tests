@@ -9,7 +9,7 @@ fn sample_week() -> OpenWeek {
   week.picked["figs"] = 1
   week.picked["kale"] = 2
   for id in ["ann", "bo", "cy", "di"] {
-    week.answers[id] = Answer { is_coming: id != "cy", given_by: id }
+    week.answers[id] = Answer { is_coming: id != "cy", given_by: id, day: week.day }
   }
 
   week
@@ -138,7 +138,7 @@ test "only I can change my ranking" {
 
 test "a member changes nothing of the week but their answer" {
   rule = "a member changes nothing of the week but their answer"
-  away = Answer { is_coming: false, given_by: "ann" }
+  away = Answer { is_coming: false, given_by: "ann", day: sample_week().day }
   expect broken_by_week("ann", :member, week => { week.answers["ann"] = away }) is none
   expect broken_by_week("ann", :member, week => { week.answers["bo"] = away }) == rule
   expect broken_by_week("ann", :member, week => { _ = week.answers.swap_remove("bo") }) == rule
@@ -148,11 +148,39 @@ test "a member changes nothing of the week but their answer" {
 }
 
 test "an answer says who gave it" {
-  signed = Answer { is_coming: false, given_by: "sam" }
+  signed = Answer { is_coming: false, given_by: "sam", day: sample_week().day }
   forged = Answer { ..signed, given_by: "ann" }
   expect broken_by_week("sam", :steward, week => { week.answers["ann"] = signed }) is none
   expect broken_by_week("sam", :steward, week => { week.answers["ann"] = forged })
     == "an answer says who gave it"
+}
+
+test "an answer says which day it was given for" {
+  moved = sample_week().day.plus_days(3) else never
+  expect broken_by_week("sam", :steward, week => { week.day = moved }) is none
+  broken = broken_by_week("sam", :steward, week => {
+    if each(false, true) { week.day = moved }
+    week.answers["ann"] = Answer { is_coming: true, given_by: "sam", day: moved }
+  })
+
+  expect broken == "an answer says which day it was given for"
+}
+
+test "an answer that was saved with no day is for the day that its week has" {
+  week = sample_week()
+  var old_week = OpenWeekV1 {
+    id: week.id,
+    day: week.day,
+    note: "Hi",
+    starts_season: true,
+    picked: week.picked,
+  }
+
+  for id, answer in week.answers {
+    old_week.answers[id] = AnswerV1 { is_coming: answer.is_coming, given_by: answer.given_by }
+  }
+
+  expect OpenWeek.upgrade(old_week) == OpenWeek { ..week, note: "Hi", starts_season: true }
 }
 
 test "an answer lasts just as long as its week" {
@@ -201,6 +229,14 @@ test "someone who is away gets no basket and no miss" {
     == "someone who is away gets no basket and no miss"
 }
 
+test "a yes for another day gets no basket and no miss" {
+  var before = sample_garden(), week = sample_week()
+  week.answers["ann"].day = time.date(Moment.epoch())
+  before.open_week = week
+  expect broken_from(before, "sam", :steward, db => confirm(edit db, among(fair_order)))
+    == "someone who is away gets no basket and no miss"
+}
+
 test "every member who is coming takes turns" {
   expect broken_by_confirming(among([("ann", 0)])) == "every member who is coming takes turns"
 }
@@ -213,7 +249,10 @@ test "members with more misses start earlier" {
 // In a new season nobody has a miss. Bo started after Ann last week, and Ed joined before Cy.
 test "a tie goes to whoever started later, or joined first" {
   var before = sample_garden(), week = OpenWeek { ..sample_week(), starts_season: true }
-  for id in ["cy", "ed"] { week.answers[id] = Answer { is_coming: true, given_by: id } }
+  for id in ["cy", "ed"] {
+    week.answers[id] = Answer { is_coming: true, given_by: id, day: week.day }
+  }
+
   before.open_week = week
   _ = before.gardeners.update("cy", cy => { cy.joined += 1h })
 

@@ -28,7 +28,7 @@ pub data ThisWeek {
 export query get(user: User, db: State) -> ThisWeek? {
   access.check_member(user)
   week = try db.open_week
-  given_by = week.answers.get(user.id)?.given_by else user.id
+  given_by = week.answer_of(user.id)?.given_by else user.id
   ThisWeek {
     id: week.id,
     day: week.day,
@@ -55,7 +55,7 @@ fn attendees(db: State, week: OpenWeek, viewer_id: Str) -> List<Attendee> {
     id: standing.member_id,
     name: account.name_of(db, standing.member_id),
     misses: standing.misses,
-    attendance: match week.answers.get(standing.member_id) {
+    attendance: match week.answer_of(standing.member_id) {
       some(given) => if given.is_coming { :coming } else { :away }
       none => :no_answer
     },
@@ -63,10 +63,27 @@ fn attendees(db: State, week: OpenWeek, viewer_id: Str) -> List<Attendee> {
   })
 }
 
-export mutation answer(user: User, edit db: State, edit tx: Tx, week_id: Text, is_coming: Bool) {
+// An answer names the day that its screen showed, so one that arrives late can't count for another.
+fn still_open_on(db: State, week_id: Str, day: time.Date) -> OpenWeek {
+  week = weeks.still_open(db, week_id)
+  if week.day != day {
+    fail calls.invalid("The pickup day has moved. Check the new day, and answer again.")
+  }
+
+  week
+}
+
+export mutation answer(
+  user: User,
+  edit db: State,
+  edit tx: Tx,
+  week_id: Text,
+  day: time.Date,
+  is_coming: Bool,
+) {
   access.check_member(user)
-  var week = weeks.still_open(db, week_id)
-  week.answers[tx.user_id] = Answer { is_coming, given_by: tx.user_id }
+  var week = still_open_on(db, week_id, day)
+  week.answers[tx.user_id] = Answer { is_coming, given_by: tx.user_id, day }
   db.open_week = week
 }
 
@@ -76,13 +93,14 @@ export mutation answer_for(
   edit db: State,
   edit tx: Tx,
   week_id: Text,
+  day: time.Date,
   seen: Seen<Attendee>,
   is_coming: Bool,
 ) {
-  var week = weeks.still_open(db, week_id)
+  var week = still_open_on(db, week_id, day)
   member = attendees(db, week, tx.user_id).first_where(it => it.id == seen.value.id)
     else fail calls.not_found("That person is no longer in the garden.")
   seen.check_unchanged(member)
-  week.answers[member.id] = Answer { is_coming, given_by: tx.user_id }
+  week.answers[member.id] = Answer { is_coming, given_by: tx.user_id, day }
   db.open_week = week
 }

@@ -1,14 +1,18 @@
 import tasks
 import test_tabs { css }
-import server/scenarios { TestClient, becomes_true }
+import server/scenarios { TestClient, becomes_true, wait }
+import ./account { signed_in }
+import ./baskets
 import ./garden {
-  Garden, baskets_in, come, confirm_week, first_week, move_day, open_week, pick, planted, previewed,
-  rank,
+  Garden, baskets_in, come, confirm_week, date, first_week, move_day, open_week, pick, planted,
+  previewed, rank,
 }
 import ./main { play }
 import ./people
 
 with scenarios
+
+const march_6 = date("2027-03-06")
 
 fn everyone(member: TestClient) -> List<Attendee> {
   (member.send(Server.this_week.get()) else panic("no week is open")).everyone
@@ -63,9 +67,10 @@ test "a member can't answer for another, nor a steward over an answer that they 
     Garden { sam, ann, bo, .. } = planted()
     id = open_week(sam, "2027-03-06")
     seen = Seen.of(everyone(sam).first_where(it => it.name == "ann") else never)
-    expect bo.send(Server.this_week.answer_for(id, seen, false)) fails e and e.kind is :forbidden
+    expect bo.send(Server.this_week.answer_for(id, march_6, seen, false)) fails e
+      and e.kind is :forbidden
     come([ann], id)
-    expect sam.send(Server.this_week.answer_for(id, seen, false)) fails e
+    expect sam.send(Server.this_week.answer_for(id, march_6, seen, false)) fails e
       and e.code == "changed_elsewhere"
     expect coming(sam) == "ann"
   })
@@ -75,7 +80,10 @@ test "answers that arrive together are all kept" {
   play(() => {
     Garden { sam, ann, bo, cy, .. } = planted()
     (id, members) = (open_week(sam, "2027-03-06"), [ann, bo, cy])
-    _ = tasks.map_index(members.size, i => members[i].post_call(Server.this_week.answer(id, true)))
+    _ = tasks.map_index(
+      members.size,
+      i => members[i].post_call(Server.this_week.answer(id, march_6, true)),
+    )
     expect coming(sam) == "ann bo cy"
   })
 }
@@ -107,7 +115,7 @@ test "someone whose invitation is withdrawn drops out of the week" {
     id = open_week(sam, "2027-03-06")
     sam.send(Server.people.invite("di", "di@example.com", :member))
     di = everyone(sam).first_where(it => it.name == "di") else never
-    sam.send(Server.this_week.answer_for(id, Seen.of(di), true))
+    sam.send(Server.this_week.answer_for(id, march_6, Seen.of(di), true))
     expect coming(sam) == "di"
     sam.send(Server.people.withdraw(di.id))
     expect coming(sam) == ""
@@ -133,5 +141,36 @@ test "a yes for one day doesn't count for another" {
     come([garden.ann, garden.bo], id)
     expect baskets_in(previewed(garden.sam).outcome)
       == ["ann: 2 Kale, 1 Tomatoes", "bo: 2 Kale, 1 Tomatoes"]
+  })
+}
+
+test "moving the day back makes an answer count again, unless there's been another" {
+  play(() => {
+    garden = planted()
+    id = first_week(garden)
+    move_day(garden.sam, "2027-03-09")
+    come([garden.bo], id)
+    move_day(garden.sam, "2027-03-06")
+    expect coming(garden.sam) == "ann cy"
+    expect everyone(garden.sam).any(it => it.name == "bo" and it.attendance is :no_answer)
+    confirm_week(garden.sam)
+    expect baskets_in(garden.sam.send(Server.baskets.of_week(id)).outcome)
+      == ["ann: 2 Kale, 1 Tomatoes", "cy: 2 Basil, 2 Kale, 1 Tomatoes"]
+  })
+}
+
+test "an answer that arrives after the day has moved is refused" with test_tabs {
+  play(() => {
+    garden = planted()
+    _ = first_week(garden)
+    (person, address, button) =
+      each((garden.cy, "/", "I'm coming"), (garden.sam, "/harvest", "cy is coming"))
+    (tab, admin) = (person.open_tab(address), signed_in("admin"))
+    tab.set_network(:late_request(3s))
+    tab.click(button)
+    move_day(admin, "2027-03-09")
+    wait(5s)
+    expect tab.screen().contains("The pickup day has moved. Check the new day, and answer again.")
+    expect coming(admin) == ""
   })
 }

@@ -65,12 +65,12 @@ test "one week is open at a time, and stays open after its day" with test_tabs {
   })
 }
 
-test "editing a week's details keeps its harvest and its answers" {
+test "editing a week's note or season keeps its harvest and its answers" {
   play(() => {
     garden = planted()
     (id, shown) = (first_week(garden), previewed(garden.sam).outcome)
     was = (garden.sam.send(Server.weeks.plan()) else never).details
-    now = WeekDetails { day: time.date(Clock.now()), note: "Bring a bag.", starts_season: true }
+    now = WeekDetails { ..was, note: "Bring a bag.", starts_season: true }
     _ = garden.sam.send(Server.weeks.update(id, Edit.of(was, now)))
     expect previewed(garden.sam).outcome == shown
   })

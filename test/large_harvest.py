@@ -62,13 +62,14 @@ def invited(admin, number):
 def divide_large_harvest():
     admin = signed_in("admin@example.com")
     crop_ids = [admin.call("crops/add", details={"name": f"Crop {i}"}) for i in range(CROPS)]
-    week_id = admin.call("weeks/open", details={"day": datetime.date.today().isoformat()})
+    day = datetime.date.today().isoformat()
+    week_id = admin.call("weeks/open", details={"day": day})
     for line in admin.call("weeks/plan")["harvest"]:
         admin.call("weeks/set_count", id=week_id, seen=line, count=UNITS)
 
     for number in range(1, MEMBERS + 1):
         member = invited(admin, number)
-        member.call("this_week/answer", week_id=week_id, is_coming=True)
+        member.call("this_week/answer", week_id=week_id, day=day, is_coming=True)
         for crop_id in crop_ids:
             member.call("rankings/add", crop_id=crop_id)
 

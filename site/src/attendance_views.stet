@@ -1,6 +1,7 @@
 // Who is coming to the open week.
 import avatar { Avatar }
 import calls
+import time
 import ../../src/this_week { Attendee }
 import ./wording
 
@@ -37,16 +38,18 @@ view Absent(label: Str, members: [Attendee]) {
 }
 
 // The steward's list, where they can answer for anyone.
-pub view RollCall(week_id: Str, everyone: [Attendee]) {
+pub view RollCall(week_id: Str, day: time.Date, everyone: [Attendee]) {
   live coming = everyone.count(it => it.attendance is :coming)
 
   <p class="muted">"{@coming} of {everyone.size} coming. No answer counts as away."</p>
   <ul class="list">
-    for member in everyone { <RollCallRow week_id={week_id} member={member}/> }
+    for member in everyone {
+      <RollCallRow week_id={week_id} day={day} member={member}/>
+    }
   </ul>
 }
 
-view RollCallRow(week_id: Str, member: Attendee) {
+view RollCallRow(week_id: Str, day: time.Date, member: Attendee) {
   live decision = calls.deciding_on(member)
 
   <li>
@@ -55,14 +58,14 @@ view RollCallRow(week_id: Str, member: Attendee) {
       <button
         aria-label="{member.name} is coming"
         aria-pressed={member.attendance is :coming}
-        on.click={await Server.this_week.answer_for(week_id, @decision.seen, true)}
+        on.click={await Server.this_week.answer_for(week_id, day, @decision.seen, true)}
       >
         "Coming"
       </button>
       <button
         aria-label="{member.name} is away"
         aria-pressed={member.attendance is :away}
-        on.click={await Server.this_week.answer_for(week_id, @decision.seen, false)}
+        on.click={await Server.this_week.answer_for(week_id, day, @decision.seen, false)}
       >
         "Away"
       </button>

@@ -27,7 +27,9 @@ view HarvestScreen() at "/harvest" in Shell {
       </section>
       <section>
         <h2>"Who's coming"</h2>
-        if @gathering is some(week) { <RollCall week_id={week.id} everyone={week.everyone}/> }
+        if @gathering is some(week) {
+          <RollCall week_id={week.id} day={week.day} everyone={week.everyone}/>
+        }
       </section>
     </div>
   } else {

@@ -82,13 +82,13 @@ view Invitation(week: ThisWeek) {
       <div class="row">
         <button
           aria-pressed={@attendance is :coming}
-          on.click={await Server.this_week.answer(week.id, true)}
+          on.click={await Server.this_week.answer(week.id, week.day, true)}
         >
           <Icon name={icons.check}/>"I'm coming"
         </button>
         <button
           aria-pressed={@attendance is :away}
-          on.click={await Server.this_week.answer(week.id, false)}
+          on.click={await Server.this_week.answer(week.id, week.day, false)}
         >
           <Icon name={icons.x}/>"I'm away"
         </button>
