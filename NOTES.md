@@ -32,6 +32,8 @@ None.
 - One week is open at a time. Confirming or canceling it makes way for the next.
 - My ranking carries over from week to week. My answer doesn't.
 - My latest answer counts only while the pickup is on the day that it was given for. Otherwise I haven't answered. So moving the day back makes it count again, unless I've answered since. Moving the day keeps the harvest's counts, and editing the note or the season changes no answer.
+- Before a steward saves a new day, they're told how many answers will stop counting: each yes or no for the present day, from someone who takes part.
+- If my answer is for another day, the first screen says that the day has moved, and asks me again. The roll call shows stewards that answer and its day.
 - An answer from a screen that showed another day is refused, saying that the day has moved. So is one from the roll call.
 - An answer that was saved before answers had a day is for the day that its week had at the upgrade.
 - A pickup day can't be set in the past, more than four weeks ahead, or on a day that has been divided already. The server doesn't know the garden's time zone, so it accepts yesterday's date in UTC.

@@ -186,6 +186,7 @@ fn set_up_users(name: Str) -> Customer {
       "/_calls/weeks/*",
       "/_calls/dividing/*",
       "/_calls/this_week/answer_for",
+      "/_calls/this_week/roll_call",
       "/_calls/crops/* except /_calls/crops/list",
     ],
     refused: [

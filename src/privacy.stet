@@ -23,6 +23,7 @@ pub type Query =
   | crop_list
   | open_week
   | plan(Staff)
+  | roll_call(Staff)
   | latest_baskets
   | recent_baskets
   | baskets_of(week_id: Text)
@@ -44,6 +45,7 @@ pub fn ranking_changes_no_reply(
     :crop_list => agree(db, other, it => crops.list(user, it))
     :open_week => agree(db, other, it => this_week.get(user, it))
     :plan(staff) => agree(db, other, it => weeks.plan(staff, it))
+    :roll_call(staff) => agree(db, other, it => this_week.roll_call(staff, it))
     :latest_baskets => agree(db, other, it => baskets.latest(user, it))
     :recent_baskets => agree(db, other, it => baskets.recent(user, it))
     :baskets_of(id) => agree(db, other, it => baskets.of_week(user, it, id))
@@ -56,7 +58,8 @@ pub fn newcomer_is_refused(db: State, user: User, query: Query) -> Bool fails no
 
   if user.role != Role.newcomer.rank() { return true }
   match query {
-    :me | :plan(_) => true  // One is their own name, and the server makes no Staff for them.
+    :me => true                       // This is their own name.
+    :plan(_) | :roll_call(_) => true  // The server makes no Staff for them.
     :my_ranking => reply_to(it => rankings.mine(user, it), db) is :refused(_)
     :crop_list => reply_to(it => crops.list(user, it), db) is :refused(_)
     :open_week => reply_to(it => this_week.get(user, it), db) is :refused(_)

@@ -23,7 +23,15 @@ pub data ThisWeek {
   harvest: List<PickedCrop>,  // in the member's own order
   everyone: List<Attendee>,   // in the order that they'd start if they all came
   answered_for_me: Text?,     // the steward's name, if one did
+  my_lapsed_answer: LapsedAnswer?,
 }
+
+// Someone's latest answer, which doesn't count because it's for another day.
+pub data LapsedAnswer { is_coming: Bool, day: time.Date }
+
+pub data RollCallLine { member: Attendee, lapsed_answer: LapsedAnswer? }
+
+pub data RollCall { week_id: Text, day: time.Date, lines: List<RollCallLine> }
 
 export query get(user: User, db: State) -> ThisWeek? {
   access.check_member(user)
@@ -36,7 +44,24 @@ export query get(user: User, db: State) -> ThisWeek? {
     harvest: ranked_harvest(db, week, access.own_ranking(db, user)),
     everyone: attendees(db, week, user.id),
     answered_for_me: if given_by != user.id { Text(account.name_of(db, given_by)) } else { none },
+    my_lapsed_answer: lapsed_answer(week, user.id),
   }
+}
+
+export query roll_call(staff: Staff, db: State) -> RollCall? {
+  week = try db.open_week
+  RollCall { week_id: week.id, day: week.day, lines: roll_call_lines(db, week, staff.id) }
+}
+
+fn roll_call_lines(db: State, week: OpenWeek, viewer_id: Str) -> List<RollCallLine> {
+  attendees(db, week, viewer_id)
+    .map(member => RollCallLine { lapsed_answer: lapsed_answer(week, member.id), member })
+}
+
+fn lapsed_answer(week: OpenWeek, member_id: Str) -> LapsedAnswer? {
+  if week.answer_of(member_id) is not none { return none }
+  week.answers.get(member_id)
+    .map(given => LapsedAnswer { is_coming: given.is_coming, day: given.day })
 }
 
 fn ranked_harvest(db: State, week: OpenWeek, ranking: [Text]) -> List<PickedCrop> {

@@ -4,8 +4,8 @@ import server/scenarios { TestClient, becomes_true, wait }
 import ./account { signed_in }
 import ./baskets
 import ./garden {
-  Garden, baskets_in, come, confirm_week, date, first_week, move_day, open_week, pick, planted,
-  previewed, rank,
+  Garden, baskets_in, come, confirm_week, date, first_week, mark, move_day, open_week, pick,
+  planted, previewed, rank,
 }
 import ./main { play }
 import ./people
@@ -141,6 +141,29 @@ test "a yes for one day doesn't count for another" {
     come([garden.ann, garden.bo], id)
     expect baskets_in(previewed(garden.sam).outcome)
       == ["ann: 2 Kale, 1 Tomatoes", "bo: 2 Kale, 1 Tomatoes"]
+  })
+}
+
+test "a member whose answer is for another day is asked again, and stewards see it" with test_tabs {
+  play(() => {
+    garden = planted()
+    id = first_week(garden)
+    mark(garden.sam, "bo", false)
+    move_day(garden.sam, "2027-03-09")
+    come([garden.ann], id)
+    (shed, tab) = (garden.sam.open_tab("/harvest"), garden.bo.open_tab("/"))
+    expect shed.texts(css(".list :is(.member-name, small)")).join(", ")
+      == "Admin, sam (you), ann, bo, Was away on Mar 6, cy, Was coming on Mar 6"
+    expect tab.texts(css(".answer p"))
+      == ["The pickup day has moved. Your answer was for Mar 6. Are you coming on Mar 9?"]
+    expect tab.count(css(".answer [aria-pressed=true]")) == 0
+    expect not garden.sam.open_tab("/").screen().contains("has moved")
+
+    tab.click("I'm coming")
+    expect tab.texts(css(".answer p")) == ["As things stand, you start 2nd."]
+    shed.click("cy is coming")
+    expect coming(garden.sam) == "ann bo cy"
+    expect becomes_true(15s, () => shed.count(css(".list small")) == 0)
   })
 }
 

@@ -1,7 +1,7 @@
 import test_tabs { css }
-import server/scenarios { wait }
+import server/scenarios { becomes_true, wait }
 import ./crops { CropDetails }
-import ./garden { Garden, confirm_week, first_week, open_week, pick, planted, previewed }
+import ./garden { Garden, confirm_week, first_week, open_week, pick, planted, previewed, say }
 import ./account { signed_in }
 import ./main { play }
 
@@ -73,6 +73,35 @@ test "editing a week's note or season keeps its harvest and its answers" {
     now = WeekDetails { ..was, note: "Bring a bag.", starts_season: true }
     _ = garden.sam.send(Server.weeks.update(id, Edit.of(was, now)))
     expect previewed(garden.sam).outcome == shown
+  })
+}
+
+test "a steward is told how many answers a new day will stop counting" with test_tabs {
+  play(() => {
+    garden = planted()
+    id = first_week(garden)
+    say(garden.ann, id, false)
+    tab = garden.sam.open_tab("/harvest")
+    tab.click("Edit details")
+    tab.type("Note for members", "Bring a bag.")
+    expect not tab.screen().contains("stop counting")
+    tab.type("Pickup day", "2027-03-09")
+    expect tab.has_text(css("dialog .alert"), "3 answers will stop counting.")
+    tab.click("Save details")
+    lines = (garden.sam.send(Server.weeks.plan()) else never).harvest
+    expect lines.map(line => line.picked) == [2, 4, 3, 2]
+    tab.click("Preview the division")
+    expect tab.is_visible("Nobody has said that they're coming yet.")
+
+    tab.click("Back to the harvest")
+    tab.click("Edit details")
+    tab.type("Pickup day", "2027-03-06")
+    expect tab.has_text(css("dialog .alert"), "0 answers will stop counting.")
+    say(garden.bo, id, true)
+    expect becomes_true(
+      15s,
+      () => tab.has_text(css("dialog .alert"), "1 answer will stop counting."),
+    )
   })
 }
 

@@ -1,8 +1,9 @@
 // Who is coming to the open week.
 import avatar { Avatar }
 import calls
+import locale
 import time
-import ../../src/this_week { Attendee }
+import ../../src/this_week { Attendee, RollCall, RollCallLine }
 import ./wording
 
 pub view StartingOrder(everyone: [Attendee]) {
@@ -38,22 +39,31 @@ view Absent(label: Str, members: [Attendee]) {
 }
 
 // The steward's list, where they can answer for anyone.
-pub view RollCall(week_id: Str, day: time.Date, everyone: [Attendee]) {
-  live coming = everyone.count(it => it.attendance is :coming)
+pub view RollCallList(roll_call: RollCall) {
+  live coming = roll_call.lines.count(it => it.member.attendance is :coming)
 
-  <p class="muted">"{@coming} of {everyone.size} coming. No answer counts as away."</p>
+  <p class="muted">"{@coming} of {roll_call.lines.size} coming. No answer counts as away."</p>
   <ul class="list">
-    for member in everyone {
-      <RollCallRow week_id={week_id} day={day} member={member}/>
+    for line in roll_call.lines key line.member.id {
+      <RollCallRow week_id={roll_call.week_id} day={roll_call.day} line={line}/>
     }
   </ul>
 }
 
-view RollCallRow(week_id: Str, day: time.Date, member: Attendee) {
-  live decision = calls.deciding_on(member)
+view RollCallRow(week_id: Str, day: time.Date, line: RollCallLine) {
+  live decision = calls.deciding_on(line.member)
+
+  member = line.member
 
   <li>
-    <div><MemberName name={member.name} is_me={member.is_me}/></div>
+    <div>
+      <MemberName name={member.name} is_me={member.is_me}/>
+      if line.lapsed_answer is some(was) {
+        <small>
+          "Was {if was.is_coming { "coming" } else { "away" }} on {locale.date(was.day, :month_and_day)}"
+        </small>
+      }
+    </div>
     <span class="segmented">
       <button
         aria-label="{member.name} is coming"

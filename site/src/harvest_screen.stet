@@ -6,7 +6,7 @@ import ../../share/produce { Count }
 import ../../src/baskets
 import ../../src/this_week
 import ../../src/weeks { HarvestLine, WeekPlan }
-import ./attendance_views { RollCall }
+import ./attendance_views { RollCallList }
 import ./crop_forms { AddCropButton }
 import ./layout { Shell }
 import ./produce_views { CropPicture }
@@ -14,12 +14,13 @@ import ./week_forms { EditWeekDialog, OpenWeekForm }
 
 view HarvestScreen() at "/harvest" in Shell {
   live open_week = await Server.weeks.plan()
-  live gathering = await Server.this_week.get()
+  live roll_call = await Server.this_week.roll_call()
   live latest = await Server.baskets.latest()
+  live answers = @roll_call?.lines.count(it => it.member.attendance is not :no_answer) else 0
 
   <title>"Harvest"</title>
   if @open_week is some(plan) {
-    <WeekHeader plan={plan}/>
+    <WeekHeader plan={plan} answers={@answers}/>
     <div class="columns">
       <section class="wide">
         <header><h2>"What's been picked"</h2><AddCropButton class="ghost small"/></header>
@@ -27,9 +28,7 @@ view HarvestScreen() at "/harvest" in Shell {
       </section>
       <section>
         <h2>"Who's coming"</h2>
-        if @gathering is some(week) {
-          <RollCall week_id={week.id} day={week.day} everyone={week.everyone}/>
-        }
+        if @roll_call is some(roll_call) { <RollCallList roll_call={roll_call}/> }
       </section>
     </div>
   } else {
@@ -43,7 +42,7 @@ view HarvestScreen() at "/harvest" in Shell {
   }
 }
 
-view WeekHeader(plan: WeekPlan) {
+view WeekHeader(plan: WeekPlan, answers: Int) {
   live decision = calls.deciding_on(plan)
   var is_editing = false
 
@@ -68,7 +67,7 @@ view WeekHeader(plan: WeekPlan) {
     </div>
   </header>
   if @is_editing {
-    <EditWeekDialog plan={plan} on.close={@is_editing = false}/>
+    <EditWeekDialog plan={plan} answers={answers} on.close={@is_editing = false}/>
   }
 }
 

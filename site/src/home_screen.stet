@@ -98,6 +98,9 @@ view Invitation(week: ThisWeek) {
           "As things stand, you start {wording.ordinal(position + 1)}."
         } else if @attendance is :away {
           "A week away never counts as a miss."
+        } else if week.my_lapsed_answer is some(was) {
+          <strong>"The pickup day has moved."</strong>
+          " Your answer was for {locale.date(was.day, :month_and_day)}. Are you coming on {locale.date(week.day, :month_and_day)}?"
         } else {
           "Say that you're coming to get a basket."
         }

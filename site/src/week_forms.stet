@@ -24,7 +24,8 @@ pub view OpenWeekForm(latest: WeekReport?) {
   </form>
 }
 
-pub view EditWeekDialog(plan: WeekPlan, on.close) {
+// `answers` is how many count for the day that's saved.
+pub view EditWeekDialog(plan: WeekPlan, answers: Int, on.close) {
   var draft = Draft.of(plan.details)
 
   <dialog.Dialog aria-label="This week's details" on.close={on.close()}>
@@ -38,6 +39,11 @@ pub view EditWeekDialog(plan: WeekPlan, on.close) {
     >
       <h2>"This week's details"</h2>
       <WeekFields week={edit @draft}/>
+      if @draft.day.value() is some(day) and day != plan.details.day {
+        <p class="alert warning" role="alert">
+          "If you move the day, {answers.with_noun("answer", "answers")} will stop counting. The harvest's counts stay."
+        </p>
+      }
       <footer>
         <button type="button" on.click={on.close()}>"Cancel"</button>
         <button class="primary">"Save details"</button>
