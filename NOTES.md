@@ -13,6 +13,10 @@ None.
 - An **admin** is a steward who also gives out roles.
 - Only I can read or change my ranking. Others see only what comes of it: what I was handed, and whether I missed my first choice. Stewards see that in the preview too. They could work out a ranking from it, and are trusted with that.
 
+### Counting and answering
+- A steward's entry never overwrites someone else's change that they haven't seen. That includes a change that left the same value, and one from their own other screen. They're told, and can enter it again.
+- Otherwise the last count or answer that's entered on a screen is the one that's saved, with no complaint, however slow the network is.
+
 ### Dividing
 - No crop is handed out beyond what was picked.
 - Every crop that was picked is divided.

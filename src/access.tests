@@ -8,7 +8,7 @@ import ./baskets
 import ./crops
 import ./dividing
 import ./garden {
-  come, confirm_week, date, first_week, open_week, pick, plant, planted, previewed, rank,
+  come, confirm_week, date, first_week, marking, open_week, pick, plant, planted, previewed, rank,
 }
 import ./main { play }
 import ./people { id_of, invited }
@@ -53,12 +53,10 @@ test "only stewards can tell what a member's email address is" with scenarios {
     )
 
     (proposal, plan) = (previewed(admin).proposal, admin.send(Server.weeks.plan()) else never)
-    di = admin.send(Server.this_week.get())?.everyone.first_where(it => it.name == "Di") else never
+    marking_di = marking(admin, "Di", true)
     for outsider in outsiders {
       _ = outsider.post_call(Server.account.rename(Edit.of("bo", "di@example.com")))
-      _ = outsider.post_call(
-        Server.this_week.answer_for(plan.id, plan.details.day, Seen.of(di), true)
-      )
+      _ = outsider.post_call(marking_di)
       _ = outsider.post_call(Server.dividing.confirm(Seen.of(proposal)))
       _ = outsider.post_call(Server.weeks.cancel(Seen.of(plan)))
     }

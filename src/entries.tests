@@ -1,9 +1,10 @@
 // A steward's counts and answers, entered faster than the network can save them.
+import calls { Seen }
 import test_server { NetworkMode }
 import test_tabs { BrowserTab, css }
 import server/scenarios { TestClient, wait }
 import ./account { signed_in }
-import ./garden { first_week, pick, planted, say }
+import ./garden { first_week, new_screen, pick, planted, say }
 import ./main { play }
 import ./this_week { Attendance }
 import ./weeks
@@ -60,6 +61,81 @@ test "a correction doesn't overwrite a count that another steward saved first" w
     wait(20s)
     expect saved_kale(admin) == 9 and tab.value(kale_box) == "9"
     expect complaints(tab).any(it => it.contains("That crop's count has just been changed."))
+  })
+}
+
+test "a third tap counts while the first is still being saved" with test_tabs {
+  play(() => {
+    garden = planted()
+    _ = first_week(garden)
+    (tab, away, coming) = each(
+      (garden.sam.open_tab("/harvest"), "ann is away", "ann is coming"),
+      (garden.ann.open_tab("/"), "I'm away", "I'm coming"),
+    )
+    tab.set_network(:late_request(3s))
+    for button in [away, coming, away] {
+      tab.click(button)
+      expect tab.attribute(button, "aria-pressed") == "true"
+    }
+
+    wait(20s)
+    expect saved_for_ann(garden.sam) is :away and complaints(tab) == []
+  })
+}
+
+test "a steward who has been told of another's count can then replace it" with test_tabs {
+  play(() => {
+    garden = planted()
+    _ = first_week(garden)
+    (tab, other) = (garden.sam.open_tab("/harvest"), signed_in("admin").open_tab("/harvest"))
+    count_slowly(other, 21)
+    wait(20s)
+    for (steward, count) in [(tab, 9), (other, 12), (tab, 7)] {
+      before = saved_kale(garden.sam)
+      count_slowly(steward, count)
+      wait(5s)
+      expect saved_kale(garden.sam) == before and complaints(steward) != []
+      expect steward.value(kale_box) == "{before}"
+      while complaints(steward) != [] { steward.click(css("[role=alert]:first-of-type button")) }
+      count_slowly(steward, count)
+      wait(5s)
+      expect saved_kale(garden.sam) == count and complaints(steward) == []
+    }
+  })
+}
+
+// Her answer looks just like Sam's own, and comes with its reply.
+test "a correction doesn't overwrite what the member said during the first tap" with test_tabs {
+  play(() => {
+    garden = planted()
+    (id, tab) = (first_week(garden), garden.sam.open_tab("/harvest"))
+    tab.set_network(:late_reply(3s))
+    tab.click("ann is away")
+    say(garden.ann, id, false)
+    wait(20s)
+    tab.click("ann is coming")
+    expect saved_for_ann(garden.sam) is :away and complaints(tab) != []
+    tab.click("ann is coming")
+    expect saved_for_ann(garden.sam) is :coming and complaints(tab) == []
+  })
+}
+
+test "a count that's hidden behind an unsaved correction isn't overwritten" with test_tabs {
+  play(() => {
+    garden = planted()
+    _ = first_week(garden)
+    (tab, admin) = (garden.sam.open_tab("/harvest"), signed_in("admin"))
+    count_slowly(tab, 21)
+    tab.set_network(:lost_request(3), only: `"count":12`)
+    tab.type(kale_box, "12")
+    tab.press("tab")
+    pick(admin, [(garden.kale, 9)])
+    wait(5s)
+    expect tab.value(kale_box) == "12"
+    tab.type(kale_box, "13")
+    tab.press("tab")
+    wait(40s)
+    expect saved_kale(admin) == 9 and tab.value(kale_box) == "9" and complaints(tab) != []
   })
 }
 
@@ -131,6 +207,40 @@ test "a steward's last count is saved, with no complaint" (counts: Counts) with 
   })
 }
 
+test "entries for several crops and members don't get in each other's way" with test_tabs {
+  play(() => {
+    garden = planted()
+    _ = first_week(garden)
+    tab = garden.sam.open_tab("/harvest")
+    entry = Entry {
+      value: (),
+      lag: each(:late_request, :late_reply),
+      after: each(:no_pause, :moment),
+    }
+
+    for (count, answer) in [(21, "away"), (12, "coming"), (7, "away")] {
+      for box in [kale_box, "Basil, in bunches"] {
+        get_ready(tab, entry)
+        tab.type(box, "{count}")
+        tab.press("tab")
+      }
+
+      for name in ["ann", "bo"] {
+        get_ready(tab, entry)
+        tab.click("{name} is {answer}")
+      }
+
+      if count == 12 { wait(20s) }
+    }
+
+    wait(20s)
+    expect complaints(tab) == []
+    tab.reload()
+    expect tab.value(kale_box) == "7" and tab.value("Basil, in bunches") == "7"
+    expect tab.is_visible("1 of 5 coming. No answer counts as away.")
+  })
+}
+
 test "the last tap is saved, with no complaint" (taps: Taps, is_steward: Bool) with test_tabs {
   set_time_limit(2m)
   play(() => {
@@ -149,6 +259,22 @@ test "the last tap is saved, with no complaint" (taps: Taps, is_steward: Bool) w
   })
 }
 
+// Tries again if an entry arrives between looking and saving. Returns the count that it replaced.
+fn recount_kale(steward: TestClient, count: Int) -> Int {
+  loop {
+    plan = steward.send(Server.weeks.plan()) else never
+    line = plan.harvest.first_where(it => it.crop.name == "Kale") else never
+    steward.send(
+      Server.weeks.set_count(plan.id, Seen.of(line), new_screen(), count)
+    ) catch refusal {
+      expect refusal.code == "changed_elsewhere"
+      continue
+    }
+
+    return line.picked
+  }
+}
+
 // Sam can't have seen the other count, since it's saved after Sam's last has been typed.
 test "no count overwrites one that the steward hasn't seen" (
   counts: Counts,
@@ -164,8 +290,7 @@ test "no count overwrites one that the steward hasn't seen" (
       (garden.sam.open_tab("/harvest"), if is_own_laptop { garden.sam } else { signed_in("admin") })
     last = type_counts(tab, counts)
     if not is_still_typing { tab.press("tab") }
-    was_saved = saved_kale(rival) == last
-    pick(rival, [(garden.kale, other.count)])
+    was_saved = recount_kale(rival, other.count) == last
     if is_still_typing {
       wait(20s)
       tab.press("tab")
@@ -183,12 +308,15 @@ test "no tap overwrites an answer that the steward hasn't seen" (taps: Taps, is_
   play(() => {
     garden = planted()
     (id, tab) = (first_week(garden), garden.sam.open_tab("/harvest"))
-    last = tap_answers(tab, taps, "ann is coming", "ann is away")
-    was_saved = saved_for_ann(garden.sam) == last
+    _ = tap_answers(tab, taps, "ann is coming", "ann is away")
     say(garden.ann, id, is_coming)
     wait(20s)
     week = garden.ann.send(Server.this_week.get()) else never
     expect (saved_for_ann(garden.sam) is :coming) == is_coming and week.answered_for_me is none
-    expect was_saved or complaints(tab) != []
+
+    // Sam is told just if a tap wasn't saved. Ann gave two of the answers.
+    lines = (garden.sam.send(Server.this_week.roll_call()) else never).lines
+    answers = lines.first_where(it => it.member.name == "ann")?.revision else never
+    expect (answers - 2 == taps.size) == (complaints(tab) == [])
   })
 }

@@ -1,5 +1,5 @@
 // The garden that most scenes start from.
-import calls { Edit, Seen }
+import calls { Edit, ExportCall, Seen }
 import time
 import server/scenarios { TestClient }
 import ../share/produce { CropName, Picture, Unit }
@@ -65,7 +65,7 @@ pub fn pick(steward: TestClient, counts: [(Text, Int)]) {
   plan = steward.send(Server.weeks.plan()) else panic("no week is open")
   for line in plan.harvest {
     count = counts.first_where(it => it.0 == line.crop.id)?.1 else 0
-    steward.send(Server.weeks.set_count(plan.id, Seen.of(line), count))
+    steward.send(Server.weeks.set_count(plan.id, Seen.of(line), new_screen(), count))
   }
 }
 
@@ -81,10 +81,17 @@ pub fn come(members: [TestClient], week_id: Str) {
 
 // The steward answers for someone, from a roll call that's up to date.
 pub fn mark(steward: TestClient, name: Str, is_coming: Bool) {
-  week = steward.send(Server.this_week.get()) else panic("no week is open")
-  member = week.everyone.first_where(it => it.name == name) else panic("not listed")
-  steward.send(Server.this_week.answer_for(week.id, week.day, Seen.of(member), is_coming))
+  steward.send(marking(steward, name, is_coming))
 }
+
+// That call, to send later or as someone else.
+pub fn marking(steward: TestClient, name: Str, is_coming: Bool) -> ExportCall<()> {
+  list = steward.send(Server.this_week.roll_call()) else panic("no week is open")
+  line = list.lines.first_where(it => it.member.name == name) else panic("not listed")
+  Server.this_week.answer_for(list.week_id, list.day, Seen.of(line), new_screen(), is_coming)
+}
+
+pub fn new_screen() -> Int { Random.below(1 << 50) }
 
 // Gets a week ready to divide, and returns its id. By hand, its turns go like this:
 //

@@ -40,9 +40,17 @@ pub data Crop { name: CropName, unit: Unit, picture: Picture }
 // Best first. It may have the id of a crop that has been removed since.
 pub data Ranking { crop_ids: List<Text> }
 
+// Marks the latest change to a count or an answer. `revision` counts the changes, so even one that
+// leaves the same value shows. `screen` is where a steward entered it, and is none for a member's
+// own answer. A screen's entries arrive in order, so one may replace another without having seen
+// it.
+pub data Stamp { revision: Int = 0, screen: Int? = none }
+
+pub fn Stamp.next(self, screen: Int?) -> Stamp { Stamp { revision: @revision + 1, screen } }
+
 // `given_by` is the id of the member, or of the steward who answered for them. `day` is the pickup
 // day that it was given for.
-pub data Answer { is_coming: Bool, given_by: Text, day: time.Date }
+pub data Answer { is_coming: Bool, given_by: Text, day: time.Date, stamp: Stamp = Stamp {} }
 
 // The week that's being gathered, until a steward confirms its division or cancels it.
 pub data OpenWeek {
@@ -50,8 +58,17 @@ pub data OpenWeek {
   day: time.Date,
   note: Note,
   starts_season: Bool = false,
-  picked: Map<Text, Quantity> = Map(),  // by crop id
-  answers: Map<Text, Answer> = Map(),   // each member's latest, by account id
+  picked: Map<Text, Quantity> = Map(),     // by crop id
+  answers: Map<Text, Answer> = Map(),      // each member's latest, by account id
+  count_stamps: Map<Text, Stamp> = Map(),  // by crop id, even if the count has been cleared
+}
+
+pub fn OpenWeek.count_stamp(self, crop_id: Str) -> Stamp {
+  @count_stamps.get(crop_id) else Stamp {}
+}
+
+pub fn OpenWeek.answer_stamp(self, member_id: Str) -> Stamp {
+  @answers.get(member_id)?.stamp else Stamp {}
 }
 
 pub OpenWeek is store.Row {

@@ -29,7 +29,7 @@ pub data ThisWeek {
 // Someone's latest answer, which doesn't count because it's for another day.
 pub data LapsedAnswer { is_coming: Bool, day: time.Date }
 
-pub data RollCallLine { member: Attendee, lapsed_answer: LapsedAnswer? }
+pub data RollCallLine { member: Attendee, lapsed_answer: LapsedAnswer?, revision: Int }
 
 pub data RollCall { week_id: Text, day: time.Date, lines: List<RollCallLine> }
 
@@ -54,8 +54,11 @@ export query roll_call(staff: Staff, db: State) -> RollCall? {
 }
 
 fn roll_call_lines(db: State, week: OpenWeek, viewer_id: Str) -> List<RollCallLine> {
-  attendees(db, week, viewer_id)
-    .map(member => RollCallLine { lapsed_answer: lapsed_answer(week, member.id), member })
+  attendees(db, week, viewer_id).map(member => RollCallLine {
+    lapsed_answer: lapsed_answer(week, member.id),
+    revision: week.answer_stamp(member.id).revision,
+    member,
+  })
 }
 
 fn lapsed_answer(week: OpenWeek, member_id: Str) -> LapsedAnswer? {
@@ -108,7 +111,8 @@ export mutation answer(
 ) {
   access.check_member(user)
   var week = still_open_on(db, week_id, day)
-  week.answers[tx.user_id] = Answer { is_coming, given_by: tx.user_id, day }
+  stamp = week.answer_stamp(tx.user_id).next(none)
+  week.answers[tx.user_id] = Answer { is_coming, given_by: tx.user_id, day, stamp }
   db.open_week = week
 }
 
@@ -119,13 +123,16 @@ export mutation answer_for(
   edit tx: Tx,
   week_id: Text,
   day: time.Date,
-  seen: Seen<Attendee>,
+  seen: Seen<RollCallLine>,
+  screen: Int,
   is_coming: Bool,
 ) {
   var week = still_open_on(db, week_id, day)
-  member = attendees(db, week, tx.user_id).first_where(it => it.id == seen.value.id)
+  id = seen.value.member.id
+  line = roll_call_lines(db, week, tx.user_id).first_where(it => it.member.id == id)
     else fail calls.not_found("That person is no longer in the garden.")
-  seen.check_unchanged(member)
-  week.answers[member.id] = Answer { is_coming, given_by: tx.user_id, day }
+  stamp = week.answer_stamp(id)
+  if stamp.screen != screen { seen.check_unchanged(line) }
+  week.answers[id] = Answer { is_coming, given_by: tx.user_id, day, stamp: stamp.next(screen) }
   db.open_week = week
 }

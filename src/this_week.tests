@@ -4,8 +4,8 @@ import server/scenarios { TestClient, becomes_true, wait }
 import ./account { signed_in }
 import ./baskets
 import ./garden {
-  Garden, baskets_in, come, confirm_week, date, first_week, mark, move_day, open_week, pick,
-  planted, previewed, rank,
+  Garden, baskets_in, come, confirm_week, date, first_week, mark, marking, move_day, open_week,
+  pick, planted, previewed, rank,
 }
 import ./main { play }
 import ./people
@@ -66,12 +66,10 @@ test "a member can't answer for another, nor a steward over an answer that they 
   play(() => {
     Garden { sam, ann, bo, .. } = planted()
     id = open_week(sam, "2027-03-06")
-    seen = Seen.of(everyone(sam).first_where(it => it.name == "ann") else never)
-    expect bo.send(Server.this_week.answer_for(id, march_6, seen, false)) fails e
-      and e.kind is :forbidden
+    marking_away = marking(sam, "ann", false)
+    expect bo.send(marking_away) fails e and e.kind is :forbidden
     come([ann], id)
-    expect sam.send(Server.this_week.answer_for(id, march_6, seen, false)) fails e
-      and e.code == "changed_elsewhere"
+    expect sam.send(marking_away) fails e and e.code == "changed_elsewhere"
     expect coming(sam) == "ann"
   })
 }
@@ -112,10 +110,10 @@ test "someone whose account is disabled drops out of the week" {
 test "someone whose invitation is withdrawn drops out of the week" {
   play(() => {
     sam = planted().sam
-    id = open_week(sam, "2027-03-06")
+    _ = open_week(sam, "2027-03-06")
     sam.send(Server.people.invite("di", "di@example.com", :member))
     di = everyone(sam).first_where(it => it.name == "di") else never
-    sam.send(Server.this_week.answer_for(id, march_6, Seen.of(di), true))
+    mark(sam, "di", true)
     expect coming(sam) == "di"
     sam.send(Server.people.withdraw(di.id))
     expect coming(sam) == ""

@@ -10,7 +10,7 @@ const max_days_ahead = 28
 
 pub data WeekDetails { day: time.Date, note: Note = "", starts_season: Bool = false }
 
-pub data HarvestLine { crop: Crop, picked: Count }
+pub data HarvestLine { crop: Crop, picked: Count, revision: Int }
 
 // `harvest` has a line for each of the garden's crops.
 pub data WeekPlan { id: Text, details: WeekDetails, harvest: List<HarvestLine> }
@@ -32,7 +32,11 @@ fn plan_of(db: State, week: OpenWeek) -> WeekPlan {
 }
 
 fn line_for(crop: Crop, week: OpenWeek) -> HarvestLine {
-  HarvestLine { crop, picked: week.picked.get(crop.id) else 0 }
+  HarvestLine {
+    crop,
+    picked: week.picked.get(crop.id) else 0,
+    revision: week.count_stamp(crop.id).revision,
+  }
 }
 
 export mutation open(_: Staff, edit db: State, edit tx: Tx, details: WeekDetails) -> Text {
@@ -84,12 +88,15 @@ export mutation set_count(
   edit db: State,
   id: Text,
   seen: Seen<HarvestLine>,
+  screen: Int,
   count: Count,
 ) {
   var week = still_open(db, id)
   crop = crops.find(db, seen.value.crop.id)
+  stamp = week.count_stamp(crop.id)
   seen.check_unchanged(
-    line_for(crop, week),
+    // This screen's own last entry isn't news, but a change to the crop's unit is.
+    if stamp.screen == screen { HarvestLine { ..seen.value, crop } } else { line_for(crop, week) },
     message: "That crop's count has just been changed. Check it, and try again.",
   )
   match Quantity.of(count) {
@@ -97,6 +104,7 @@ export mutation set_count(
     none => _ = week.picked.swap_remove(crop.id)
   }
 
+  week.count_stamps[crop.id] = stamp.next(screen)
   db.open_week = week
 }
 

@@ -1,9 +1,9 @@
 // Who is coming to the open week.
 import avatar { Avatar }
-import calls
 import locale
 import time
-import ../../src/this_week { Attendee, RollCall, RollCallLine }
+import ../../src/this_week { Attendance, Attendee, RollCall, RollCallLine }
+import ./entering
 import ./wording
 
 pub view StartingOrder(everyone: [Attendee]) {
@@ -38,6 +38,12 @@ view Absent(label: Str, members: [Attendee]) {
   }
 }
 
+// A tap shows at once, while it's being saved.
+pub fn as_last_tapped(saved: Attendance, unsaved: Bool?) -> Attendance {
+  is_coming = unsaved else return saved
+  if is_coming { :coming } else { :away }
+}
+
 // The steward's list, where they can answer for anyone.
 pub view RollCallList(roll_call: RollCall) {
   live coming = roll_call.lines.count(it => it.member.attendance is :coming)
@@ -51,7 +57,21 @@ pub view RollCallList(roll_call: RollCall) {
 }
 
 view RollCallRow(week_id: Str, day: time.Date, line: RollCallLine) {
-  live decision = calls.deciding_on(line.member)
+  live entries = entering.entries(line)
+  live unsaved = Server.this_week.answer_for.pending.last_where(
+    it => it.args.seen.value.member.id == line.member.id
+  )
+  live attendance = as_last_tapped(line.member.attendance, @unsaved?.args.is_coming)
+
+  // A button that awaited its save would drop taps until that was over.
+  action answer(is_coming: Bool) {
+    overlap if running
+
+    await @entries.save(
+      @entries.seen,
+      (seen, screen) => await Server.this_week.answer_for(week_id, day, seen, screen, is_coming),
+    )
+  }
 
   member = line.member
 
@@ -67,15 +87,15 @@ view RollCallRow(week_id: Str, day: time.Date, line: RollCallLine) {
     <span class="segmented">
       <button
         aria-label="{member.name} is coming"
-        aria-pressed={member.attendance is :coming}
-        on.click={await Server.this_week.answer_for(week_id, day, @decision.seen, true)}
+        aria-pressed={@attendance is :coming}
+        on.click={answer(true)}
       >
         "Coming"
       </button>
       <button
         aria-label="{member.name} is away"
-        aria-pressed={member.attendance is :away}
-        on.click={await Server.this_week.answer_for(week_id, day, @decision.seen, false)}
+        aria-pressed={@attendance is :away}
+        on.click={answer(false)}
       >
         "Away"
       </button>

@@ -1,5 +1,5 @@
 // Where a steward opens the week, and enters what's been picked.
-import calls
+import calls { Seen }
 import locale
 import widgets/dialog
 import ../../share/produce { Count }
@@ -8,6 +8,7 @@ import ../../src/this_week
 import ../../src/weeks { HarvestLine, WeekPlan }
 import ./attendance_views { RollCallList }
 import ./crop_forms { AddCropButton }
+import ./entering
 import ./layout { Shell }
 import ./produce_views { CropPicture }
 import ./week_forms { EditWeekDialog, OpenWeekForm }
@@ -85,11 +86,20 @@ view HarvestSheet(plan: WeekPlan) {
 }
 
 view CountTile(week_id: Str, line: HarvestLine) {
-  live decision = calls.deciding_on(line)
+  live entries = entering.entries(line)
+  live unsaved =
+    Server.weeks.set_count.pending.last_where(it => it.args.seen.value.crop.id == line.crop.id)
+  live picked = @unsaved?.args.count else line.picked
+
+  // The box doesn't show a new count while it's being typed in.
+  var typed_over: Seen<HarvestLine>? = none
 
   fn save(typed: Str) {
     count = read_count(typed) else fail calls.invalid("Enter a number from 0 to 999.")
-    await Server.weeks.set_count(week_id, @decision.seen, count)
+    await @entries.save(
+      @typed_over.take() else @entries.seen,
+      (seen, screen) => await Server.weeks.set_count(week_id, seen, screen, count),
+    )
   }
 
   <li>
@@ -99,7 +109,8 @@ view CountTile(week_id: Str, line: HarvestLine) {
       aria-label="{line.crop.name}, in {line.crop.unit.plural}"
       inputmode="numeric"
       placeholder="none"
-      value={if line.picked > 0 { "{line.picked}" } else { "" }}
+      value={if @picked > 0 { "{@picked}" } else { "" }}
+      on.beforeinput={if @typed_over is none { @typed_over = @entries.seen }}
       on.change={await save(value)}
     />
   </li>

@@ -4,7 +4,7 @@ import locale
 import ../../src/account
 import ../../src/baskets { WeekReport }
 import ../../src/this_week { PickedCrop, ThisWeek }
-import ./attendance_views { StartingOrder }
+import ./attendance_views { StartingOrder, as_last_tapped }
 import ./layout { Shell }
 import ./produce_views { CropPicture }
 import ./week_screen { BasketBanner }
@@ -70,6 +70,9 @@ view OpenWeek(week: ThisWeek) {
 
 view Invitation(week: ThisWeek) {
   live attendance = week.everyone.first_where(it => it.is_me)?.attendance else :no_answer
+
+  // The buttons don't await their saves, or they would drop taps until those were over.
+  live tapped = as_last_tapped(@attendance, Server.this_week.answer.pending_for(week.id)?.is_coming)
   live place = week.everyone.filter(it => it.attendance is :coming).find_where(it => it.is_me)
 
   <div class="banner">
@@ -81,14 +84,14 @@ view Invitation(week: ThisWeek) {
     <div class="answer">
       <div class="row">
         <button
-          aria-pressed={@attendance is :coming}
-          on.click={await Server.this_week.answer(week.id, week.day, true)}
+          aria-pressed={@tapped is :coming}
+          on.click={Server.this_week.answer(week.id, week.day, true)}
         >
           <Icon name={icons.check}/>"I'm coming"
         </button>
         <button
-          aria-pressed={@attendance is :away}
-          on.click={await Server.this_week.answer(week.id, week.day, false)}
+          aria-pressed={@tapped is :away}
+          on.click={Server.this_week.answer(week.id, week.day, false)}
         >
           <Icon name={icons.x}/>"I'm away"
         </button>
