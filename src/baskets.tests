@@ -1,12 +1,15 @@
 import calls { Seen }
 import test_tabs { css, open_blank_tab }
-import server/scenarios { wait }
+import server/scenarios { TestClient, kill, start, wait }
 import ./account { sign_in_by_form }
 import ./crops
 import ./dividing
-import ./garden { baskets_in, come, confirm_week, first_week, open_week, pick, planted, previewed }
+import ./garden {
+  baskets_in, come, confirm_week, first_week, mark, open_week, pick, planted, previewed, say,
+}
 import ./main { play }
 import ./rankings
+import ./record
 import ./weeks
 
 with scenarios
@@ -134,5 +137,44 @@ test "the first screen has every basket that's waiting, or else the last" (
     last = if waiting.is_empty() { ", Your basket for Mar {days.last() else never}" } else { "" }
     expect tab.texts(css(".banner :is(h1, h2)")).join(", ")
       == "{waiting}The next harvest is still growing{last}"
+  })
+}
+
+// What a member reads of a confirmed week, which has to be the same on both screens.
+fn verdict(member: TestClient, week_id: Str) -> Text {
+  tab = member.open_tab("/")
+  at_home = tab.texts(css(".verdict"))
+  tab.visit("/season/weeks/{week_id}")
+  expect tab.texts(css(".verdict")) == at_home
+  tab.close()
+  at_home.join(" ")
+}
+
+fn no_basket(reason: Str) -> Text {
+  "You have no basket, because {reason}. It doesn't count as a miss."
+}
+
+test "a member who was overruled is told so, and still is later" with test_tabs {
+  play(() => {
+    garden = planted()
+    id = first_week(garden)
+    mark(garden.sam, "ann", false)
+    say(garden.bo, id, false)
+    confirm_week(garden.sam)
+    expect baskets_in(garden.cy.send(Server.baskets.of_week(id)).outcome)
+      == ["cy: 2 Basil, 4 Kale, 2 Tomatoes"]
+    expect garden.cy.send(Server.record.of_season(none)).members.all(it => it.misses == 0)
+
+    match each("at once", "restart", "next week") {
+      "restart" => {
+        kill()
+        start([])
+      }
+      "next week" => come([garden.ann, garden.bo], open_week(garden.sam, "2027-03-13"))
+      else => {}
+    }
+
+    expect verdict(garden.ann, id) == no_basket("sam marked you away")
+    expect verdict(garden.bo, id) == no_basket("you said that you were away")
   })
 }
