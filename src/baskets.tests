@@ -1,13 +1,15 @@
-import calls { Seen }
+import calls { Edit, Seen }
 import test_tabs { css, open_blank_tab }
 import server/scenarios { TestClient, kill, start, wait }
-import ./account { sign_in_by_form }
+import ./account { sign_in_by_form, signed_in }
 import ./crops
 import ./dividing
 import ./garden {
-  baskets_in, come, confirm_week, first_week, mark, open_week, pick, planted, previewed, say,
+  Garden, baskets_in, come, confirm_week, first_week, mark, move_day, open_week, pick, planted,
+  previewed, say,
 }
 import ./main { play }
+import ./people
 import ./rankings
 import ./record
 import ./weeks
@@ -176,5 +178,74 @@ test "a member who was overruled is told so, and still is later" with test_tabs 
 
     expect verdict(garden.ann, id) == no_basket("sam marked you away")
     expect verdict(garden.bo, id) == no_basket("you said that you were away")
+  })
+}
+
+type Happening =
+  | says(is_coming: Bool)
+  | is_marked(is_coming: Bool, is_by_admin: Bool)
+  | day_moves
+  | leaves_or_returns
+
+type Happenings = List<Happening> where it.size <= 5
+
+// Ann, and the open week, as NOTES.md has them. `said` is her latest answer's day and verdict.
+data Story { day: Int = 6, is_member: Bool = true, said: (Int, Text)? = none }
+
+const has_basket = "You started 1st, but hadn't ranked any of this harvest."
+
+fn happen(what: Happening, garden: Garden, week_id: Str, edit story: Story) {
+  match what {
+    :says(is_coming) if story.is_member => {
+      say(signed_in("ann"), week_id, is_coming)
+      story.said =
+        (story.day, if is_coming { has_basket } else { no_basket("you said that you were away") })
+    }
+    :is_marked(is_coming, is_by_admin) if story.is_member => {
+      mark(if is_by_admin { signed_in("admin") } else { garden.sam }, "ann", is_coming)
+      steward = if is_by_admin { "Admin" } else { "Samira" }
+      story.said =
+        (story.day, if is_coming { has_basket } else { no_basket("{steward} marked you away") })
+    }
+    :day_moves => {
+      story.day = if story.day == 6 { 9 } else { 6 }
+      move_day(garden.sam, "2027-03-0{story.day}")
+    }
+    :leaves_or_returns => {
+      garden.sam.send(Server.people.set_disabled(garden.ann_id, story.is_member))
+      story.is_member = not story.is_member
+    }
+    else => {}  // Nobody can answer for someone who has left.
+  }
+}
+
+// Afterward Sam takes a new name, and more happens in the next week.
+test "a member with no basket reads what really happened" (before: Happenings, after: Happenings)
+    with test_tabs {
+  set_time_limit(2m)
+  play(() => {
+    garden = planted()
+    id = open_week(garden.sam, "2027-03-06")
+    pick(garden.sam, [(garden.kale, 1)])
+    var story = Story {}
+    for what in before { happen(what, garden, id, edit story) }
+    come([garden.bo], id)
+    confirm_week(garden.sam)
+    expected: Text = if not story.is_member {
+      "You have no basket. It doesn't count as a miss."
+    } else if story.said is some((day, told)) and day == story.day {
+      copy told
+    } else {
+      no_basket("you hadn't answered for that day")
+    }
+
+    _ = garden.sam.send(Server.account.rename(Edit.of("sam", "Samira")))
+    next_id = open_week(garden.sam, "2027-03-13")
+    for what in after.filter(it => it is not :day_moves) {
+      happen(what, garden, next_id, edit story)
+    }
+
+    garden.sam.send(Server.people.set_disabled(garden.ann_id, false))
+    expect verdict(signed_in("ann"), id) == expected
   })
 }
