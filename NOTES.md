@@ -12,6 +12,7 @@ None.
 - A **steward** is a member who also keeps the list of crops, opens each week, enters its harvest, confirms its division and lets people in. A steward can answer for a member, or overrule their answer, and the member is shown that they did.
 - An **admin** is a steward who also gives out roles.
 - Only I can read or change my ranking. Others see only what comes of it: what I was handed, and whether I missed my first choice. Stewards see that in the preview too. They could work out a ranking from it, and are trusted with that.
+- Only I am shown why I have no basket in a confirmed week. What it says never changes, apart from the steward's name if they change it.
 
 ### Counting and answering
 - A steward's entry never overwrites someone else's change that they haven't seen. That includes a change that left the same value, and one from their own other screen. They're told, and can enter it again.
@@ -53,4 +54,5 @@ None.
 - Two people may have the same name.
 - The season record counts weeks away from when someone was invited or first let in. Weeks while they were disabled after that count as away too.
 - If two stewards decide differently about a newcomer, the first decision stands, and the second steward is told. Someone who is turned away is disabled, and enabling them puts them back at the gate.
+- If I have no basket in a confirmed week, the first screen and the week's own say that it isn't a miss, and why: I said that I was away, a steward (by name) marked me away, or I hadn't answered for that day. The latest answer decides, and a steward who marks themselves away has said so. There's no reason if I wasn't taking part then, or the week was confirmed before reasons were kept.
 - The first screen leads with each confirmed basket whose pickup day isn't over, soonest first. If there are none, it ends with the last pickup's.

@@ -3,7 +3,7 @@ import calls
 import server/backend { Staff, User }
 import server/private_rows { Private }
 import ./roles { Role }
-import ./state { Ranking, State }
+import ./state { Absence, Ranking, State }
 
 pub fn is_at_least(user: User, role: Role) -> Bool { user.role >= role.rank() }
 
@@ -28,6 +28,11 @@ pub fn read_own(user: User, stored: Private<Ranking>?) -> List<Text> {
 
   ranking = stored else return []
   ranking.read(private_rows.read_as(user.id))?.crop_ids else []
+}
+
+pub fn own_absence(db: State, user: User, week_id: Str) -> Absence? {
+  stored = try db.absences.get((week_id, user.id))
+  copy try stored.read(private_rows.read_as(user.id))
 }
 
 // A division has to read everyone's ranking, though a steward is shown only what comes of it.

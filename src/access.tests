@@ -94,6 +94,23 @@ test "nobody else can tell more of a ranking than its baskets show" with scenari
   })
 }
 
+test "nobody else can tell why a member has no basket" with scenarios {
+  set_time_limit(10m)
+  two_worlds.run(play, worlds => {
+    garden = planted()
+    (id, outsiders) = (first_week(garden), [copy garden.cy, anonymous()])
+    marking_ann = marking(garden.sam, "ann", false)
+    _ = worlds.secretly_either(
+      owner: garden.ann,
+      outsiders: outsiders,
+      () => garden.ann.post_call(Server.this_week.answer(id, date("2027-03-06"), false)),
+      () => garden.sam.post_call(marking_ann),
+    )
+
+    confirm_week(garden.sam)
+  })
+}
+
 test "a newcomer or a visitor gets nothing from a garden that's under way" with scenarios {
   play(() => {
     garden = planted()

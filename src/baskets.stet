@@ -3,6 +3,7 @@ import calls
 import time
 import server/backend { User }
 import ./access
+import ./account
 import ./division { FirstChoice }
 import ./outcome { Outcome, Portion }
 import ./state { State }
@@ -11,8 +12,17 @@ import ./state { State }
 // out before their turn has a count of 0.
 pub data MyBasket { place: Int, first_choice: FirstChoice, choices: List<Portion> }
 
-// `mine` is none if the member was away.
-pub data WeekReport { id: Text, day: time.Date, note: Text, outcome: Outcome, mine: MyBasket? }
+pub type MyAbsence = said_away | marked_away(steward_name: Text) | no_answer
+
+// `mine` is none if the member has no basket. `my_absence` then says why, if that was saved.
+pub data WeekReport {
+  id: Text,
+  day: time.Date,
+  note: Text,
+  outcome: Outcome,
+  mine: MyBasket?,
+  my_absence: MyAbsence?,
+}
 
 export query of_week(user: User, db: State, id: Text) -> WeekReport {
   access.check_member(user)
@@ -44,7 +54,22 @@ fn report(db: State, user: User, id: Str) -> WeekReport? {
   week = try db.divided.get(id)
   shown = outcome.describe(db, week.division, user.id)
   ranking = access.read_own(user, db.rankings_used.get((id, user.id)))
-  WeekReport { id, day: week.day, note: week.note, mine: my_basket(shown, ranking), outcome: shown }
+  WeekReport {
+    id,
+    day: week.day,
+    note: week.note,
+    mine: my_basket(shown, ranking),
+    my_absence: my_absence(db, user, id),
+    outcome: shown,
+  }
+}
+
+fn my_absence(db: State, user: User, week_id: Str) -> MyAbsence? {
+  match try access.own_absence(db, user, week_id) {
+    :said_away => :said_away
+    :marked_away(steward_id) => :marked_away(account.name_of(db, steward_id))
+    :no_answer => :no_answer
+  }
 }
 
 fn my_basket(shown: Outcome, ranking: [Text]) -> MyBasket? {

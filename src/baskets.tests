@@ -181,6 +181,20 @@ test "a member who was overruled is told so, and still is later" with test_tabs 
   })
 }
 
+test "a member whose yes was for another day has no basket and no miss" with test_tabs {
+  play(() => {
+    garden = planted()
+    id = first_week(garden)
+    move_day(garden.sam, "2027-03-09")
+    come([garden.ann, garden.bo], id)
+    confirm_week(garden.sam)
+    expect verdict(garden.cy, id) == no_basket("you hadn't answered for that day")
+    expect garden.cy.open_tab("/season").texts(css(".stats dd")).first() == "0"
+    expect garden.cy.open_tab("/season/weeks/{id}")
+      .has_text(css(".alert"), "Basil (2 bunches), Pumpkins (3 baskets)")
+  })
+}
+
 type Happening =
   | says(is_coming: Bool)
   | is_marked(is_coming: Bool, is_by_admin: Bool)

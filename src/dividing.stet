@@ -11,7 +11,7 @@ import ./access
 import ./division { Harvest, Lot, Taker }
 import ./outcome { Outcome }
 import ./standings { DividedWeek, Standing }
-import ./state { Crop, OpenWeek, Ranking, State }
+import ./state { Absence, Crop, Gardener, OpenWeek, Ranking, State }
 import ./weeks
 
 // This stands for everything in a preview, which may be too large to send back.
@@ -49,6 +49,7 @@ export mutation confirm(staff: Staff, edit db: State, edit tx: Tx, seen: Seen<Pr
 
   db.divided.insert(week.id, confirmed)
   keep_rankings(edit db.rankings_used, week.id, takers)
+  keep_absences(edit db.absences, week, db.gardeners.all().to_list())
   db.open_week = none
 }
 
@@ -69,6 +70,29 @@ fn keep_rankings(
 
 fn ranking_of(taker: Taker) -> Private<Ranking> {
   Private(taker.member_id, Ranking { crop_ids: taker.choices })
+}
+
+fn keep_absences(
+  edit kept: store.Table<(Text, Text), Private<Absence>>,
+  week: OpenWeek,
+  gardeners: [(Text, Gardener)],
+) {
+  for (id, gardener) in gardeners {
+    if gardener.takes_part and not week.is_coming(id) {
+      kept.insert((week.id, id), absence_of(week, id))
+    }
+  }
+}
+
+// For a member who isn't coming.
+fn absence_of(week: OpenWeek, member_id: Str) -> Private<Absence> {
+  reason: Absence = match week.answer_of(member_id) {
+    some(answer) if answer.given_by == member_id => :said_away
+    some(answer) => :marked_away(answer.given_by)
+    none => :no_answer
+  }
+
+  Private(member_id, reason)
 }
 
 fn obstacle(week: OpenWeek, takers: [Taker]) -> Text? {

@@ -19,9 +19,11 @@ import ./privacy
 import ./routes
 import ./state { database }
 
-// A saved ranking is read only for its owner, to divide a harvest, or to check a division.
+// A saved ranking is read only for its owner, to divide a harvest, or to check a division. Why
+// someone had no basket is read only for them, or to check it.
 claim never uses private_rows.read_as except [
   access.read_own,
+  access.own_absence,
   access.ranking_to_divide_by,
   state.State.rules,
 ]

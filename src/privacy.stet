@@ -1,5 +1,5 @@
-// Proves that what someone is shown doesn't depend on anyone else's ranking, and that a newcomer is
-// shown nothing of the garden. Nothing calls this code.
+// Proves that what someone is shown doesn't depend on anyone else's ranking or reason for having no
+// basket, and that a newcomer is shown nothing of the garden. Nothing calls this code.
 import server/backend { Staff, User }
 import server/private_rows { Private }
 import ./account
@@ -8,12 +8,16 @@ import ./crops
 import ./rankings
 import ./record
 import ./roles { Role }
-import ./state { Ranking, State }
+import ./state { Absence, Ranking, State }
 import ./this_week
 import ./weeks
 
-// A member's ranking as it is now, or as it was in the week with `week_id`.
-pub data Secret { member_id: Text, week_id: Text?, ranking: Private<Ranking> }
+pub data Secret { member_id: Text, row: SecretRow }
+
+pub type SecretRow =
+  | ranking(Private<Ranking>)
+  | ranking_used(week_id: Text, Private<Ranking>)
+  | absence(week_id: Text, Private<Absence>)
 
 // Add a case for each new query. Two are left to src/access.tests: `dividing.preview`, which has to
 // show what comes of the rankings, and `people.list`, which isn't given the State.
@@ -29,7 +33,7 @@ pub type Query =
   | baskets_of(week_id: Text)
   | season(number: Int?)
 
-pub fn ranking_changes_no_reply(
+pub fn secret_changes_no_reply(
   db: State,
   user: User,
   query: Query,
@@ -71,15 +75,16 @@ pub fn newcomer_is_refused(db: State, user: User, query: Query) -> Bool fails no
 }
 
 fn with_secret(take db: State, secret: Secret) -> State {
-  match secret.week_id {
-    some(id) => db.rankings_used.put((id, secret.member_id), secret.ranking)
-    none => db.rankings.put(secret.member_id, secret.ranking)
+  match secret.row {
+    :ranking(row) => db.rankings.put(secret.member_id, row)
+    :ranking_used(week_id, row) => db.rankings_used.put((week_id, secret.member_id), row)
+    :absence(week_id, row) => db.absences.put((week_id, secret.member_id), row)
   }
 
   db
 }
 
-// A refusal could give a ranking away too.
+// A refusal could give a secret away too.
 type Reply<T, E> = sent(T) | refused(E)
 
 fn agree<T, E>(one: State, other: State, ask: fn(State) -> T fails E) -> ProofOnly<Bool> {

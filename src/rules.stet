@@ -2,7 +2,7 @@
 import server/private_rows { Private }
 import ./division { Division, Taker }
 import ./standings
-import ./state { Crop, OpenWeek, Ranking, State }
+import ./state { Absence, Crop, OpenWeek, Ranking, State }
 
 pub fn differs_only_in_answer(before: OpenWeek?, after: OpenWeek?, member_id: Str) -> Bool {
   was = before else return after is none
@@ -168,6 +168,38 @@ pub fn keeps_no_other_ranking(before: State, after: State) -> Bool {
       and week.division.shares.any(share => share.member_id == member_id)
       and now == Private(member_id, Ranking { crop_ids: choices_of(before, member_id) })
   })
+}
+
+pub fn explains_each_absence(before: State, after: State) -> Bool {
+  after.divided.all_changes(before.divided, (week_id, _, _) => {
+    before.open_week is some(week) and before.gardeners.all().to_list().all(((id, gardener)) => {
+      not gardener.takes_part or week.is_coming(id) or after.absences.has((week_id, id))
+    })
+  })
+}
+
+pub fn gives_only_true_reasons(before: State, after: State) -> Bool {
+  after.absences.all_changes(before.absences, (key, _, now) => {
+    (week_id, member_id) = key
+    not before.divided.has(week_id)
+      and after.divided.has(week_id)
+      and before.gardeners.get(member_id)?.takes_part == true
+      and before.open_week is some(week)
+      and now is some(stored)
+      and stored.read(private_rows.read_as(member_id)) is some(reason)
+      and is_true_of(reason, week, member_id)
+  })
+}
+
+fn is_true_of(reason: Absence, week: OpenWeek, member_id: Str) -> Bool {
+  answer = week.answers.get(member_id)
+  is_away = answer?.day == week.day and answer?.is_coming == false
+  match reason {
+    :said_away => is_away and answer?.given_by == member_id
+    :marked_away(steward_id) =>
+      is_away and answer?.given_by == steward_id and steward_id != member_id
+    :no_answer => answer?.day != week.day
+  }
 }
 
 // This doesn't use src/access.stet, or a mistake there would change the rule along with the code.

@@ -118,6 +118,9 @@ pub fn OpenWeek.is_coming(self, member_id: Str) -> Bool {
   @answer_of(member_id)?.is_coming else false
 }
 
+// Why a member had no basket in a confirmed week.
+pub type Absence = said_away | marked_away(steward_id: Text) | no_answer
+
 pub type State {
   pub gardeners: store.Table<Text, Gardener> = store.Table(),         // by account id
   pub crops: store.Table<Text, Crop> = store.Table(),                 // by id
@@ -127,6 +130,10 @@ pub type State {
 
   // Each ranking as it was when a week was confirmed, by week id and account id.
   pub rankings_used: store.Table<(Text, Text), Private<Ranking>> = store.Table(),
+
+  // By week id and account id. Someone who wasn't taking part has none, and nor do the weeks that
+  // were confirmed before these were kept.
+  pub absences: store.Table<(Text, Text), Private<Absence>> = store.Table(),
 }
 
 pub State is store.Tables
@@ -223,7 +230,7 @@ pub State is saved_state.Stored {
   // This runs after every change, whichever mutation, job or sign-up made it. If a rule is broken,
   // nothing is saved. `stet prove` shows that no change can break one.
   fn rules(before: State, after: State, edit tx: saved_state.Tx) {
-    State { gardeners, crops, rankings, open_week, divided, rankings_used } = after
+    State { gardeners, crops, rankings, open_week, divided, rankings_used, absences } = after
     is_steward = tx.role >= Role.steward.rank()
 
     only_own_name = gardeners.all_changes(before.gardeners, (id, was, now) => {
@@ -275,6 +282,7 @@ pub State is saved_state.Stored {
 
     is_final = divided.all_old_rows(before.divided, _ => false)
       and rankings_used.all_old_rows(before.rankings_used, _ => false)
+      and absences.all_old_rows(before.absences, _ => false)
     kept_is_final = tx.keeps_rule("a confirmed division never changes", is_final)
     proved require kept_is_final
 
@@ -372,5 +380,13 @@ pub State is saved_state.Stored {
     as_used = rules.keeps_no_other_ranking(before, after)
     kept_as_used = tx.keeps_rule("a week's rankings are those that it was divided by", as_used)
     proved require kept_as_used
+
+    has_reasons = rules.explains_each_absence(before, after)
+    kept_has_reasons = tx.keeps_rule("each member with no basket is given a reason", has_reasons)
+    proved require kept_has_reasons
+
+    are_true = rules.gives_only_true_reasons(before, after)
+    kept_are_true = tx.keeps_rule("a reason is what was so when its week was confirmed", are_true)
+    proved require kept_are_true
   }
 }

@@ -28,6 +28,7 @@ fn sample_garden() -> State {
 
   first = confirmed(among([("ann", 0), ("bo", 0)]))
   save_week(edit db, "1", DividedWeek { ..first, day: time.date(Moment.epoch()) })
+  give_reason(edit db, "1", "cy", :no_answer)
   db
 }
 
@@ -66,8 +67,16 @@ fn save_week(edit db: State, id: Str, week: DividedWeek) {
   }
 }
 
+fn give_reason(edit db: State, week_id: Str, member_id: Str, reason: Absence) {
+  db.absences.put((week_id, member_id), Private(member_id, reason))
+}
+
 fn confirm(edit db: State, divided: Division, id: Str = "2", season: Int = 1) {
   save_week(edit db, id, DividedWeek { ..confirmed(divided), season })
+  for (member_id, reason) in [("cy", Absence.said_away), ("ed", Absence.no_answer)] {
+    if db.open_week?.is_coming(member_id) == false { give_reason(edit db, id, member_id, reason) }
+  }
+
   db.open_week = none
 }
 
@@ -201,6 +210,8 @@ test "a confirmed division never changes" {
   expect broken_by("sam", :admin, db => db.divided.remove("1")) == rule
   expect broken_by("bo", :admin, db => db.rankings_used.put(("1", "bo"), ranking("bo", []))) == rule
   expect broken_by("bo", :admin, db => db.rankings_used.remove(("1", "bo"))) == rule
+  expect broken_by("cy", :admin, db => give_reason(edit db, "1", "cy", :said_away)) == rule
+  expect broken_by("cy", :admin, db => db.absences.remove(("1", "cy"))) == rule
 }
 
 test "no crop is handed out beyond what was picked" {
@@ -298,6 +309,28 @@ test "a week is saved with just the rankings that it used" {
   expect broken_by_confirming_and(db => db.rankings_used.put(("2", "cy"), ranking("cy"))) == rule
   for id in ["1", "2"] {
     expect broken_by("cy", :admin, db => db.rankings_used.put((id, "cy"), ranking("cy"))) == rule
+  }
+}
+
+test "each member with no basket is given a reason" {
+  expect broken_by_confirming_and(db => db.absences.remove(("2", each("cy", "ed"))))
+    == "each member with no basket is given a reason"
+}
+
+test "a reason is what was so when its week was confirmed" {
+  rule = "a reason is what was so when its week was confirmed"
+  untrue: List<(Text, Absence)> = [
+    ("ann", :said_away), ("cy", :no_answer), ("cy", :marked_away("sam")),
+    ("cy", :marked_away("cy")), ("ed", :said_away), ("flo", :no_answer),
+  ]
+  for (id, reason) in untrue {
+    expect broken_by_confirming_and(db => give_reason(edit db, "2", id, reason)) == rule
+  }
+
+  someone_elses = Private("ann", Absence.no_answer)
+  expect broken_by_confirming_and(db => db.absences.put(("2", "ed"), someone_elses)) == rule
+  for id in ["1", "2"] {
+    expect broken_by("sam", :admin, db => give_reason(edit db, id, "ed", :no_answer)) == rule
   }
 }
 

@@ -1,7 +1,7 @@
 // A confirmed week: the member's own basket, and then everyone's.
 import icons { Icon }
 import locale
-import ../../src/baskets { MyBasket, WeekReport }
+import ../../src/baskets { MyAbsence, MyBasket, WeekReport }
 import ./layout { Shell }
 import ./outcome_views { OutcomeTabs }
 import ./produce_views { CropPicture }
@@ -25,9 +25,7 @@ pub view BasketBanner(report: WeekReport, title: Str, children: view()) {
   <div class="banner my-basket screen-only">
     <hgroup>
       <h2>{title}</h2>
-      <p class="verdict">
-        {report.mine.map(verdict) else "You weren't there, so this week doesn't count as a miss."}
-      </p>
+      <p class="verdict">{report.mine.map(verdict) else no_basket(report.my_absence)}</p>
     </hgroup>
     children()
     if report.mine is some(mine) {
@@ -59,4 +57,15 @@ fn verdict(mine: MyBasket) -> Text {
   } else {
     "{start} and got your first choice, {favorite}."
   }
+}
+
+fn no_basket(absence: MyAbsence?) -> Text {
+  reason: Text = match absence {
+    some(:said_away) => ", because you said that you were away"
+    some(:marked_away(steward)) => ", because {steward} marked you away"
+    some(:no_answer) => ", because you hadn't answered for that day"
+    none => ""
+  }
+
+  "You have no basket{reason}. It doesn't count as a miss."
 }
