@@ -1,6 +1,7 @@
 import test_tabs { css }
 import server/scenarios
 import ./account { signed_in }
+import ./garden { planted }
 import ./main { play }
 import ./people { invited }
 
@@ -81,5 +82,16 @@ test "no spacing or case gets a name listed twice" (first: Spelling, second: Spe
     expect admin.send(renaming) fails e and e.message.contains("already has")
     expect admin.send(Server.crops.add(spelled(second))) fails e
       and e.message.contains("already has")
+  })
+}
+
+test "a member is refused the stewards' list of crops, and can still rank them all" with test_tabs {
+  play(() => {
+    tab = planted().ann.open_tab("/crops")
+    expect not tab.is_visible("Add a crop")
+    tab.click("Back to the garden")
+    tab.click("Ranking")
+    for name in ["Tomatoes", "Pumpkins", "Kale", "Basil"] { tab.click("Add {name}") }
+    expect tab.texts(css(".ranked strong")) == ["Tomatoes", "Pumpkins", "Kale", "Basil"]
   })
 }
