@@ -31,6 +31,23 @@ fn screens(week_id: Str) -> List<Text> {
   ]
 }
 
+test "a member gets the refusal page on every screen but their own" with test_tabs {
+  play(() => {
+    garden = planted()
+    week_id = first_week(garden)
+    confirm_week(garden.sam)
+    tab = garden.ann.open_tab("/people")
+    refusal = tab.texts(css(".gate .card"))
+    expect tab.is_visible("Back to the garden")
+    opened = screens(week_id).filter(address => {
+      tab.visit(address)
+      tab.texts(css(".gate .card")) != refusal
+    })
+
+    expect opened == ["/", "/ranking", "/season", "/season/weeks/{week_id}", "/account"]
+  })
+}
+
 // Returns a steward's tab and a confirmed week's id, in a garden where each text is at its limit.
 fn wordy_garden() -> (BrowserTab, Text) {
   (garden, newcomer) = (planted(), joined("di"))
