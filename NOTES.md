@@ -11,6 +11,7 @@ None.
 - A **member** says whether they're coming, and ranks crops. They see the harvest, who is coming, everyone's confirmed baskets and the season record.
 - A **steward** is a member who also keeps the list of crops, opens each week, enters its harvest, confirms its division and lets people in. A steward can answer for a member, or overrule their answer, and the member is shown that they did.
 - An **admin** is a steward who also gives out roles.
+- A member who opens a steward's screen gets the refusal page.
 - Only I can read or change my ranking. Others see only what comes of it: what I was handed, and whether I missed my first choice. Stewards see that in the preview too. They could work out a ranking from it, and are trusted with that.
 - Only I am shown why I have no basket in a confirmed week. What it says never changes, apart from the steward's name if they change it.
 

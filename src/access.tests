@@ -26,7 +26,6 @@ test "each route keeps users apart" with scenarios {
     :shared("/_calls/account/join"),
     :shared("/_calls/reset/*"),
     :shared("/_calls/baskets/*"),
-    :shared("/_calls/crops/list"),
     :shared("/_calls/record/of_season"),
     :shared("/_calls/this_week/get"),
     :shared("/_calls/this_week/answer"),
@@ -202,7 +201,7 @@ fn set_up_users(name: Str) -> Customer {
       "/_calls/dividing/*",
       "/_calls/this_week/answer_for",
       "/_calls/this_week/roll_call",
-      "/_calls/crops/* except /_calls/crops/list",
+      "/_calls/crops/*",
     ],
     refused: [
       (signed_out, "/_calls/account/me"),

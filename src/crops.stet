@@ -2,9 +2,8 @@
 import calls { Edit, Seen }
 import unicode
 import extra/text_order
-import server/backend { Staff, Tx, User }
+import server/backend { Staff, Tx }
 import ../share/produce { CropName, Picture, Unit }
-import ./access
 import ./state { State }
 
 pub data Crop { key id: Text, name: CropName, unit: Unit, picture: Picture }
@@ -26,10 +25,8 @@ pub fn find(db: State, id: Str) -> Crop {
   shown(id, db.crops.get(id) else fail calls.not_found("That crop has been removed."))
 }
 
-export query list(user: User, db: State) -> List<Crop> {
-  access.check_member(user)
-  by_name(db)
-}
+// Members get the crops from `rankings.mine`.
+export query list(_: Staff, db: State) -> List<Crop> { by_name(db) }
 
 export mutation add(_: Staff, edit db: State, edit tx: Tx, details: CropDetails) -> Text {
   id = tx.new_id()

@@ -24,7 +24,7 @@ pub type SecretRow =
 pub type Query =
   | me
   | my_ranking
-  | crop_list
+  | crop_list(Staff)
   | open_week
   | plan(Staff)
   | roll_call(Staff)
@@ -46,7 +46,7 @@ pub fn secret_changes_no_reply(
   match query {
     :me => agree(db, other, it => account.me(user, it))
     :my_ranking => agree(db, other, it => rankings.mine(user, it))
-    :crop_list => agree(db, other, it => crops.list(user, it))
+    :crop_list(staff) => agree(db, other, it => crops.list(staff, it))
     :open_week => agree(db, other, it => this_week.get(user, it))
     :plan(staff) => agree(db, other, it => weeks.plan(staff, it))
     :roll_call(staff) => agree(db, other, it => this_week.roll_call(staff, it))
@@ -62,10 +62,9 @@ pub fn newcomer_is_refused(db: State, user: User, query: Query) -> Bool fails no
 
   if user.role != Role.newcomer.rank() { return true }
   match query {
-    :me => true                       // This is their own name.
-    :plan(_) | :roll_call(_) => true  // The server makes no Staff for them.
+    :me => true                                       // This is their own name.
+    :crop_list(_) | :plan(_) | :roll_call(_) => true  // The server makes no Staff for them.
     :my_ranking => reply_to(it => rankings.mine(user, it), db) is :refused(_)
-    :crop_list => reply_to(it => crops.list(user, it), db) is :refused(_)
     :open_week => reply_to(it => this_week.get(user, it), db) is :refused(_)
     :latest_baskets => reply_to(it => baskets.latest(user, it), db) is :refused(_)
     :recent_baskets => reply_to(it => baskets.recent(user, it), db) is :refused(_)
