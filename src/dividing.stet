@@ -11,7 +11,7 @@ import ./access
 import ./division { Harvest, Lot, Taker }
 import ./outcome { Outcome }
 import ./standings { DividedWeek, Standing }
-import ./state { Absence, Crop, Gardener, OpenWeek, Ranking, State }
+import ./state { Absence, Crop, OpenWeek, Ranking, State }
 import ./weeks
 
 // This stands for everything in a preview, which may be too large to send back.
@@ -49,7 +49,7 @@ export mutation confirm(staff: Staff, edit db: State, edit tx: Tx, seen: Seen<Pr
 
   db.divided.insert(week.id, confirmed)
   keep_rankings(edit db.rankings_used, week.id, takers)
-  keep_absences(edit db.absences, week, db.gardeners.all().to_list())
+  keep_absences(edit db.absences, week, absent_members(db, week))
   db.open_week = none
 }
 
@@ -75,13 +75,31 @@ fn ranking_of(taker: Taker) -> Private<Ranking> {
 fn keep_absences(
   edit kept: store.Table<(Text, Text), Private<Absence>>,
   week: OpenWeek,
-  gardeners: [(Text, Gardener)],
+  absent: [Text],
 ) {
-  for (id, gardener) in gardeners {
-    if gardener.takes_part and not week.is_coming(id) {
-      kept.insert((week.id, id), absence_of(week, id))
+  claim every id in absent { kept.row((week.id, id)) is not none }
+  claim every key: (Text, Text) {
+    identical(kept.row(key), (old kept).row(key)) or any id in absent {
+      key == (week.id, id) and kept.row(key) == absence_of(week, id)
     }
   }
+
+  for id in absent { kept.insert((week.id, id), absence_of(week, id)) }
+}
+
+fn absent_members(db: State, week: OpenWeek) -> List<Text> {
+  claim every id in result {
+    db.gardeners.row(id)?.takes_part == true and not week.is_coming(id)
+  }
+
+  claim every entry in db.gardeners.entries() {
+    (id, gardener) = entry
+    if gardener.takes_part and not week.is_coming(id) { result.has(id) }
+  }
+
+  absent =
+    db.gardeners.all().to_list().filter(((id, it)) => it.takes_part and not week.is_coming(id))
+  absent.map(((id, _)) => id)
 }
 
 // For a member who isn't coming.
