@@ -34,6 +34,26 @@ pub fn keeps_answers_with_their_week(before: OpenWeek?, after: OpenWeek?) -> Boo
   }
 }
 
+// Otherwise a steward's entry could overwrite a change without noticing it.
+pub fn revises_what_changes(before: OpenWeek?, after: OpenWeek?) -> Bool {
+  was = before else return true
+  now = after else return true
+  was.id != now.id
+    or (now.answers.all(
+      (id, answer) => was.answers.get(id) == answer
+        or answer.stamp.revision > was.answer_stamp(id).revision
+    )
+      and was.picked.all((id, _) => revises_count(was, now, id))
+      and now.picked.all((id, _) => revises_count(was, now, id))
+      and was.count_stamps.all((id, _) => revises_count(was, now, id)))
+}
+
+fn revises_count(was: OpenWeek, now: OpenWeek, crop_id: Str) -> Bool {
+  (old_stamp, stamp) = (was.count_stamp(crop_id), now.count_stamp(crop_id))
+  stamp.revision > old_stamp.revision
+    or (stamp == old_stamp and now.picked.get(crop_id) == was.picked.get(crop_id))
+}
+
 pub fn has_counted_crops(db: State) -> Bool {
   week = db.open_week else return true
   week.picked.all((id, _) => db.crops.has(id))

@@ -275,6 +275,11 @@ pub State is saved_state.Stored {
     kept_answers = tx.keeps_rule("an answer lasts just as long as its week", answers_stay)
     proved require kept_answers
 
+    are_revised = rules.revises_what_changes(before.open_week, open_week)
+    kept_are_revised =
+      tx.keeps_rule("a count or an answer that changes gets a new revision", are_revised)
+    proved require kept_are_revised
+
     only_own_ranking =
       rankings.all_changes(before.rankings, (id, _, now) => id == tx.user_id and now?.owner == id)
     kept_rankings = tx.keeps_rule("only I can change my ranking", only_own_ranking)

@@ -98,6 +98,15 @@ fn broken_by_week(user_id: Str, role: Role, make_edit: fn(edit OpenWeek)) -> Tex
   broken_by(user_id, role, db => { db.open_week = week })
 }
 
+fn recount(edit week: OpenWeek, crop_id: Str, picked: Quantity) {
+  week.picked[crop_id] = picked
+  week.count_stamps[crop_id] = week.count_stamp(crop_id).next(1)
+}
+
+fn new_answer(is_coming: Bool, given_by: Str) -> Answer {
+  Answer { is_coming, given_by, day: sample_week().day, stamp: Stamp { revision: 1 } }
+}
+
 fn broken_by_confirming(divided: Division) -> Text? {
   broken_by("sam", :steward, db => confirm(edit db, divided))
 }
@@ -132,7 +141,7 @@ test "a crop that's been counted exists, and keeps its unit" {
     == "a crop that's been counted keeps its unit"
   expect broken_by("sam", :steward, db => db.crops.remove("kale"))
     == "a crop that's been counted exists"
-  expect broken_by_week("sam", :steward, week => { week.picked["okra"] = 1 })
+  expect broken_by_week("sam", :steward, week => recount(edit week, "okra", 1))
     == "a crop that's been counted exists"
 }
 
@@ -147,17 +156,17 @@ test "only I can change my ranking" {
 
 test "a member changes nothing of the week but their answer" {
   rule = "a member changes nothing of the week but their answer"
-  away = Answer { is_coming: false, given_by: "ann", day: sample_week().day }
+  away = new_answer(false, "ann")
   expect broken_by_week("ann", :member, week => { week.answers["ann"] = away }) is none
   expect broken_by_week("ann", :member, week => { week.answers["bo"] = away }) == rule
   expect broken_by_week("ann", :member, week => { _ = week.answers.swap_remove("bo") }) == rule
-  expect broken_by_week("ann", :member, week => { week.picked["kale"] = 9 }) == rule
-  expect broken_by_week("sam", :steward, week => { week.picked["kale"] = 9 }) is none
+  expect broken_by_week("ann", :member, week => recount(edit week, "kale", 9)) == rule
+  expect broken_by_week("sam", :steward, week => recount(edit week, "kale", 9)) is none
   expect broken_by("ann", :member, db => { db.open_week = none }) == rule
 }
 
 test "an answer says who gave it" {
-  signed = Answer { is_coming: false, given_by: "sam", day: sample_week().day }
+  signed = new_answer(false, "sam")
   forged = Answer { ..signed, given_by: "ann" }
   expect broken_by_week("sam", :steward, week => { week.answers["ann"] = signed }) is none
   expect broken_by_week("sam", :steward, week => { week.answers["ann"] = forged })
@@ -169,7 +178,7 @@ test "an answer says which day it was given for" {
   expect broken_by_week("sam", :steward, week => { week.day = moved }) is none
   broken = broken_by_week("sam", :steward, week => {
     if each(false, true) { week.day = moved }
-    week.answers["ann"] = Answer { is_coming: true, given_by: "sam", day: moved }
+    week.answers["ann"] = Answer { ..new_answer(true, "sam"), day: moved }
   })
 
   expect broken == "an answer says which day it was given for"
@@ -196,6 +205,22 @@ test "an answer lasts just as long as its week" {
   rule = "an answer lasts just as long as its week"
   expect broken_by_week("sam", :steward, week => { _ = week.answers.swap_remove("bo") }) == rule
   expect broken_by_week("sam", :steward, week => { week.id = "3" }) == rule
+}
+
+test "a count or an answer that changes gets a new revision" {
+  broken = broken_by_week("sam", :steward, week => {
+    match each("recounted", "added", "cleared", "answered") {
+      "recounted" => week.picked["kale"] = 9
+      "added" => week.picked["leeks"] = 9
+      "cleared" => _ = week.picked.swap_remove("kale")
+      else => week.answers[each("ann", "ed")] = Answer {
+        ..new_answer(false, "sam"),
+        stamp: Stamp {},
+      }
+    }
+  })
+
+  expect broken == "a count or an answer that changes gets a new revision"
 }
 
 test "only a steward can confirm a division" {

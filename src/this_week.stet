@@ -6,7 +6,7 @@ import ./access
 import ./account
 import ./crops { Crop }
 import ./standings
-import ./state { Answer, OpenWeek, State }
+import ./state { Answer, OpenWeek, Stamp, State }
 import ./weeks
 
 pub type Attendance = coming | away | no_answer
@@ -101,6 +101,22 @@ fn still_open_on(db: State, week_id: Str, day: time.Date) -> OpenWeek {
   week
 }
 
+// The pickup is on `day`, and this is the member's answer for it.
+spec fn has_answer(
+  db: State,
+  member_id: Str,
+  day: time.Date,
+  is_coming: Bool,
+  screen: Int?,
+) -> Bool {
+  db.open_week is some(week)
+    and week.day == day
+    and week.answers.get(member_id) is some(saved)
+    and saved.day == day
+    and saved.is_coming == is_coming
+    and saved.stamp.screen == screen
+}
+
 export mutation answer(
   user: User,
   edit db: State,
@@ -109,6 +125,8 @@ export mutation answer(
   day: time.Date,
   is_coming: Bool,
 ) {
+  claim if succeeds { has_answer(db, tx.user_id, day, is_coming, none) }
+
   access.check_member(user)
   var week = still_open_on(db, week_id, day)
   stamp = week.answer_stamp(tx.user_id).next(none)
@@ -127,6 +145,14 @@ export mutation answer_for(
   screen: Int,
   is_coming: Bool,
 ) {
+  // An answer replaces only the one that was seen, or this screen's own.
+  spec replaced = (old db).open_week?.answers.get(seen.value.member.id)?.stamp else Stamp {}
+  claim if succeeds {
+    replaced.revision == seen.value.revision or replaced.screen == screen
+  }
+
+  claim if succeeds { has_answer(db, seen.value.member.id, day, is_coming, screen) }
+
   var week = still_open_on(db, week_id, day)
   id = seen.value.member.id
   line = roll_call_lines(db, week, tx.user_id).first_where(it => it.member.id == id)

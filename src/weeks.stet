@@ -4,7 +4,7 @@ import time
 import server/backend { Staff, Tx }
 import ../share/produce { Count, Quantity }
 import ./crops { Crop }
-import ./state { Note, OpenWeek, State }
+import ./state { Note, OpenWeek, Stamp, State }
 
 const max_days_ahead = 28
 
@@ -58,6 +58,9 @@ export mutation update(
   id: Text,
   change: Edit<WeekDetails>,
 ) -> WeekDetails {
+  claim db.open_week?.answers == (old db).open_week?.answers
+  claim db.open_week?.picked == (old db).open_week?.picked
+
   week = still_open(db, id)
   details = change.over(plan_of(db, week).details)
   WeekDetails { day, note, starts_season } = details
@@ -91,6 +94,19 @@ export mutation set_count(
   screen: Int,
   count: Count,
 ) {
+  // A count replaces only the one that was seen, or this screen's own.
+  spec crop_id = seen.value.crop.id
+  spec replaced = (old db).open_week?.count_stamps.get(crop_id) else Stamp {}
+  claim if succeeds {
+    replaced.revision == seen.value.revision or replaced.screen == screen
+  }
+
+  claim if succeeds {
+    db.open_week is some(saved)
+      and (saved.picked.get(crop_id) else 0) == count
+      and saved.count_stamps.get(crop_id)?.screen == screen
+  }
+
   var week = still_open(db, id)
   crop = crops.find(db, seen.value.crop.id)
   stamp = week.count_stamp(crop.id)
