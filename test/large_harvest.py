@@ -65,7 +65,7 @@ def divide_large_harvest():
     day = datetime.date.today().isoformat()
     week_id = admin.call("weeks/open", details={"day": day})
     for line in admin.call("weeks/plan")["harvest"]:
-        admin.call("weeks/set_count", id=week_id, seen=line, count=UNITS)
+        admin.call("weeks/set_count", id=week_id, seen=line, screen=1, count=UNITS)
 
     for number in range(1, MEMBERS + 1):
         member = invited(admin, number)

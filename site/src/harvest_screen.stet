@@ -29,7 +29,9 @@ view HarvestScreen() at "/harvest" in Shell {
       </section>
       <section>
         <h2>"Who's coming"</h2>
-        if @roll_call is some(roll_call) { <RollCallList roll_call={roll_call}/> }
+        if @roll_call is some(roll_call) {
+          <RollCallList roll_call={roll_call} key={roll_call.week_id}/>
+        }
       </section>
     </div>
   } else {
