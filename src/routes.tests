@@ -12,7 +12,13 @@ import ./people { id_of }
 // seconds, so for a longer search, try up to 128.
 test "no request panics or breaks a rule" with scenarios {
   set_time_limit(5m)
-  request_search.run(play, u8(each(0..8)), set_up, except: out_of_reach)
+  seed = u8(each(0..16))
+  request_search.run(
+    play,
+    seed,
+    name => if seed % 2 == 0 { set_up(name) } else { set_up_mid_week(name) },
+    except: out_of_reach,
+  )
 }
 
 // The search can't make up a mailed code, or what a steward saw of a week. Scenes test these.
@@ -28,6 +34,7 @@ fn set_up(name: Str) -> Customer {
   (member, _, admin) = (joined(name), joined("mal-{name}"), signed_in("admin"))
   admin.send(Server.people.let_in(id_of(admin, name)))
   admin.send(Server.people.turn_away(id_of(admin, "mal-{name}")))
+  _ = joined("new-{name}")            // for the search to turn away
   for guest in ["di", "ed", "flo"] {  // Two are left for the search to withdraw.
     admin.send(Server.people.invite(guest, "{guest}-{name}@example.com", :member))
   }
@@ -35,11 +42,16 @@ fn set_up(name: Str) -> Customer {
   admin.send(Server.people.withdraw(id_of(admin, "di-{name}")))
   kale = plant(admin, "{name} kale", :bunch, :sprout)
   was = CropDetails { name: "{name} kale" }
-  _ = admin.send(Server.crops.update(kale, Edit.of(was, CropDetails { ..was, unit: :basket })))
   rank(member, [kale])
-  _ = member.send(Server.account.rename(Edit.of(name, "{name} renamed")))
 
-  _ = open_week(admin, "2027-03-20")
+  // Each edit is undone, so that the search can replay it.
+  now = CropDetails { ..was, unit: :basket }
+  _ = admin.send(Server.crops.update(kale, Edit.of(was, now)))
+  _ = admin.send(Server.crops.update(kale, Edit.of(now, was)))
+  _ = member.send(Server.account.rename(Edit.of(name, "{name} renamed")))
+  _ = member.send(Server.account.rename(Edit.of("{name} renamed", name)))
+
+  if admin.send(Server.weeks.plan()) is none { _ = open_week(admin, "2027-03-20") }
   admin.send(Server.weeks.cancel(Seen.of(admin.send(Server.weeks.plan()) else never)))
   is_first = member.send(Server.baskets.latest()) is none
   week_id = open_week(admin, if is_first { "2027-03-06" } else { "2027-03-13" })
@@ -48,4 +60,12 @@ fn set_up(name: Str) -> Customer {
   pick(admin, [(kale, 1)])
   confirm_week(admin)
   Customer { people: [member], staff: [admin] }
+}
+
+// The search seldom gets as far as counting a week that it has opened itself.
+fn set_up_mid_week(name: Str) -> Customer {
+  (customer, admin) = (set_up(name), signed_in("admin"))
+  _ = open_week(admin, "2027-03-20")
+  pick(admin, [])
+  customer
 }
