@@ -1,7 +1,7 @@
 # Notes
 
 ## Open questions
-None.
+- **Should the season record say why I had no basket?** It doesn't. Its marks are everyone's to see, so each such week is just "Away", even under "Your weeks". That list links to the week's own screen, which gives me the reason.
 
 ## Rules that always hold
 

@@ -16,7 +16,8 @@ Open http://127.0.0.1:8080 and sign in. The admin is a steward too: add crops un
 Of every week that the server can confirm, by any route (`State.rules` in src/state.stet):
 - It's the open week, with its day and note, and confirming closes it. It counts in the last week's season, or in the next if it was marked to start one.
 - It has every crop that the steward entered as picked, and none is handed out beyond that.
-- Every member who is coming has just one place. Someone who is away, hasn't answered or is marked as having left has none, and so gets no miss.
+- Every member who is coming has just one place. Coming means that their latest answer, or a steward's for them, is a yes for that very day. Anyone else has no place, and so gets no miss, and nor does someone who is marked as having left.
+- Each member with no place is saved with the true reason: their own no, the no of the steward who is named, or no answer for that day. No reason is added, changed or removed later.
 - Members with more misses this season start earlier. A tie goes to whoever started later the last time they came, and then to whoever joined first.
 - Turns go down the order and back, and skip nobody who still wants something.
 - Each pick is the highest crop that's left in that member's saved ranking, and nothing that's wanted is left over.
@@ -25,21 +26,27 @@ Of every week that the server can confirm, by any route (`State.rules` in src/st
 
 Of every change that the server can save:
 - Only a steward marks someone as a member, changes the crops or the week, answers for someone else or confirms a division. Only I change my ranking.
-- An answer says who really gave it. None is removed while its week is open, and a new week starts with none.
+- An answer says who really gave it, and the day that the pickup was on then. None is removed while its week is open, and a new week starts with none.
+- A count or an answer that changes gets a new revision.
 - Nobody can choose or change when someone joined.
 - A crop that's counted in the open week can't be removed, or have its unit changed.
 
+Of the calls that count, answer and edit the week (src/weeks.stet and src/this_week.stet):
+- The count or the answer that's saved is the one that was sent. An answer is saved only if the day that's sent with it is the pickup's.
+- A steward's entry replaces only the revision that's sent with it as seen, or the last entry from the same screen.
+- Editing a week's details changes no saved count or answer.
+
 Of what people are sent (src/privacy.stet and src/outcome.stet):
-- Someone else's ranking, now or in a past week, makes no difference to any reply or refusal that a member's queries get, beyond the baskets that were confirmed. A newcomer is refused by all of those but the one for their own name.
+- Someone else's ranking, now or in a past week, and their saved reason for having no basket, make no difference to any reply or refusal that a member's queries get, beyond the baskets that were confirmed. A newcomer is refused by all of those but the one for their own name.
 - `outcome.describe`, which the preview and a confirmed week both use, gives each basket its member's name, place, miss and count of each crop, and marks it as the viewer's only if it's theirs.
 
-Dividing is also proved to come to an end. The compiler checks that a ranking is opened only for its owner, for a preview or its confirming, or by the rules.
+Dividing is also proved to come to an end. The compiler checks that a ranking is opened only for its owner, for a preview or its confirming, or by the rules, and a reason only for its owner or by the rules.
 
 ### Where the proofs stop
 - They take the word of Stet's store and sign-in, and say nothing of a request that panics or is refused.
 - They cover this build's changes, and not weeks that an earlier build confirmed.
 - Those about replies cover the queries that `privacy.Query` lists. They leave out the steward's preview, the list of people, mutations and timing. A steward can work out a ranking from previews, and is trusted with that.
-- "Coming" and "away" mean the saved answer, even if a steward gave it or the pickup day has moved since.
+- They take the page's word for which day it showed, which revision was seen and which screen it is.
 
 ## What's checked at run time
 All of the rules about saving are checked at each change too, and one that's broken saves nothing. One isn't proved: that the open week's id sorts after every confirmed week's. Given that, it's proved that weeks count in the order that they were confirmed. That rule, and that counted crops exist, are also checked when the server starts on an earlier build's data.
@@ -48,8 +55,11 @@ All of the rules about saving are checked at each change too, and one that's bro
 - That a valid request is accepted. src/model.tests plays generated seasons against a plain model, and src/routes.tests searches for a request that panics.
 - That the division which is saved is the one the steward saw, even with a stale screen, two stewards at once, a lost reply or a crash.
 - That someone who is disabled, demoted or uninvited is marked as having left, and that a disabled account can do nothing. src/membership.tests takes an account through generated changes.
-- That the answer or the count that's saved is the one that was sent, and that editing a week's details keeps its counts.
-- That visitors see nothing, that newcomers change nothing of the garden, and that only stewards see email addresses.
+- That the page sends the day and the revision that it showed, and that its last entry is saved with no complaint. src/entries.tests makes generated entries over a bad network, while someone else makes theirs.
+- The warning before a day is moved, and what members and stewards are shown of an answer for another day.
+- That a member reads the reason that was saved for them, with the steward's present name.
+- That an answer which an earlier build saved is for its week's day.
+- That visitors see nothing, that newcomers change nothing of the garden, that members are refused the stewards' screens, and that only stewards see email addresses.
 - That neither the preview nor a mutation's reply shows more of a ranking than the baskets do.
 - That a week can still be opened and confirmed after the clock is set back.
 - Dates, crops' names, editing a ranking, what's shown as left over, the season record, accounts and their roles, and everything on the page.
