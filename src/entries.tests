@@ -73,8 +73,9 @@ test "a third tap counts while the first is still being saved" with test_tabs {
       (garden.ann.open_tab("/"), "I'm away", "I'm coming"),
     )
     tab.set_network(:late_request(3s))
+    is_touch = each(false, true)
     for button in [away, coming, away] {
-      tab.click(button)
+      if is_touch { tab.tap(button) } else { tab.click(button) }
       expect tab.attribute(button, "aria-pressed") == "true"
     }
 
@@ -117,6 +118,24 @@ test "a correction doesn't overwrite what the member said during the first tap" 
     expect saved_for_ann(garden.sam) is :away and complaints(tab) != []
     tab.click("ann is coming")
     expect saved_for_ann(garden.sam) is :coming and complaints(tab) == []
+  })
+}
+
+test "the second half of a double press doesn't overwrite what the first was refused for"
+    with test_tabs {
+  play(() => {
+    garden = planted()
+    (id, tab) = (first_week(garden), garden.sam.open_tab("/harvest"))
+    say(garden.ann, id, false)
+    wait(5s)
+    if each(false, true) {
+      tab.double_click("ann is coming")
+    } else {
+      for _ in 0..2 { tab.tap("ann is coming") }
+    }
+
+    wait(5s)
+    expect saved_for_ann(garden.sam) is :away and complaints(tab) != []
   })
 }
 
