@@ -1,7 +1,7 @@
 # Notes
 
 ## Open questions
-- **Should the season record say why I had no basket?** It doesn't. Its marks are everyone's to see, so each such week is just "Away", even under "Your weeks". That list links to the week's own screen, which gives me the reason.
+- **If I change one crop's limit on two devices at once, which is my last entry?** Each screen's entries are saved in the order that I made them. Between two screens, it's the one that reaches the server last, since their clocks may disagree.
 
 ## Rules that always hold
 
@@ -12,31 +12,45 @@
 - A **steward** is a member who also keeps the list of crops, opens each week, enters its harvest, confirms its division and lets people in. A steward can answer for a member, or overrule their answer, and the member is shown that they did.
 - An **admin** is a steward who also gives out roles.
 - A member who opens a steward's screen gets the refusal page.
-- Only I can read or change my ranking. Others see only what comes of it: what I was handed, and whether I missed my first choice. Stewards see that in the preview too. They could work out a ranking from it, and are trusted with that.
+- Only I can read or change my ranking, which includes my limits and ticks. Others see only what comes of it: what I was handed, in which round, and whether I missed my first choice. Stewards see that in the preview too. They could work out a ranking from it, and are trusted with that.
 - Only I am shown why I have no basket in a confirmed week. What it says never changes, apart from the steward's name if they change it.
 
 ### Counting and answering
 - A steward's entry never overwrites someone else's change that they haven't seen. That includes a change that left the same value, and one from their own other screen. They're told, and can enter it again.
 - Otherwise the last count or answer that's entered on a screen is the one that's saved, with no complaint, however slow the network is.
 
+### Limits
+- Each crop on my list may have a **limit**: the most that I want in a week, a whole number from 1 to 99, in the crop's unit. Anything else is refused, saying what's allowed, and so is a limit for a crop that isn't on my list. Blank means no limit, which is how every crop starts.
+- A crop with a limit may be **ticked** "I'll take extras". Clearing the limit clears the tick.
+- Both are saved as I go. My last entry is the one that's kept, however slow the network is, and a change to one crop never undoes one to another.
+
 ### Dividing
 - No crop is handed out beyond what was picked.
 - Every crop that was picked is divided.
 - Every member who is coming has one place in the order, and nobody else has any.
-- On my turn I get one unit of the highest crop on my list that's left. I'm never handed one that I didn't rank.
-- The direction reverses every round, and I'm never skipped while something that I want is left.
-- Nothing is left over that someone who came had ranked.
+- **Regular rounds** come first. On my turn I get one unit of the highest crop on my list that's left and that I haven't reached my limit of. I'm never handed one that I didn't rank.
+- **Extra rounds** follow. On my turn I get one unit of the highest crop that's left and that I ticked, whatever my limit.
+- I'm passed over only if there's no such crop, and each kind of round ends when nobody can take anything.
+- The direction reverses every round. The first extra round goes the opposite way to the last regular round in which anything was handed out, and takes the next number.
+- I'm never handed more of a crop than my limit, unless I ticked it.
+- No unit goes out as an extra, or is left over, while someone who came ranked that crop and has no limit on it or is short of their limit. Nothing is left over that someone who came ticked.
 - Members with more missed first choices this season start earlier. A tie goes to whoever started later the last time they came. Those who have never come follow, and any tie that's left goes to whoever joined first. Waiting at the gate counts as having joined.
 - My first choice is the crop that I rank highest among those picked that week, so a favorite that wasn't picked is no miss.
-- I miss when I came and got none of my first choice. A week away never counts as a miss.
+- I miss when I came and got none of my first choice. A week away never counts as a miss. Limits and ticks never change who misses.
 - Nobody gets a basket or a miss for a day unless they, or a steward for them, said that they were coming on that day.
 - Someone who hasn't answered counts as away: no basket, and no miss.
 - The division that's saved is the one that the steward was looking at.
-- A confirmed division never changes, even to correct it. Later changes to rankings affect only future weeks.
+- A confirmed division never changes, even to correct it. Later changes to rankings, limits and ticks affect only future weeks.
 
 ## Other rules that a user would notice
 - One week is open at a time. Confirming or canceling it makes way for the next.
-- My ranking carries over from week to week. My answer doesn't.
+- My ranking carries over from week to week, with its limits and ticks. My answer doesn't.
+- Moving or renaming a crop keeps my limit and tick, and a change of unit keeps the number. Taking the crop off my list forgets them. Changing a limit to another number keeps its tick.
+- The first screen shows my limit and tick beside each picked crop that has them.
+- Each basket gives a crop's total, and how many of those were extras. "Turn by turn" marks the extra rounds, and shows a pass for each round that someone sat out.
+- My own basket in a confirmed week says where I reached my limit, and what that limit was then.
+- The screens say of what's left over that nobody who came wanted any more of it.
+- A week that was confirmed before there were limits has no extras.
 - My latest answer counts only while the pickup is on the day that it was given for. Otherwise I haven't answered. So moving the day back makes it count again, unless I've answered since. Moving the day keeps the harvest's counts, and editing the note or the season changes no answer.
 - Before a steward saves a new day, they're told how many answers will stop counting: each yes or no for the present day, from someone who takes part.
 - If my answer is for another day, the first screen says that the day has moved, and asks me again. The roll call shows stewards that answer and its day.
@@ -53,6 +67,7 @@
 - Someone whose account is disabled drops out of the open week and the starting order. Their past baskets stay, and their misses and their answer to the open week count again if they come back.
 - Someone who is invited joins at once, so a steward can answer for them before they accept. Inviting them again sends a new link, and keeps their place and their record. If their invitation is withdrawn, a fresh one starts them with no misses.
 - Two people may have the same name.
+- The season record says only "Away" for a week when I had no basket, and never why.
 - The season record counts weeks away from when someone was invited or first let in. Weeks while they were disabled after that count as away too.
 - If two stewards decide differently about a newcomer, the first decision stands, and the second steward is told. Someone who is turned away is disabled, and enabling them puts them back at the gate.
 - If I have no basket in a confirmed week, the first screen and the week's own say that it isn't a miss, and why: I said that I was away, a steward (by name) marked me away, or I hadn't answered for that day. The latest answer decides, and a steward who marks themselves away has said so. There's no reason if I wasn't taking part then, or the week was confirmed before reasons were kept.
