@@ -3,7 +3,8 @@ import calls
 import server/backend { Staff, User }
 import server/private_rows { Private }
 import ./roles { Role }
-import ./state { Absence, Ranking, State }
+import ./state { Absence, State }
+import ./turns { Ranking }
 
 pub fn is_at_least(user: User, role: Role) -> Bool { user.role >= role.rank() }
 
@@ -17,17 +18,16 @@ pub fn check_may_give_roles(staff: Staff) {
   if staff.role < Role.admin.rank() { fail calls.forbidden("Only an admin can give out roles.") }
 }
 
-pub fn own_ranking(db: State, user: User) -> List<Text> {
+pub fn own_ranking(db: State, user: User) -> Ranking {
   check_member(user)
   read_own(user, db.rankings.get(user.id))
 }
 
-// Gives an empty list for a ranking that's missing, or someone else's.
-pub fn read_own(user: User, stored: Private<Ranking>?) -> List<Text> {
-  claim result.is_empty() or stored?.owner == user.id
+// Gives an empty ranking for one that's missing, or someone else's.
+pub fn read_own(user: User, stored: Private<Ranking>?) -> Ranking {
+  claim (result.crop_ids.is_empty() and result.limits.is_empty()) or stored?.owner == user.id
 
-  ranking = stored else return []
-  ranking.read(private_rows.read_as(user.id))?.crop_ids else []
+  stored?.read(private_rows.read_as(user.id)) else Ranking {}
 }
 
 pub fn own_absence(db: State, user: User, week_id: Str) -> Absence? {

@@ -9,6 +9,7 @@ import ./crops
 import ./dividing
 import ./garden {
   come, confirm_week, date, first_week, marking, open_week, pick, plant, planted, previewed, rank,
+  set_limit,
 }
 import ./main { play }
 import ./people { id_of, invited }
@@ -123,6 +124,7 @@ test "a newcomer or a visitor gets nothing from a garden that's under way" with 
         stranger.post_call(Server.baskets.of_week(divided)),
         stranger.post_call(Server.crops.list()),
         stranger.post_call(Server.rankings.add(garden.kale)),
+        stranger.post_call(Server.rankings.change_limit(garden.kale, :set(2))),
         stranger.post_call(Server.record.of_season(none)),
         stranger.post_call(Server.this_week.get()),
         stranger.post_call(Server.this_week.answer(open, date("2027-03-13"), true)),
@@ -191,6 +193,7 @@ fn set_up_users(name: Str) -> Customer {
     (plant(admin, "{name} kale", :bunch, :greens), plant(admin, "{name} figs", :basket, :pear))
   rank(user, [kale, figs])
   user.send(Server.rankings.move(figs, kale))
+  set_limit(user, kale, 2)
   admin.send(Server.people.set_disabled(leaver_id, true))
   Customer {
     people: [user],

@@ -58,7 +58,7 @@ fn report(db: State, user: User, id: Str) -> WeekReport? {
     id,
     day: week.day,
     note: week.note,
-    mine: my_basket(shown, ranking),
+    mine: my_basket(shown, ranking.crop_ids),
     my_absence: my_absence(db, user, id),
     outcome: shown,
   }

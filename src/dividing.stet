@@ -11,7 +11,8 @@ import ./access
 import ./division { Harvest, Lot, Taker }
 import ./outcome { Outcome }
 import ./standings { DividedWeek, Standing }
-import ./state { Absence, Crop, OpenWeek, Ranking, State }
+import ./state { Absence, Crop, OpenWeek, State }
+import ./turns { Ranking }
 import ./weeks
 
 // This stands for everything in a preview, which may be too large to send back.

@@ -2,6 +2,7 @@
 import calls { Edit, ExportCall, Seen }
 import time
 import server/scenarios { TestClient }
+import ../share/limits { Most }
 import ../share/produce { CropName, Picture, Unit }
 import ./crops { CropDetails }
 import ./dividing { Preview }
@@ -45,6 +46,22 @@ pub fn plant(steward: TestClient, name: CropName, unit: Unit, picture: Picture) 
 
 pub fn rank(member: TestClient, crop_ids: [Str]) {
   for id in crop_ids { member.send(Server.rankings.add(id)) }
+}
+
+pub fn set_limit(member: TestClient, crop_id: Str, most: Most, takes_extras: Bool = false) {
+  member.send(Server.rankings.change_limit(crop_id, :set(most)))
+  member.send(Server.rankings.change_limit(crop_id, :take_extras(takes_extras)))
+}
+
+// The member's saved limits, in the order of their list.
+pub fn limits_of(member: TestClient) -> Text {
+  mine = member.send(Server.rankings.mine())
+  lines = mine.ranked.filter_map(crop => {
+    limit = try mine.limits.get(crop.id)
+    "{limit.most} {crop.name}{if limit.takes_extras { " with extras" } else { "" }}"
+  })
+
+  lines.join(", ")
 }
 
 // Returns the week's id.

@@ -8,8 +8,9 @@ import ./crops
 import ./rankings
 import ./record
 import ./roles { Role }
-import ./state { Absence, Ranking, State }
+import ./state { Absence, State }
 import ./this_week
+import ./turns { Ranking }
 import ./weeks
 
 pub data Secret { member_id: Text, row: SecretRow }

@@ -3,40 +3,70 @@
 import calls
 import server/backend { Tx, User }
 import server/private_rows { Private }
+import ../share/limits { Limit, LimitChange }
 import ./access
 import ./crops { Crop }
-import ./state { Ranking, State }
+import ./state { State }
+import ./turns { Ranking }
 
-pub data MyRanking { ranked: List<Crop>, unranked: List<Crop> }
+// `limits` is by crop id.
+pub data MyRanking { ranked: List<Crop>, unranked: List<Crop>, limits: Map<Text, Limit> }
 
 export query mine(user: User, db: State) -> MyRanking {
-  crop_ids = access.own_ranking(db, user)
+  Ranking { crop_ids, limits } = access.own_ranking(db, user)
   MyRanking {
     ranked: crop_ids.filter_map(id => db.crops.get(id).map(saved => crops.shown(id, saved))),
     unranked: crops.by_name(db).filter(crop => not crop_ids.has(crop.id)),
+    limits,
   }
 }
 
 // Adds a crop at the end of the list, unless it's ranked already.
 export mutation add(user: User, edit db: State, edit tx: Tx, crop_id: Text) {
-  var crop_ids = access.own_ranking(db, user)
+  var ranking = access.own_ranking(db, user)
   crop = crops.find(db, crop_id)
-  if not crop_ids.has(crop.id) { crop_ids.push(crop.id) }
-  save(edit db, tx, crop_ids)
+  if not ranking.crop_ids.has(crop.id) { ranking.crop_ids.push(crop.id) }
+  save(edit db, tx, ranking)
 }
 
 // Moves a crop to just above another, or to the end if `above` is none.
 export mutation move(user: User, edit db: State, edit tx: Tx, crop_id: Text, above: Text?) {
-  var crop_ids = access.own_ranking(db, user)
+  ranking = access.own_ranking(db, user)
+  var crop_ids = copy ranking.crop_ids
   _ = crop_ids.remove(position_of(crop_id, crop_ids))
   position = if above is some(other) { position_of(other, crop_ids) } else { crop_ids.size }
   crop_ids.insert(position, crop_id)
-  save(edit db, tx, crop_ids)
+  save(edit db, tx, Ranking { ..ranking, crop_ids })
 }
 
 export mutation remove(user: User, edit db: State, edit tx: Tx, crop_id: Text) {
-  crop_ids = access.own_ranking(db, user).filter(id => id != crop_id)
-  save(edit db, tx, crop_ids)
+  var ranking = access.own_ranking(db, user)
+  _ = ranking.limits.swap_remove(crop_id)
+  ranking.crop_ids.retain(id => id != crop_id)
+  save(edit db, tx, ranking)
+}
+
+export mutation change_limit(
+  user: User,
+  edit db: State,
+  edit tx: Tx,
+  crop_id: Text,
+  change: LimitChange,
+) {
+  var ranking = access.own_ranking(db, user)
+  crop = crops.find(db, crop_id)
+  if not ranking.crop_ids.has(crop_id) {
+    fail calls.invalid("{crop.name} isn't on your list. Add it before you set a limit.")
+  }
+
+  match limits.changed(ranking.limits.get(crop_id), change) {
+    some(limit) => ranking.limits[crop_id] = limit
+    none if change is :take_extras(true) =>
+      fail calls.invalid("Set a limit for {crop.name} before you ask for extras.")
+    none => _ = ranking.limits.swap_remove(crop_id)
+  }
+
+  save(edit db, tx, ranking)
 }
 
 fn position_of(crop_id: Str, crop_ids: [Text]) -> Size {
@@ -44,6 +74,6 @@ fn position_of(crop_id: Str, crop_ids: [Text]) -> Size {
     else fail calls.invalid("Your ranking has changed since you saw it. Try that move again.")
 }
 
-fn save(edit db: State, tx: Tx, take crop_ids: List<Text>) {
-  db.rankings.put(tx.user_id, Private(tx.user_id, Ranking { crop_ids }))
+fn save(edit db: State, tx: Tx, take ranking: Ranking) {
+  db.rankings.put(tx.user_id, Private(tx.user_id, ranking))
 }

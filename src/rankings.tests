@@ -1,7 +1,9 @@
-import calls { Seen }
+import calls { Edit, Seen }
+import tasks
 import test_tabs { css }
-import server/scenarios { TestClient, wait }
-import ./garden { Garden, open_week, pick, planted, rank }
+import server/scenarios { TestClient, kill, start, wait }
+import ./crops { CropDetails }
+import ./garden { Garden, limits_of, open_week, pick, planted, rank, set_limit }
 import ./main { play }
 
 with scenarios
@@ -87,5 +89,89 @@ test "a crop can be dragged to a new place" with test_tabs {
     )
     wait(1s)
     expect ranked_names(ann) == "Kale Tomatoes Basil"
+  })
+}
+
+test "a limit and its tick last until the crop is taken off the list" {
+  play(() => {
+    Garden { sam, ann, bo, basil, kale, tomatoes, .. } = planted()
+    for member in [copy ann, copy bo] { rank(member, [basil, kale]) }
+    set_limit(ann, basil, 99)
+    set_limit(ann, kale, 1, takes_extras: true)
+    rank(ann, [tomatoes, kale])
+    ann.send(Server.rankings.move(kale, basil))
+    was = CropDetails { name: "Kale", picture: :greens }
+    _ = sam.send(Server.crops.update(kale, Edit.of(was, CropDetails {
+      name: "Chard",
+      unit: :basket,
+    })))
+
+    kill()
+    start([])
+    expect limits_of(ann) == "1 Chard with extras, 99 Basil" and limits_of(bo) == ""
+
+    ann.send(Server.rankings.remove(kale))
+    rank(ann, [kale])
+    expect limits_of(ann) == "99 Basil"
+  })
+}
+
+test "a new number keeps the tick, and clearing the limit clears it" {
+  play(() => {
+    Garden { ann, kale, .. } = planted()
+    rank(ann, [kale])
+    set_limit(ann, kale, 1, takes_extras: true)
+    ann.send(Server.rankings.change_limit(kale, :set(3)))
+    expect limits_of(ann) == "3 Kale with extras"
+    ann.send(Server.rankings.change_limit(kale, :clear))
+    expect ann.send(Server.rankings.change_limit(kale, :take_extras(true))) fails e
+      and e.message == "Set a limit for Kale before you ask for extras."
+    ann.send(Server.rankings.change_limit(kale, :set(2)))
+    expect limits_of(ann) == "2 Kale"
+  })
+}
+
+test "a limit is refused for a crop that isn't on the list, or isn't in the garden" {
+  play(() => {
+    Garden { sam, ann, basil, kale, .. } = planted()
+    rank(ann, [basil])
+    sam.send(Server.crops.remove(Seen.of(sam.send(Server.crops.list())[0])))
+    expect set_limit(ann, kale, 2) fails e and e.message.contains("Kale isn't on your list.")
+    expect set_limit(ann, basil, 2) fails e and e.message == "That crop has been removed."
+    expect ann.send(Server.rankings.mine()).limits.is_empty()
+  })
+}
+
+test "the server refuses a limit that isn't a whole number from 1 to 99" {
+  play(() => {
+    Garden { ann, kale, .. } = planted()
+    rank(ann, [kale])
+    set_limit(ann, kale, 4)
+    most = each("0", "100", "-1", "1.5")
+    reply = ann.post(
+      "/_calls/rankings/change_limit",
+      "\{\"crop_id\":\"{kale}\",\"change\":\{\"set\":{most}}}",
+    )
+    expect reply.status() == 400 and reply.body.contains("a whole number")
+    expect limits_of(ann) == "4 Kale"
+  })
+}
+
+test "changes that several devices make at once all stay" {
+  play(() => {
+    Garden { ann, basil, kale, pumpkins, tomatoes, .. } = planted()
+    rank(ann, [basil, kale, tomatoes])
+    set_limit(ann, kale, 1)
+    changes = [
+      Server.rankings.change_limit(basil, :set(5)),
+      Server.rankings.change_limit(kale, :take_extras(true)),
+      Server.rankings.change_limit(kale, :set(2)),
+      Server.rankings.move(kale, basil),
+      Server.rankings.add(pumpkins),
+      Server.rankings.remove(tomatoes),
+    ]
+    _ = tasks.map_index(changes.size, i => ann.post_call(changes[i]).status())
+    expect ranked_names(ann) == "Kale Basil Pumpkins"
+    expect limits_of(ann) == "2 Kale with extras, 5 Basil"
   })
 }

@@ -2,7 +2,8 @@
 import server/private_rows { Private }
 import ./division { Division, Taker }
 import ./standings
-import ./state { Absence, Crop, OpenWeek, Ranking, State }
+import ./state { Absence, Crop, OpenWeek, State }
+import ./turns { Ranking }
 
 pub fn differs_only_in_answer(before: OpenWeek?, after: OpenWeek?, member_id: Str) -> Bool {
   was = before else return after is none

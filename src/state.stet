@@ -9,6 +9,7 @@ import ../share/produce { CropName, Picture, Quantity, Unit }
 import ./roles { Role }
 import ./rules
 import ./standings { DividedWeek, Standing }
+import ./turns { Ranking }
 
 // A form shows the message that follows each `where`.
 pub type UserName = Text
@@ -36,9 +37,6 @@ pub fn Gardener.was_admitted_by(self, moment: Moment) -> Bool {
 }
 
 pub data Crop { name: CropName, unit: Unit, picture: Picture }
-
-// Best first. It may have the id of a crop that has been removed since.
-pub data Ranking { crop_ids: List<Text> }
 
 // Marks the latest change to a count or an answer. `revision` counts the changes, so even one that
 // leaves the same value shows. `screen` is where a steward entered it, and is none for a member's

@@ -41,7 +41,7 @@ export query get(user: User, db: State) -> ThisWeek? {
     id: week.id,
     day: week.day,
     note: week.note,
-    harvest: ranked_harvest(db, week, access.own_ranking(db, user)),
+    harvest: ranked_harvest(db, week, access.own_ranking(db, user).crop_ids),
     everyone: attendees(db, week, user.id),
     answered_for_me: if given_by != user.id { Text(account.name_of(db, given_by)) } else { none },
     my_lapsed_answer: lapsed_answer(week, user.id),

@@ -1,11 +1,17 @@
 // Taking turns: down the starting order, back up it, and so on until nobody wants what's left.
 // A member is known here only by their place in the starting order, which counts from 0.
+import ../share/limits { Limit }
 
 // How many units there are of each crop, by its id.
 pub type Stock = Map<Text, Size>
 
 // The ids of the crops that a member wants, best first.
 pub type Choices = List<Text>
+
+// The crops that a member wants, best first, and their limits by crop id. It may have the id of a
+// crop that has been removed since.
+pub data Ranking { crop_ids: List<Text> = [], limits: Map<Text, Limit> = Map() }
+  where limits.all((id, _) => crop_ids.has(id))
 
 // One unit that's handed out. Rounds count from 0.
 pub data Pick { round: Size, place: Size, crop_id: Text }
