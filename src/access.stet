@@ -36,7 +36,6 @@ pub fn own_absence(db: State, user: User, week_id: Str) -> Absence? {
 }
 
 // A division has to read everyone's ranking, though a steward is shown only what comes of it.
-pub fn ranking_to_divide_by(db: State, _: Staff, member_id: Str) -> List<Text> {
-  ranking = db.rankings.get(member_id) else return []
-  ranking.read(private_rows.read_as(member_id))?.crop_ids else []
+pub fn ranking_to_divide_by(db: State, _: Staff, member_id: Str) -> Ranking {
+  db.rankings.get(member_id)?.read(private_rows.read_as(member_id)) else Ranking {}
 }

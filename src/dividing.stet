@@ -69,9 +69,7 @@ fn keep_rankings(
   for taker in takers { used.insert((week_id, taker.member_id), ranking_of(taker)) }
 }
 
-fn ranking_of(taker: Taker) -> Private<Ranking> {
-  Private(taker.member_id, Ranking { crop_ids: taker.choices })
-}
+fn ranking_of(taker: Taker) -> Private<Ranking> { Private(taker.member_id, taker.ranking) }
 
 fn keep_absences(
   edit kept: store.Table<(Text, Text), Private<Absence>>,
@@ -129,7 +127,7 @@ pub fn takers_of(db: State, staff: Staff, week: OpenWeek) -> List<Taker> {
     db.gardeners.row(taker.member_id)?.takes_part == true
       and week.is_coming(taker.member_id)
       and taker.misses == standings.misses_of(taker.member_id, db.history(), db.season())
-      and taker.choices == access.ranking_to_divide_by(db, staff, taker.member_id)
+      and identical(taker.ranking, access.ranking_to_divide_by(db, staff, taker.member_id))
   }
 
   claim every entry in db.gardeners.entries() {
@@ -151,7 +149,7 @@ pub fn takers_of(db: State, staff: Staff, week: OpenWeek) -> List<Taker> {
   coming_in_order(db, week).map(standing => Taker {
     member_id: standing.member_id,
     misses: standing.misses,
-    choices: access.ranking_to_divide_by(db, staff, standing.member_id),
+    ranking: access.ranking_to_divide_by(db, staff, standing.member_id),
   })
 }
 

@@ -1,7 +1,7 @@
 // One week's harvest, divided among those who came. A division has its own copy of each crop, so
 // it reads the same if one is edited or removed later.
 import ../share/produce { CropName, Picture, Quantity, Unit }
-import ./turns { Choices, Pick, Stock }
+import ./turns { Pick, Ranking, Stock }
 
 // What was picked of one crop.
 pub data Lot { name: CropName, unit: Unit, picture: Picture, picked: Quantity }
@@ -13,7 +13,7 @@ pub type Harvest = Map<Text, Lot>
 pub type FirstChoice = received | missed | not_picked
 
 // A member who is coming, with their misses so far this season.
-pub data Taker { member_id: Text, misses: Size, choices: Choices }
+pub data Taker { member_id: Text, misses: Size, ranking: Ranking }
 
 // A member who came.
 pub data Share { member_id: Text, misses_before: Size, first_choice: FirstChoice }
@@ -23,7 +23,7 @@ pub data Division { harvest: Harvest, shares: List<Share>, picks: List<Pick> }
 
 // `takers` is in the starting order.
 pub fn divide(harvest: Harvest, takers: [Taker]) -> Division {
-  claim result.follows_turns(takers.map(taker => taker.choices))
+  claim result.follows_turns(takers.map(taker => taker.ranking))
   claim result.is_within_harvest()
   claim terminates
   claim identical(result.harvest, harvest) and result.shares.size == takers.size
@@ -34,14 +34,14 @@ pub fn divide(harvest: Harvest, takers: [Taker]) -> Division {
 
   // Nobody is handed a crop that they didn't rank.
   claim every pick in result.picks {
-    pick.place < takers.size and takers[pick.place].choices.has(pick.crop_id)
+    pick.place < takers.size and takers[pick.place].ranking.crop_ids.has(pick.crop_id)
   }
 
-  picks = turns.take_turns(stock_of(harvest), takers.map(taker => taker.choices))
+  picks = turns.take_turns(stock_of(harvest), takers.map(taker => taker.ranking))
   shares = List.filled_by(takers.size, place => Share {
     member_id: takers[place].member_id,
     misses_before: takers[place].misses,
-    first_choice: judge_first_choice(takers[place].choices, harvest, picks, place),
+    first_choice: judge_first_choice(takers[place].ranking.crop_ids, harvest, picks, place),
   })
 
   Division { harvest, shares, picks }
@@ -56,12 +56,12 @@ fn stock_of(harvest: Harvest) -> Stock {
 }
 
 // The picks are what taking turns gives, and each share says what became of its first choice.
-// `choices` has an item for each place.
-pub spec fn Division.follows_turns(self, choices: [Choices]) -> Bool {
-  choices.size == @shares.size
-    and turns.are_fair(@picks, choices, stock_of(@harvest))
-    and every place in 0..choices.size {
-      (wanted, verdict) = (choices[place], @shares[place].first_choice)
+// `rankings` has an item for each place.
+pub spec fn Division.follows_turns(self, rankings: [Ranking]) -> Bool {
+  rankings.size == @shares.size
+    and turns.are_fair(@picks, rankings, stock_of(@harvest))
+    and every place in 0..rankings.size {
+      (wanted, verdict) = (rankings[place].crop_ids, @shares[place].first_choice)
       (verdict is :missed) == gets_no_first_choice(wanted, @harvest, @picks, place)
         and (verdict is :not_picked) == every id in wanted { not @harvest.has(id) }
     }

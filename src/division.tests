@@ -5,7 +5,9 @@ pub fn harvest_of(counts: [(CropName, Quantity)]) -> Harvest {
   )
 }
 
-pub fn taker(member_id: Str, choices: Choices) -> Taker { Taker { member_id, misses: 0, choices } }
+pub fn taker(member_id: Str, crop_ids: List<Text>) -> Taker {
+  Taker { member_id, misses: 0, ranking: Ranking { crop_ids } }
+}
 
 test "a miss is coming and getting none of your first choice" {
   takers = [

@@ -18,7 +18,9 @@ test "the preview shows every basket, turn and total" with test_tabs {
       "2", "bo", "🥬 Kale", "1 bunch", "🍅 Tomatoes", "1 basket", "Got first choice",
       "3", "cy", "🌿 Basil", "2 bunches", "🥬 Kale", "2 bunches", "Missed first choice",
     ]
-    expect tab.is_visible("Left over, since nobody who came ranked it: Pumpkins (3 baskets)")
+    expect tab.is_visible(
+      "Left over, since nobody who came wanted any more of it: Pumpkins (3 baskets)"
+    )
 
     tab.click("Turn by turn")
     expect tab.texts(css(".turns thead th"))
@@ -28,7 +30,7 @@ test "the preview shows every basket, turn and total" with test_tabs {
       "bo", "2 🍅 Tomatoes", "5 🥬 Kale", "pass", "pass",
       "cy", "3 🥬 Kale", "4 🥬 Kale", "7 🌿 Basil", "8 🌿 Basil",
     ]
-    expect tab.has_text(css("main"), "nothing on their list was left")
+    expect tab.has_text(css("main"), "nothing was left that they wanted any more of")
 
     tab.click("Crop totals")
     expect tab.texts(css(".totals small")) == [

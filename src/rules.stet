@@ -161,13 +161,13 @@ pub fn breaks_ties_in_turn(before: State, divided: Division) -> Bool {
 // Dividing again is far quicker than testing each pick against all those before it.
 pub fn follows_the_rankings(before: State, divided: Division) -> Bool {
   claim if result {
-    divided.follows_turns(divided.shares.map(share => choices_of(before, share.member_id)))
+    divided.follows_turns(divided.shares.map(share => ranking_of(before, share.member_id)))
   }
 
   takers = divided.shares.map(share => Taker {
     member_id: share.member_id,
     misses: share.misses_before,
-    choices: choices_of(before, share.member_id),
+    ranking: ranking_of(before, share.member_id),
   })
 
   again = division.divide(divided.harvest, takers)
@@ -187,7 +187,7 @@ pub fn keeps_no_other_ranking(before: State, after: State) -> Bool {
     not before.divided.has(week_id)
       and after.divided.get(week_id) is some(week)
       and week.division.shares.any(share => share.member_id == member_id)
-      and now == Private(member_id, Ranking { crop_ids: choices_of(before, member_id) })
+      and now == Private(member_id, ranking_of(before, member_id))
   })
 }
 
@@ -224,7 +224,6 @@ fn is_true_of(reason: Absence, week: OpenWeek, member_id: Str) -> Bool {
 }
 
 // This doesn't use src/access.stet, or a mistake there would change the rule along with the code.
-fn choices_of(before: State, member_id: Str) -> List<Text> {
-  ranking = before.rankings.get(member_id) else return []
-  ranking.read(private_rows.read_as(member_id))?.crop_ids else []
+fn ranking_of(before: State, member_id: Str) -> Ranking {
+  before.rankings.get(member_id)?.read(private_rows.read_as(member_id)) else Ranking {}
 }

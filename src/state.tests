@@ -44,7 +44,12 @@ fn ranking(owner: Str, crop_ids: [Text] = usual_choices) -> Private<Ranking> {
 
 // Each member comes with their misses so far.
 fn among(order: [(Text, Size)], kale: Quantity = 2, choices: [Text] = usual_choices) -> Division {
-  takers = order.map(((member_id, misses)) => Taker { member_id, misses, choices })
+  takers = order.map(((member_id, misses)) => Taker {
+    member_id,
+    misses,
+    ranking: Ranking { crop_ids: choices },
+  })
+
   division.divide(harvest_of([("figs", 1), ("kale", kale)]), takers)
 }
 

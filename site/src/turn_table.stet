@@ -17,7 +17,7 @@ pub view TurnTable(shown: Outcome) {
 
   <div class="row">
     <p class="muted">
-      "Follow the numbers down one round and up the next. A pass means that nothing on their list was left."
+      "Follow the numbers down one round and up the next. A pass means that nothing was left that they wanted any more of."
     </p>
     if @page_count > 1 {
       <span class="end muted">"More rounds"</span>
