@@ -74,9 +74,9 @@ fn my_absence(db: State, user: User, week_id: Str) -> MyAbsence? {
 
 fn my_basket(shown: Outcome, ranking: [Text]) -> MyBasket? {
   basket = try shown.baskets.first_where(it => it.is_me)
-  choices = ranking.filter_map(id => Portion {
-    crop: try shown.totals.first_where(total => total.crop.id == id)?.crop,
-    count: basket.turns.count(turn => turn.crop_id == id),
+  choices = ranking.filter_map(id => {
+    total = try shown.totals.first_where(it => it.crop.id == id)
+    outcome.portion_of(total.crop, basket.turns)
   })
 
   MyBasket { place: basket.place, first_choice: basket.first_choice, choices }

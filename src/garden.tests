@@ -137,7 +137,10 @@ pub fn confirm_week(steward: TestClient) {
 
 pub fn baskets_in(shown: Outcome) -> List<Text> {
   shown.baskets.map(basket => {
-    contents = basket.portions.map(portion => "{portion.count} {portion.crop.name}")
+    contents = basket.portions.map(it => {
+      "{it.count} {it.crop.name}{if it.extras > 0 { " ({it.extras} extra)" } else { "" }}"
+    })
+
     "{basket.name}: {contents.join(", ")}"
   })
 }

@@ -9,10 +9,11 @@ import ./state { State }
 
 pub data CropTotal { crop: Crop, picked: Int, left_over: Int }
 
-pub data Portion { crop: Crop, count: Int }
+// `count` includes the extras.
+pub data Portion { crop: Crop, count: Int, extras: Int }
 
-// `number` counts everyone's picks together, from 1.
-pub data Turn { number: Int, crop_id: Text }
+// `number` counts everyone's picks together, from 1. Rounds count from 0.
+pub data Turn { number: Int, round: Int, crop_id: Text, is_extra: Bool }
 
 pub data Basket {
   key member_id: Text,
@@ -22,7 +23,7 @@ pub data Basket {
   misses_before: Int,
   first_choice: FirstChoice,
   portions: List<Portion>,
-  turns: List<Turn>,  // one for each round, until there was nothing more that they wanted
+  turns: List<Turn>,  // one for each round in which they were handed something
 }
 
 pub Basket is fields.Fields
@@ -101,7 +102,13 @@ fn turns_at(divided: Division, place: Size) -> List<Turn> {
 
   var turns = List<Turn>()
   for i, pick in divided.picks {
-    if pick.place == place { turns.push(Turn { number: i + 1, crop_id: pick.crop_id }) }
+    if pick.place != place { continue }
+    turns.push(Turn {
+      number: i + 1,
+      round: pick.round,
+      crop_id: pick.crop_id,
+      is_extra: pick.is_extra,
+    })
   }
 
   turns
@@ -113,10 +120,13 @@ fn portions_of(turns: [Turn], totals: [CropTotal]) -> List<Portion> {
       or any portion in result { portion.crop.id == total.crop.id }
   }
 
-  totals
-    .map(total => Portion {
-      crop: total.crop,
-      count: turns.count(turn => turn.crop_id == total.crop.id),
-    })
-    .filter(portion => portion.count > 0)
+  totals.map(total => portion_of(total.crop, turns)).filter(portion => portion.count > 0)
+}
+
+pub fn portion_of(crop: Crop, turns: [Turn]) -> Portion {
+  Portion {
+    crop,
+    count: turns.count(turn => turn.crop_id == crop.id),
+    extras: turns.count(turn => turn.crop_id == crop.id and turn.is_extra),
+  }
 }

@@ -1,4 +1,5 @@
 // Taking turns: down the starting order, back up it, and so on until nobody wants what's left.
+// Regular rounds keep to each member's limits, and then extra rounds offer what's spare.
 // A member is known here only by their place in the starting order, which counts from 0.
 import ../share/limits { Limit }
 
@@ -10,8 +11,8 @@ pub type Stock = Map<Text, Size>
 pub data Ranking { crop_ids: List<Text> = [], limits: Map<Text, Limit> = Map() }
   where limits.all((id, _) => crop_ids.has(id))
 
-// One unit that's handed out. Rounds count from 0.
-pub data Pick { round: Size, place: Size, crop_id: Text }
+// One unit that's handed out. Rounds count from 0, and the extra ones go on from the regular ones.
+pub data Pick { round: Size, place: Size, crop_id: Text, is_extra: Bool = false }
 
 // Returns the picks in the order that they're made. `rankings` has an item for each place.
 pub fn take_turns(stock: Stock, rankings: List<Ranking>) -> List<Pick> {
@@ -19,32 +20,9 @@ pub fn take_turns(stock: Stock, rankings: List<Ranking>) -> List<Pick> {
   claim terminates
 
   var turns = Turns { stock, rankings, left: stock, baskets: List.filled(rankings.size, Stock()) }
-  while any place in 0..rankings.size { turns.choice_at(place) is not none } {
-    invariant identical(turns.stock, stock) and identical(turns.rankings, rankings)
-    invariant turns.turn_of(turns.place) == 0
-    decreases turns.units_left()
-
-    spec start = turns
-    for turn in 0..rankings.size {
-      invariant identical(turns.stock, stock) and identical(turns.rankings, rankings)
-      invariant if turn < rankings.size {
-        turns.round == start.round and turns.turn_of(turns.place) == turn
-      } else {
-        turns.turn_of(turns.place) == 0
-      }
-
-      // A round hands something out, unless nobody that it has passed wanted anything.
-      invariant turns.units_left() < start.units_left()
-        or (identical(turns.left, start.left)
-          and identical(turns.baskets, start.baskets)
-          and every place in 0..rankings.size {
-            start.turn_of(place) >= turn or start.choice_at(place) is none
-          })
-
-      turns.take_next()
-    }
-  }
-
+  turns.go_around()
+  turns.is_extra = true
+  turns.go_around()
   turns.picks
 }
 
@@ -57,6 +35,7 @@ type Turns {
   picks: List<Pick> = [],
   round: Size = 0,
   place: Size = 0,
+  is_extra: Bool = false,
 }
   claim @rankings.is_empty() or @place < @rankings.size
   claim every id: Text {
@@ -68,17 +47,45 @@ type Turns {
       (@baskets[place].get(id) else 0) == handed_to(@picks, place, id)
     }
   }
-  claim have_had_their_turns(@round, @place, @rankings, @stock, @picks)
+  claim have_had_their_turns(@round, @place, @is_extra, @rankings, @stock, @picks)
   claim every i in 0..@picks.size { is_in_turn(@picks[i], @rankings, @stock, @picks[..i]) }
   claim every i in 0..@picks.size { is_highest_open(@picks[i], @rankings, @stock, @picks[..i]) }
+
+// Takes whole rounds until nobody can take anything. None of them is empty, so the next round's
+// number and direction follow from the last that handed something out.
+fn Turns.go_around(edit self) {
+  while any place in 0..@rankings.size { @choice_at(place) is not none } {
+    invariant @turn_of(@place) == 0
+    decreases @units_left()
+
+    spec start = self
+    for turn in 0..@rankings.size {
+      invariant if turn < @rankings.size {
+        @round == start.round and @turn_of(@place) == turn
+      } else {
+        @turn_of(@place) == 0
+      }
+
+      // A round hands something out, unless nobody that it has passed wanted anything.
+      invariant @units_left() < start.units_left()
+        or (identical(@left, start.left)
+          and identical(@baskets, start.baskets)
+          and every place in 0..@rankings.size {
+            start.turn_of(place) >= turn or start.choice_at(place) is none
+          })
+
+      @take_next()
+    }
+  }
+}
 
 // The crop that the member at `place` would take now.
 fn Turns.choice_at(self, place: Size) -> Text? {
   (ranking, basket) = (@rankings[place], @baskets[place])
   ranking.crop_ids.first_where(id => {
     if (@left.get(id) else 0) == 0 { return false }
-    limit = ranking.limits.get(id) else return true
-    (basket.get(id) else 0) < limit.most
+    limit = ranking.limits.get(id) else return not @is_extra
+    if @is_extra { limit.takes_extras } else { (basket.get(id) else 0) < limit.most }
   })
 }
 
@@ -88,7 +95,7 @@ fn Turns.take_next(edit self) {
   if @choice_at(@place) is some(crop_id) {
     @left[crop_id] = (@left.get(crop_id) else 0) - 1
     @baskets[@place].get_or_insert(crop_id, 0) += 1
-    @picks.push(Pick { round: @round, place: @place, crop_id })
+    @picks.push(Pick { round: @round, place: @place, crop_id, is_extra: @is_extra })
   }
 
   // Whoever ends a round also begins the next.
@@ -111,7 +118,8 @@ pub spec fn are_fair(picks: [Pick], rankings: [Ranking], stock: Stock) -> Bool {
     and (every i in 0..picks.size { is_highest_open(picks[i], rankings, stock, picks[..i]) })
     // No crop is handed out beyond what was picked, and nothing that's wanted goes to waste.
     and (every crop_id: Text { handed_out(picks, crop_id) <= (stock.get(crop_id) else 0) })
-    and (every place in 0..rankings.size { not wants_more(rankings[place], place, stock, picks) })
+    and nobody_wants_more(false, rankings, stock, picks)
+    and nobody_wants_more(true, rankings, stock, picks)
 }
 
 spec fn handed_out(picks: [Pick], crop_id: Str) -> Int {
@@ -126,45 +134,79 @@ spec fn is_left(crop_id: Str, stock: Stock, earlier: [Pick]) -> Bool {
   handed_out(earlier, crop_id) < (stock.get(crop_id) else 0)
 }
 
-// Whether the member at `place` may take this crop of their ranking.
-spec fn is_open(crop_id: Str, ranking: Ranking, place: Int, stock: Stock, earlier: [Pick]) -> Bool {
-  is_left(crop_id, stock, earlier)
-    and if ranking.limits.get(crop_id) is some(limit) {
-      handed_to(earlier, place, crop_id) < limit.most
-    }
+// Whether the member at `place` may take this crop of their ranking, in that kind of round.
+spec fn is_open(
+  crop_id: Str,
+  ranking: Ranking,
+  place: Int,
+  is_extra: Bool,
+  stock: Stock,
+  earlier: [Pick],
+) -> Bool {
+  is_left(crop_id, stock, earlier) and match ranking.limits.get(crop_id) {
+    some(limit) if is_extra => limit.takes_extras
+    some(limit) => handed_to(earlier, place, crop_id) < limit.most
+    none => not is_extra
+  }
 }
 
-spec fn wants_more(ranking: Ranking, place: Int, stock: Stock, earlier: [Pick]) -> Bool {
-  any crop_id in ranking.crop_ids { is_open(crop_id, ranking, place, stock, earlier) }
+spec fn wants_more(
+  ranking: Ranking,
+  place: Int,
+  is_extra: Bool,
+  stock: Stock,
+  earlier: [Pick],
+) -> Bool {
+  any crop_id in ranking.crop_ids { is_open(crop_id, ranking, place, is_extra, stock, earlier) }
+}
+
+spec fn nobody_wants_more(
+  is_extra: Bool,
+  rankings: [Ranking],
+  stock: Stock,
+  earlier: [Pick],
+) -> Bool {
+  every place in 0..rankings.size {
+    not wants_more(rankings[place], place, is_extra, stock, earlier)
+  }
 }
 
 spec fn is_highest_open(pick: Pick, rankings: [Ranking], stock: Stock, earlier: [Pick]) -> Bool {
   ranking = rankings.get(pick.place) else return false
-  wanted = ranking.crop_ids
-  is_open(pick.crop_id, ranking, pick.place, stock, earlier) and any rank in 0..wanted.size {
+  (wanted, place, is_extra) = (ranking.crop_ids, pick.place, pick.is_extra)
+  is_open(pick.crop_id, ranking, place, is_extra, stock, earlier) and any rank in 0..wanted.size {
     wanted[rank] == pick.crop_id and every higher in 0..rank {
-      not is_open(wanted[higher], ranking, pick.place, stock, earlier)
+      not is_open(wanted[higher], ranking, place, is_extra, stock, earlier)
     }
   }
 }
 
 spec fn is_in_turn(pick: Pick, rankings: [Ranking], stock: Stock, earlier: [Pick]) -> Bool {
-  have_had_their_turns(pick.round, pick.place, rankings, stock, earlier)
+  have_had_their_turns(pick.round, pick.place, pick.is_extra, rankings, stock, earlier)
 }
 
-// Everyone who still wants something has one unit for each full round, and one more if this round
-// has already passed them.
+// Everyone who still wants something has one unit for each full round of this kind, and one more if
+// this round has already passed them. An extra round waits until the regular ones are over.
 spec fn have_had_their_turns(
   round: Int,
   place: Int,
+  is_extra: Bool,
   rankings: [Ranking],
   stock: Stock,
   earlier: [Pick],
 ) -> Bool {
-  every other in 0..rankings.size {
-    is_passed = if round % 2 == 0 { other < place } else { other > place }
-    if wants_more(rankings[other], other, stock, earlier) {
-      earlier.count(pick => pick.place == other) == round + (if is_passed { 1 } else { 0 })
+  full_rounds = if is_extra { round - regular_rounds(earlier) } else { round }
+  (if is_extra { nobody_wants_more(false, rankings, stock, earlier) })
+    and every other in 0..rankings.size {
+      is_passed = if round % 2 == 0 { other < place } else { other > place }
+      if wants_more(rankings[other], other, is_extra, stock, earlier) {
+        earlier.count(pick => pick.place == other and pick.is_extra == is_extra)
+          == full_rounds + (if is_passed { 1 } else { 0 })
+      }
     }
-  }
+}
+
+// How many regular rounds there were, up to the last in which anything was handed out.
+spec fn regular_rounds(picks: [Pick]) -> Int {
+  if picks.last_where(pick => not pick.is_extra) is some(last) { last.round + 1 } else { 0 }
 }

@@ -25,7 +25,7 @@ test "nothing is handed out if there's nothing, nobody or no wish" {
 type SampleCrop = fig | kale | leek | okra
 type Few = Int where 1 <= it <= 3
 
-pub data Wish { crop: SampleCrop, most: Few? }
+pub data Wish { crop: SampleCrop, most: Few?, takes_extras: Bool }
 
 // A crop that's wished for twice goes by the first wish.
 pub fn ranking_of(wishes: [Wish]) -> Ranking {
@@ -33,7 +33,9 @@ pub fn ranking_of(wishes: [Wish]) -> Ranking {
   for wish in wishes {
     if ranking.crop_ids.has(wish.crop.name) { continue }
     ranking.crop_ids.push(wish.crop.name)
-    if wish.most is some(most) { ranking.limits[wish.crop.name] = Limit { most } }
+    if wish.most is some(most) {
+      ranking.limits[wish.crop.name] = Limit { most, takes_extras: wish.takes_extras }
+    }
   }
 
   ranking
@@ -44,20 +46,27 @@ test "it matches passing a pile along a line that turns around" (
   wishes: List<List<Wish>>,
 ) {
   rankings = wishes.map(ranking_of)
-  var rest = pile.map(crop => Text(crop.name)), expected = List<Pick>()
+  var rest = pile.map(crop => Text(crop.name)), expected = List<Pick>(), round = 0
   var line = List.filled_by(wishes.size, place => place)
-  for round in 0..pile.size {
-    for place in line {
-      crop_id = rankings[place].crop_ids.first_where(id => {
-        had = expected.count(pick => pick.place == place and pick.crop_id == id)
-        rest.has(id) and rankings[place].limits.get(id)?.most != Int(had)
-      }) else continue
+  for is_extra in [false, true] {
+    for _ in 0..pile.size {
+      before = rest.size
+      for place in line {
+        crop_id = rankings[place].crop_ids.first_where(id => {
+          limit = rankings[place].limits.get(id)
+          had = expected.count(pick => pick.place == place and pick.crop_id == id)
+          rest.has(id)
+            and if is_extra { limit?.takes_extras == true } else { limit?.most != Int(had) }
+        }) else continue
 
-      _ = rest.remove(rest.find(crop_id) else never)
-      expected.push(Pick { round, place, crop_id })
+        _ = rest.remove(rest.find(crop_id) else never)
+        expected.push(Pick { round, place, crop_id, is_extra })
+      }
+
+      if rest.size == before { break }
+      line.reverse()
+      round += 1
     }
-
-    line.reverse()
   }
 
   var stock = Stock()

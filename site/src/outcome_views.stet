@@ -50,7 +50,7 @@ view BasketCard(basket: Basket) {
       for portion in basket.portions key portion.crop.id {
         <li>
           <span>"{portion.crop.picture.emoji} {portion.crop.name}"</span>
-          <strong>{wording.amount(portion.count, portion.crop.unit)}</strong>
+          <strong>{wording.portion(portion)}</strong>
         </li>
       }
       if basket.portions.is_empty() { <li class="muted">"Nothing this week"</li> }

@@ -37,7 +37,7 @@ pub view BasketBanner(report: WeekReport, title: Str, children: view()) {
             <div>
               <strong>{choice.crop.name}</strong>
               <small>
-                "{wording.amount(choice.count, choice.crop.unit)} · {wording.ordinal(position + 1)} choice"
+                "{wording.portion(choice)} · {wording.ordinal(position + 1)} choice"
               </small>
             </div>
           </li>

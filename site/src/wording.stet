@@ -1,7 +1,13 @@
 // Phrases that several screens use.
 import ../../share/produce { Unit }
+import ../../src/outcome { Portion }
 
 pub fn amount(count: Int, unit: Unit) -> Text { count.with_noun(unit.name, unit.plural) }
+
+pub fn portion(handed: Portion) -> Text {
+  total = amount(handed.count, handed.crop.unit)
+  if handed.extras == 0 { total } else { "{total} ({handed.extras.with_noun("extra", "extras")})" }
+}
 
 pub fn misses(count: Int) -> Text {
   if count == 0 { "No misses" } else { count.with_noun("miss", "misses") }
