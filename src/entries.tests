@@ -1,10 +1,10 @@
-// A steward's counts and answers, entered faster than the network can save them.
+// Counts, answers and limits, entered faster than the network can save them.
 import calls { Seen }
 import test_server { NetworkMode }
 import test_tabs { BrowserTab, css }
 import server/scenarios { TestClient, wait }
 import ./account { signed_in }
-import ./garden { first_week, new_screen, pick, planted, say }
+import ./garden { first_week, limits_of, new_screen, pick, planted, rank, say, set_limit }
 import ./main { play }
 import ./this_week { Attendance }
 import ./weeks
@@ -337,5 +337,140 @@ test "no tap overwrites an answer that the steward hasn't seen" (taps: Taps, is_
     lines = (garden.sam.send(Server.this_week.roll_call()) else never).lines
     answers = lines.first_where(it => it.member.name == "ann")?.revision else never
     expect (answers - 2 == taps.size) == (complaints(tab) == [])
+  })
+}
+
+const kale_limit = "Limit for Kale, in bunches"
+const kale_tick = "I'll take extras of Kale"
+
+fn enter_limit(tab: BrowserTab, typed: Str) {
+  tab.type(kale_limit, typed)
+  tab.press("tab")
+}
+
+test "a member sets, corrects, moves, clears and forgets a limit" with test_tabs {
+  play(() => {
+    garden = planted()
+    _ = first_week(garden)
+    tab = garden.ann.open_tab("/ranking")
+    for typed in ["0", "100", "1.5", "some"] {
+      enter_limit(tab, typed)
+      expect complaints(tab)
+        == ["Enter a whole number from 1 to 99, or leave it blank for no limit."]
+      expect limits_of(garden.ann) == "" and tab.value(kale_limit) == ""
+      expect tab.is_disabled(kale_tick)
+    }
+
+    tab.set_network(:late_request(3s))
+    enter_limit(tab, "21")
+    tab.type(kale_limit, "2")
+    tab.set_network(:late_request(3s), optional: true)
+    tab.click(kale_tick)
+    expect tab.value(kale_limit) == "2" and tab.is_checked(kale_tick)
+    wait(20s)
+    expect limits_of(garden.ann) == "2 Kale with extras" and complaints(tab) == []
+
+    tab.set_network(:ok)
+    tab.click("Move Kale up")
+    expect tab.texts(css(".ranked strong")) == ["Kale", "Tomatoes"]
+    expect tab.value(kale_limit) == "2" and tab.is_checked(kale_tick)
+
+    for typed in ["", "2"] { enter_limit(tab, typed) }
+    expect limits_of(garden.ann) == "2 Kale" and not tab.is_checked(kale_tick)
+
+    tab.click("Take Kale off my list")
+    tab.click("Add Kale")
+    expect limits_of(garden.ann) == "" and tab.value(kale_limit) == ""
+  })
+}
+
+test "a first limit can be ticked straight from its box" with test_tabs {
+  play(() => {
+    garden = planted()
+    rank(garden.ann, [garden.kale])
+    tab = garden.ann.open_tab("/ranking")
+    tab.resize(390, 800)
+    tab.set_network(:late_request(3s))
+    tab.type(kale_limit, "2")
+    match each("mouse", "finger", "keys") {
+      "mouse" => tab.click(kale_tick)
+      "finger" => tab.tap(kale_tick)
+      else => for key in ["tab", "space"] { tab.press(key) }
+    }
+
+    wait(20s)
+    expect limits_of(garden.ann) == "2 Kale with extras" and complaints(tab) == []
+  })
+}
+
+test "a refused number leaves the limit, and its refusal outlasts a tick" with test_tabs {
+  play(() => {
+    garden = planted()
+    rank(garden.ann, [garden.kale])
+    set_limit(garden.ann, garden.kale, 4)
+    tab = garden.ann.open_tab("/ranking")
+    tab.type(kale_limit, "100")
+    tab.click(kale_tick)
+    expect limits_of(garden.ann) == "4 Kale with extras" and tab.value(kale_limit) == "4"
+    expect complaints(tab) != []
+  })
+}
+
+test "selecting a limit's text doesn't drag its row" with test_tabs {
+  play(() => {
+    garden = planted()
+    rank(garden.ann, [garden.kale, garden.basil])
+    tab = garden.ann.open_tab("/ranking")
+    tab.drag(kale_limit, css("p", showing: "Changes are saved as you go"))
+    wait(1s)
+    expect tab.texts(css(".ranked strong")) == ["Kale", "Basil"]
+  })
+}
+
+type Herb = basil | kale
+
+// A count of zero stands for a blank.
+type LimitStep = enters(Herb, Kale) | presses_tick(Herb) | moves_up(Herb)
+type LimitSteps = List<Entry<LimitStep>> where 1 <= it.size <= 6
+
+test "a member's last limits and ticks are saved, with no complaint" (steps: LimitSteps)
+    with test_tabs {
+  set_time_limit(2m)
+  play(() => {
+    garden = planted()
+    rank(garden.ann, [garden.basil, garden.kale])
+    set_limit(garden.ann, garden.kale, 4, takes_extras: true)
+    (tab, names) = (garden.ann.open_tab("/ranking"), ["Basil", "Kale"])
+    boxes = names.map(name => "Limit for {name}, in bunches")
+    ticks = names.map(name => "I'll take extras of {name}")
+    var typed: List<Text> = ["", "4"], is_ticked = [false, true]
+    for step in steps {
+      get_ready(tab, step)
+      match step.value {
+        :enters(herb, most) => {
+          typed[Int(herb)] = if most is :zero { "" } else { "{most.count}" }
+          if most is :zero { is_ticked[Int(herb)] = false }
+          tab.type(boxes[Int(herb)], typed[Int(herb)])
+          tab.press("tab")
+        }
+        :presses_tick(herb) if typed[Int(herb)] != "" => {
+          is_ticked[Int(herb)] = not is_ticked[Int(herb)]
+          tab.click(ticks[Int(herb)])
+        }
+        :moves_up(herb) if tab.texts(css(".ranked strong"))[1] == names[Int(herb)] =>
+          tab.click("Move {names[Int(herb)]} up")
+        else => {}
+      }
+
+      expect boxes.map(box => tab.value(box)) == typed
+      expect ticks.map(tick => tab.is_checked(tick)) == is_ticked
+    }
+
+    wait(30s)
+    expect complaints(tab) == []
+    tab.set_network(:ok)
+    tab.reload()
+    expect boxes.map(box => tab.value(box)) == typed
+    expect ticks.map(tick => tab.is_checked(tick)) == is_ticked
   })
 }

@@ -85,6 +85,8 @@ view LeftOver(totals: [CropTotal]) {
     .map(it => "{it.crop.name} ({wording.amount(it.left_over, it.crop.unit)})")
 
   if not @spare.is_empty() {
-    <p class="alert">"Left over, since nobody who came wanted any more of it: {@spare.join(", ")}"</p>
+    <p class="alert">
+      "Left over, since nobody who came wanted any more of it: {@spare.join(", ")}"
+    </p>
   }
 }

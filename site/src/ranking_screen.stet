@@ -1,10 +1,12 @@
 // Where a member ranks the crops that they want.
 import icons { Icon }
 import extra/sortable { Sortable }
+import ../../share/limits { Limit }
 import ../../src/crops { Crop }
 import ../../src/rankings
 import ../../src/this_week { PickedCrop }
 import ./layout { Shell }
+import ./limit_fields { LimitFields }
 import ./produce_views { CropPicture }
 import ./wording
 
@@ -18,7 +20,7 @@ view RankingScreen() at "/ranking" in Shell {
     <hgroup>
       <h1>"My ranking"</h1>
       <p>
-        "On each turn you get one unit of the highest crop here that's left. Your list carries over from week to week."
+        "On each turn you get one unit of the highest crop here that's left, up to any limit that you set. Your list carries over from week to week."
       </p>
     </hgroup>
   </header>
@@ -28,7 +30,10 @@ view RankingScreen() at "/ranking" in Shell {
       if @mine.ranked.is_empty() {
         <p class="empty">"You haven't ranked anything, so your basket would be empty."</p>
       } else {
-        <RankedCrops saved={@mine.ranked} harvest={@harvest}/>
+        <p class="muted explanation">
+          "A limit is the most that you want in a week, and blank means no limit. Tick “I'll take extras” to be offered more once everyone has had enough."
+        </p>
+        <RankedCrops saved={@mine.ranked} limits={@mine.limits} harvest={@harvest}/>
         <p class="muted">
           "Changes are saved as you go, and never affect a week that's been confirmed."
         </p>
@@ -48,7 +53,7 @@ view RankingScreen() at "/ranking" in Shell {
   </div>
 }
 
-view RankedCrops(saved: List<Crop>, harvest: [PickedCrop]) {
+view RankedCrops(saved: List<Crop>, limits: Map<Text, Limit>, harvest: [PickedCrop]) {
   // A row stays where it was dropped while the move is being saved.
   live ranked = {
     var rows = copy saved
@@ -71,6 +76,7 @@ view RankedCrops(saved: List<Crop>, harvest: [PickedCrop]) {
       position = @ranked.find_where(other => other.id == crop.id) else return
       <RankedCrop
         crop={crop}
+        limit={limits.get(crop.id)}
         harvest={harvest}
         rank={position + 1}
         above={@ranked.get(position - 1)?.id}
@@ -84,7 +90,7 @@ fn show_move(edit rows: List<Crop>, crop_id: Str, above: Text?) {
   rows.insert(rows.find_where(crop => crop.id == above) else rows.size, moved)
 }
 
-view RankedCrop(crop: Crop, harvest: [PickedCrop], rank: Int, above: Text?) {
+view RankedCrop(crop: Crop, limit: Limit?, harvest: [PickedCrop], rank: Int, above: Text?) {
   <div class="choice">
     <span class="rank">{rank}</span>
     <CropLabel crop={crop} harvest={harvest}/>
@@ -103,6 +109,7 @@ view RankedCrop(crop: Crop, harvest: [PickedCrop], rank: Int, above: Text?) {
     >
       <Icon name={icons.x}/>
     </button>
+    <LimitFields crop={crop} saved={limit}/>
   </div>
 }
 

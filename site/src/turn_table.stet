@@ -9,11 +9,19 @@ const rounds_per_page = 5
 
 pub view TurnTable(shown: Outcome) {
   var wanted_page = 1
-  live rounds = shown.baskets.filter_map(it => it.turns.last().map(turn => turn.round + 1)).max() else 0
-  live regular_rounds = shown.baskets.filter_map(it => it.turns.first_where(turn => turn.is_extra)?.round).min() else @rounds
+  live rounds =
+    shown.baskets.filter_map(it => it.turns.last().map(turn => turn.round + 1)).max() else 0
+  live regular_rounds = shown.baskets
+      .filter_map(it => it.turns.first_where(turn => turn.is_extra)?.round)
+      .min()
+    else @rounds
   live page_count = max(1, @rounds.ceil_div(rounds_per_page))
   live page = min(@wanted_page, @page_count)
-  live columns = columns_for((@page - 1) * rounds_per_page, min(@page * rounds_per_page, @rounds), @regular_rounds)
+  live columns = columns_for(
+    (@page - 1) * rounds_per_page,
+    min(@page * rounds_per_page, @rounds),
+    @regular_rounds,
+  )
   live table = data_table.table(shown.baskets, basket => basket.member_id, @columns)
 
   <div class="row">

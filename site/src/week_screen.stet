@@ -36,9 +36,7 @@ pub view BasketBanner(report: WeekReport, title: Str, children: view()) {
             <CropPicture picture={choice.crop.picture}/>
             <div>
               <strong>{choice.crop.name}</strong>
-              <small>
-                "{wording.portion(choice)} · {wording.ordinal(position + 1)} choice"
-              </small>
+              <small>"{wording.portion(choice)} · {wording.ordinal(position + 1)} choice"</small>
             </div>
           </li>
         }
