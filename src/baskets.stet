@@ -7,10 +7,14 @@ import ./account
 import ./division { FirstChoice }
 import ./outcome { Outcome, Portion }
 import ./state { State }
+import ./turns { Ranking }
+
+// `reached_limit` is the member's limit when the week was confirmed, if they were handed that many.
+pub data MyChoice { portion: Portion, reached_limit: Int? }
 
 // `choices` has the crops that the member had ranked and that were picked, best first. One that ran
 // out before their turn has a count of 0.
-pub data MyBasket { place: Int, first_choice: FirstChoice, choices: List<Portion> }
+pub data MyBasket { place: Int, first_choice: FirstChoice, choices: List<MyChoice> }
 
 pub type MyAbsence = said_away | marked_away(steward_name: Text) | no_answer
 
@@ -58,7 +62,7 @@ fn report(db: State, user: User, id: Str) -> WeekReport? {
     id,
     day: week.day,
     note: week.note,
-    mine: my_basket(shown, ranking.crop_ids),
+    mine: my_basket(shown, ranking),
     my_absence: my_absence(db, user, id),
     outcome: shown,
   }
@@ -72,11 +76,17 @@ fn my_absence(db: State, user: User, week_id: Str) -> MyAbsence? {
   }
 }
 
-fn my_basket(shown: Outcome, ranking: [Text]) -> MyBasket? {
+fn my_basket(shown: Outcome, ranking: Ranking) -> MyBasket? {
   basket = try shown.baskets.first_where(it => it.is_me)
-  choices = ranking.filter_map(id => {
+  choices = ranking.crop_ids.filter_map(id => {
     total = try shown.totals.first_where(it => it.crop.id == id)
-    outcome.portion_of(total.crop, basket.turns)
+    portion = outcome.portion_of(total.crop, basket.turns)
+    reached_limit: Int? = match ranking.limits.get(id) {
+      some(limit) if portion.count >= limit.most => limit.most
+      else => none
+    }
+
+    MyChoice { portion, reached_limit }
   })
 
   MyBasket { place: basket.place, first_choice: basket.first_choice, choices }

@@ -5,7 +5,7 @@ import time
 import server/scenarios
 import ./account
 import ./account { joined }
-import ./garden { come, confirm_week, first_week, open_week, pick, plant, planted, rank }
+import ./garden { come, confirm_week, first_week, open_week, pick, plant, planted, rank, set_limit }
 import ./main { play }
 import ./weeks { WeekDetails }
 
@@ -57,12 +57,13 @@ fn wordy_garden() -> (BrowserTab, Text) {
 
   crop_id = plant(garden.sam, "W".repeat(30), :bunch, :sprout)
   rank(garden.sam, [crop_id])
+  set_limit(garden.sam, crop_id, 99, takes_extras: true)
   var week_ids = List<Text>()
   for i in 0..2 {
     details = WeekDetails { day: time.date(Clock.now() + 168h * i), note: "W".repeat(300) }
     week_ids.push(garden.sam.send(Server.weeks.open(details)))
     come([garden.sam], week_ids[i])
-    pick(garden.sam, [(crop_id, 2)])
+    pick(garden.sam, [(crop_id, 999)])
     if i == 0 { confirm_week(garden.sam) }
   }
 

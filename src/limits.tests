@@ -1,6 +1,7 @@
 // How limits and ticks shape a division, and what people are shown of it.
+import calls { Seen }
 import test_tabs { css }
-import server/scenarios
+import server/scenarios { TestClient, kill, start }
 import ./garden {
   Garden, baskets_in, come, confirm_week, first_week, limits_of, open_week, pick, planted,
   previewed, set_limit,
@@ -8,6 +9,8 @@ import ./garden {
 import ./main { play }
 import ./outcome { Outcome }
 import ./rankings
+import ./dividing
+import ./baskets
 
 with scenarios
 
@@ -61,16 +64,17 @@ test "with no limits, a crop goes around until it's gone" {
   })
 }
 
-test "what's beyond everyone's limits is left over, and the limits carry over" {
+test "what's beyond everyone's limits is left over, and the limits carry over" with test_tabs {
   play(() => {
     garden = planted()
-    _ = week_of_kale(garden)
+    id = week_of_kale(garden)
     limit_kale(garden)
     shown = previewed(garden.sam).outcome
     expect baskets_in(shown)
       == ["ann: 1 Kale, 1 Tomatoes", "bo: 2 Kale, 1 Tomatoes", "cy: 2 Basil, 2 Kale"]
     expect left_over(shown) == "4 Kale, 3 Pumpkins" and missed(shown) == ["cy"]
     confirm_week(garden.sam)
+    expect own_basket(garden.ann, id).last() == "You reached your limit of 1."
 
     members = [copy garden.ann, copy garden.bo, copy garden.cy]
     come(members, open_week(garden.sam, "2027-03-13"))
@@ -175,5 +179,94 @@ test "an extra is the highest ticked crop that's left" {
       "cy: 1 Kale, 3 Tomatoes (2 extra)",
     ]
     expect missed(shown) == []
+  })
+}
+
+test "the first screen shows a member their own limits and ticks" with test_tabs {
+  play(() => {
+    garden = planted()
+    _ = week_of_kale(garden)
+    limit_kale_with_extras(garden)
+    set_limit(garden.cy, garden.basil, 5)
+    expect garden.cy.open_tab("/").texts(css(".picked :is(strong, small)")) == [
+      "Tomatoes",
+      "2 baskets",
+      "Kale",
+      "9 bunches",
+      "Your limit is 2, and you'll take extras.",
+      "Basil",
+      "2 bunches",
+      "Your limit is 5.",
+      "Pumpkins",
+      "3 baskets",
+    ]
+    expect not garden.sam.open_tab("/").screen().contains("limit")
+  })
+}
+
+// What a member reads of their own basket, which has to be the same on both screens.
+fn own_basket(member: TestClient, week_id: Str) -> List<Text> {
+  (tab, lines) = (member.open_tab("/"), css(".my-basket :is(strong, small)"))
+  at_home = tab.texts(lines)
+  tab.visit("/season/weeks/{week_id}")
+  expect tab.texts(lines) == at_home
+  tab.close()
+  at_home
+}
+
+test "a member's own basket has its extras, and only the limits that they reached" with test_tabs {
+  play(() => {
+    garden = planted()
+    id = week_of_kale(garden)
+    limit_kale_with_extras(garden)
+    set_limit(garden.cy, garden.basil, 3)
+    confirm_week(garden.sam)
+    expect own_basket(garden.cy, id) == [
+      "Kale", "4 bunches (2 extras) · 2nd choice", "You reached your limit of 2.",
+      "Basil", "2 bunches · 3rd choice",
+    ]
+  })
+}
+
+test "a limit that changes the division stops its confirming, and none alters it afterward"
+    with test_tabs {
+  play(() => {
+    garden = planted()
+    id = week_of_kale(garden)
+    limit_kale(garden)
+    seen = Seen.of(previewed(garden.sam).proposal)
+    if each("raised", "ticked") == "ticked" {
+      set_limit(garden.ann, garden.kale, 1, takes_extras: true)
+    } else {
+      set_limit(garden.ann, garden.kale, 3)
+    }
+
+    expect garden.sam.send(Server.dividing.confirm(seen)) fails e and e.code == "changed_elsewhere"
+    set_limit(garden.ann, garden.kale, 3)
+    confirm_week(garden.sam)
+    as_confirmed = garden.ann.send(Server.baskets.of_week(id))
+    expect left_over(as_confirmed.outcome) == "2 Kale, 3 Pumpkins"
+
+    garden.ann.send(Server.rankings.change_limit(garden.kale, :clear))
+    kill()
+    start([])
+    expect garden.ann.send(Server.baskets.of_week(id)) == as_confirmed
+    expect own_basket(garden.ann, id) == [
+      "Tomatoes", "1 basket · 1st choice",
+      "Kale", "3 bunches · 2nd choice", "You reached your limit of 3.",
+    ]
+  })
+}
+
+test "confirming is refused if the baskets are the same, but a unit has become an extra" {
+  play(() => {
+    garden = planted()
+    _ = week_of_kale(garden, kale: 6)
+    limit_kale(garden)
+    set_limit(garden.ann, garden.kale, 2, takes_extras: true)
+    seen = Seen.of(previewed(garden.sam).proposal)
+    set_limit(garden.ann, garden.kale, 1, takes_extras: true)
+    expect baskets_in(previewed(garden.sam).outcome)[0] == "ann: 2 Kale (1 extra), 1 Tomatoes"
+    expect garden.sam.send(Server.dividing.confirm(seen)) fails e and e.code == "changed_elsewhere"
   })
 }

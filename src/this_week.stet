@@ -2,11 +2,13 @@
 import calls { Seen }
 import time
 import server/backend { Staff, Tx, User }
+import ../share/limits { Limit }
 import ./access
 import ./account
 import ./crops { Crop }
 import ./standings
 import ./state { Answer, OpenWeek, Stamp, State }
+import ./turns { Ranking }
 import ./weeks
 
 pub type Attendance = coming | away | no_answer
@@ -14,7 +16,7 @@ pub type Attendance = coming | away | no_answer
 pub data Attendee { key id: Text, name: Text, misses: Int, attendance: Attendance, is_me: Bool }
 
 // `my_rank` counts from 1 among the crops that were picked, so 1 is the member's first choice.
-pub data PickedCrop { crop: Crop, picked: Int, my_rank: Int? }
+pub data PickedCrop { crop: Crop, picked: Int, my_rank: Int?, my_limit: Limit? }
 
 pub data ThisWeek {
   id: Text,
@@ -41,7 +43,7 @@ export query get(user: User, db: State) -> ThisWeek? {
     id: week.id,
     day: week.day,
     note: week.note,
-    harvest: ranked_harvest(db, week, access.own_ranking(db, user).crop_ids),
+    harvest: ranked_harvest(db, week, access.own_ranking(db, user)),
     everyone: attendees(db, week, user.id),
     answered_for_me: if given_by != user.id { Text(account.name_of(db, given_by)) } else { none },
     my_lapsed_answer: lapsed_answer(week, user.id),
@@ -67,11 +69,12 @@ fn lapsed_answer(week: OpenWeek, member_id: Str) -> LapsedAnswer? {
     .map(given => LapsedAnswer { is_coming: given.is_coming, day: given.day })
 }
 
-fn ranked_harvest(db: State, week: OpenWeek, ranking: [Text]) -> List<PickedCrop> {
-  choices = ranking.filter(id => week.picked.has(id))
+fn ranked_harvest(db: State, week: OpenWeek, ranking: Ranking) -> List<PickedCrop> {
+  choices = ranking.crop_ids.filter(id => week.picked.has(id))
   harvest = crops.by_name(db).filter_map(crop => PickedCrop {
     picked: try week.picked.get(crop.id),
     my_rank: choices.find(crop.id).map(position => Int(position) + 1),
+    my_limit: ranking.limits.get(crop.id),
     crop,
   })
 

@@ -125,6 +125,9 @@ view PickedCrops(harvest: [PickedCrop]) {
         <CropPicture picture={it.crop.picture}/>
         <div>
           <strong>{it.crop.name}</strong><small>{wording.amount(it.picked, it.crop.unit)}</small>
+          if it.my_limit is some(limit) {
+            <small>"Your limit is {limit.most}{if limit.takes_extras { ", and you'll take extras" } else { "" }}."</small>
+          }
         </div>
         if it.my_rank is some(rank) {
           <span class="badge" class.primary={rank == 1}>"{wording.ordinal(rank)} choice"</span>

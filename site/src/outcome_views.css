@@ -6,5 +6,5 @@
 .owner .rank { grid-row: span 2; font-size: 1.75rem }
 .owner h3 { margin: 0 }
 .portions { flex: 1; margin: 0; padding: 0; list-style: none }
-.portions li { display: flex; justify-content: space-between; gap: 0.5rem; margin: 0; padding-block: 0.3rem; border-top: 1px dashed var(--border); overflow-wrap: anywhere }
-.portions strong { white-space: nowrap }
+.portions li { display: flex; flex-wrap: wrap; column-gap: 0.5rem; margin: 0; padding-block: 0.3rem; border-top: 1px dashed var(--border); overflow-wrap: anywhere }
+.portions strong { margin-inline-start: auto; white-space: nowrap }

@@ -30,13 +30,17 @@ pub view BasketBanner(report: WeekReport, title: Str, children: view()) {
     children()
     if report.mine is some(mine) {
       <ul class="tiles">
-        for position, choice in mine.choices key choice.crop.id {
-          if choice.count == 0 { continue }
+        for position, choice in mine.choices key choice.portion.crop.id {
+          portion = choice.portion
+          if portion.count == 0 { continue }
           <li>
-            <CropPicture picture={choice.crop.picture}/>
+            <CropPicture picture={portion.crop.picture}/>
             <div>
-              <strong>{choice.crop.name}</strong>
-              <small>"{wording.portion(choice)} · {wording.ordinal(position + 1)} choice"</small>
+              <strong>{portion.crop.name}</strong>
+              <small>"{wording.portion(portion)} · {wording.ordinal(position + 1)} choice"</small>
+              if choice.reached_limit is some(most) {
+                <small>"You reached your limit of {most}."</small>
+              }
             </div>
           </li>
         }
@@ -49,7 +53,7 @@ pub view BasketBanner(report: WeekReport, title: Str, children: view()) {
 fn verdict(mine: MyBasket) -> Text {
   start = "You started {wording.ordinal(mine.place)}"
   favorite =
-    mine.choices.first()?.crop.name else return "{start}, but hadn't ranked any of this harvest."
+    mine.choices.first()?.portion.crop.name else return "{start}, but hadn't ranked any of this harvest."
   if mine.first_choice is :missed {
     "{start} and missed your first choice, {favorite}. That counts toward an earlier start."
   } else {
