@@ -94,6 +94,35 @@ test "nobody else can tell more of a ranking than its baskets show" with scenari
   })
 }
 
+// Ann gets one of the two tomatoes either way.
+test "nobody else can tell more of a limit or a tick than the turns show" with scenarios {
+  set_time_limit(10m)
+  two_worlds.run(play, worlds => {
+    garden = planted()
+    _ = first_week(garden)
+    pick(garden.sam, [(garden.tomatoes, 2), (garden.kale, 9), (garden.basil, 2)])
+    set_limit(garden.ann, garden.kale, 3)
+    for member in [copy garden.bo, copy garden.cy] { set_limit(member, garden.kale, 2) }
+    set_limit(garden.ann, garden.tomatoes, 5, takes_extras: true)
+    seen = Seen.of(previewed(garden.sam).proposal)
+    outsiders = [copy garden.sam, copy garden.bo, copy garden.cy, anonymous()]
+    _ = worlds.secretly_either(
+      owner: garden.ann,
+      outsiders: outsiders,
+      () => garden.ann.post_call(Server.rankings.change_limit(garden.tomatoes, :set(5))),
+      () => garden.ann.post_call(Server.rankings.change_limit(garden.tomatoes, :clear)),
+    )
+
+    garden.sam.send(Server.dividing.confirm(seen))
+    come([garden.ann, garden.bo], open_week(garden.sam, "2027-03-13"))
+    pick(garden.sam, [(garden.tomatoes, 2)])
+    garden.bo.send(Server.rankings.move(garden.kale, garden.tomatoes))
+    for i, name in ["sam", "bo", "cy", "nobody"] {
+      _ = outsiders[i].post_call(Server.account.rename(Edit.of(name, "ann")))
+    }
+  })
+}
+
 test "nobody else can tell why a member has no basket" with scenarios {
   set_time_limit(10m)
   two_worlds.run(play, worlds => {

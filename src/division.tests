@@ -1,3 +1,5 @@
+import ./turns { Wish, ranking_of }
+
 pub fn harvest_of(counts: [(CropName, Quantity)]) -> Harvest {
   Map.of(
     counts,
@@ -41,4 +43,11 @@ test "nobody misses unless those who started earlier took it all in the first ro
     expect (share.first_choice is :missed)
       == (taken == (harvest.get(favorite.name) else never).picked)
   }
+}
+
+test "limits and ticks never change who misses" (wishes: List<List<Wish>>) {
+  harvest = harvest_of([("fig", 1), ("kale", 2), ("leek", 9)])
+  limited = wishes.map(wanted => Taker { ..taker("someone", []), ranking: ranking_of(wanted) })
+  unlimited = limited.map(it => taker("someone", it.ranking.crop_ids))
+  expect divide(harvest, limited).shares == divide(harvest, unlimited).shares
 }

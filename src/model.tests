@@ -6,7 +6,7 @@ import server/scenarios { TestClient, kill, start }
 import ./account { signed_in }
 import ./baskets
 import ./dividing
-import ./garden { confirm_week, mark, move_day, pick, planted, rank, say }
+import ./garden { confirm_week, mark, move_day, pick, planted, rank, say, set_limit }
 import ./main { play }
 import ./outcome { Outcome }
 import ./people { id_of }
@@ -18,10 +18,14 @@ type Member = ann | bo | cy           // in the order that they joined
 type Plant = basil | kale | tomatoes  // in the order that a basket lists them
 type Day = first | second             // A week opens with its pickup on the first.
 
+type Few = Int where 1 <= it <= 2
+data Enough { most: Few, takes_extras: Bool }
+
 // What happens between opening a week and confirming it.
 type Event =
   | prefers(Member, Plant)
   | drops(Member, Plant)
+  | limits(Member, Plant, Enough?)
   | says(Member, is_coming: Bool)
   | is_marked(Member, is_coming: Bool)
   | moves_day
@@ -31,14 +35,19 @@ type Event =
 
 type Pile = List<Plant> where 1 <= it.size <= 6
 type Events = List<Event> where it.size <= 8
-data Week { pile: Pile, events: Events, starts_season: Bool }
+data Week { pile: Pile, has_glut: Bool, events: Events, starts_season: Bool }
 type Weeks = List<Week> where 3 <= it.size <= 6
+
+fn Week.harvest(self) -> List<Plant> {
+  @pile + List.filled(if @has_glut { 7 } else { 0 }, Plant.kale)
+}
 
 data Said { is_coming: Bool, day: Day }
 
 data Person {
   who: Member,
   ranking: List<Plant> = [:tomatoes, :kale],
+  limits: Map<Plant, Enough> = Map(),
   is_member: Bool = true,
   said: Said? = none,
   misses: Int = 0,
@@ -49,41 +58,69 @@ fn Person.comes_on(self, day: Day) -> Bool {
   @is_member and @said is some(said) and said.is_coming and said.day == day
 }
 
+data Handed { who: Member, plant: Plant, round: Int, is_extra: Bool }
+
+fn Person.would_take(self, plant: Plant, is_extra: Bool, handed: [Handed]) -> Bool {
+  limit = @limits.get(plant)
+  if is_extra { return limit?.takes_extras == true }
+  limit?.most != Int(handed.count(it => it.who == @who and it.plant == plant))
+}
+
 // Returns a line for each basket, in the starting order.
 fn divide_by_hand(edit everyone: List<Person>, pile: [Plant], day: Day) -> List<Text> {
   order = everyone.filter(it => it.comes_on(day)).sorted_by(it => (-it.misses, -it.last_place))
-  var rest = pile.map(plant => plant), line = copy order, handed = List<(Member, Plant)>()
-  for _ in 0..pile.size {
-    for person in line {
-      plant = person.ranking.first_where(wish => rest.has(wish)) else continue
-      _ = rest.remove(rest.find(plant) else never)
-      handed.push((person.who, plant))
-    }
+  var rest = pile.map(plant => plant), line = copy order, handed = List<Handed>(), round = 0
+  for is_extra in [false, true] {
+    for _ in 0..pile.size {
+      for person in line {
+        plant = person.ranking.first_where(
+          wish => rest.has(wish) and person.would_take(wish, is_extra, handed)
+        ) else continue
+        _ = rest.remove(rest.find(plant) else never)
+        handed.push(Handed { who: person.who, plant, round, is_extra })
+      }
 
-    line.reverse()
+      if handed.last()?.round != round { break }
+      line.reverse()
+      round += 1
+    }
   }
 
   var lines = List<Text>()
   for place, person in order {
-    basket = handed.filter(it => it.0 == person.who).map(it => it.1)
+    basket = handed.filter(it => it.who == person.who)
     favorite = person.ranking.first_where(wish => pile.has(wish))
-    has_missed = favorite is some(plant) and not basket.has(plant)
+    has_missed = favorite is some(plant) and not basket.any(it => it.plant == plant)
     if has_missed { everyone[Int(person.who)].misses += 1 }
     everyone[Int(person.who)].last_place = place
-    lines.push(basket_line(person.who.name, basket.map(it => Text(it.name)).sorted(), has_missed))
+    units = basket.map(it => unit_word(it.plant.name, it.is_extra)).sorted()
+    lines.push(basket_line(person.who.name, units, basket.map(it => it.round), has_missed))
   }
 
   lines
 }
 
-fn basket_line(name: Str, units: [Text], has_missed: Bool) -> Text {
-  "{name}: {units.join(" ")}{if has_missed { " (missed)" } else { "" }}"
+fn unit_word(plant: Str, is_extra: Bool) -> Text { "{plant}{if is_extra { "+" } else { "" }}" }
+
+fn basket_line(name: Str, units: [Text], rounds: [Int], has_missed: Bool) -> Text {
+  numbers = rounds.map(round => "{round}").join(" ")
+  "{name}: {units.join(" ")} in rounds {numbers}{if has_missed { " (missed)" } else { "" }}"
 }
 
 fn lines_of(shown: Outcome) -> List<Text> {
   shown.baskets.map(basket => {
-    units = basket.portions.flat_map(it => List.filled(it.count, it.crop.name.lower_ascii()))
-    basket_line(basket.name, units, basket.first_choice is :missed)
+    units = basket.portions.flat_map(
+      it => List.filled_by(
+        it.count,
+        i => unit_word(it.crop.name.lower_ascii(), i >= it.count - it.extras),
+      )
+    )
+    basket_line(
+      basket.name,
+      units,
+      basket.turns.map(it => it.round),
+      basket.first_choice is :missed,
+    )
   })
 }
 
@@ -101,8 +138,9 @@ fn date_of(number: Int, day: Day) -> time.Date {
 fn begin(week: Week, stage: Stage, number: Int, edit everyone: List<Person>) -> Pickup {
   day = date_of(number, :first)
   id = stage.admin.send(Server.weeks.open(WeekDetails { day, starts_season: week.starts_season }))
-  counts =
-    Plant.all.map(plant => (stage.crop_ids[Int(plant)], Int(week.pile.count(it => it == plant))))
+  counts = Plant.all.map(
+    plant => (stage.crop_ids[Int(plant)], Int(week.harvest().count(it => it == plant)))
+  )
   pick(stage.admin, counts)
   for edit person in everyone {
     person.said = none
@@ -130,6 +168,20 @@ fn act_out(event: Event, stage: Stage, edit pickup: Pickup, edit everyone: List<
     :drops(who, plant) if everyone[Int(who)].is_member => {
       stage.clients[Int(who)].send(Server.rankings.remove(stage.crop_ids[Int(plant)]))
       everyone[Int(who)].ranking.retain(other => other != plant)
+      _ = everyone[Int(who)].limits.swap_remove(plant)
+    }
+    :limits(who, plant, enough) if everyone[Int(who)].is_member => {
+      (client, crop_id) = (stage.clients[Int(who)], stage.crop_ids[Int(plant)])
+      edit person = everyone[Int(who)]
+      if not person.ranking.has(plant) {
+        expect set_limit(client, crop_id, 1) fails e and e.message.contains("isn't on your list")
+      } else if enough is some(limit) {
+        set_limit(client, crop_id, limit.most, takes_extras: limit.takes_extras)
+        person.limits[plant] = limit
+      } else {
+        client.send(Server.rankings.change_limit(crop_id, :clear))
+        _ = person.limits.swap_remove(plant)
+      }
     }
     :says(who, is_coming) if everyone[Int(who)].is_member => {
       say(stage.clients[Int(who)], pickup.id, is_coming)
@@ -172,6 +224,16 @@ test "the server agrees with a garden that's divided by hand" (calendar: Weeks) 
     for client in stage.clients { rank(client, [garden.tomatoes, garden.kale]) }
 
     var everyone = Member.all.map(who => Person { who }), confirmed = Map<Text, List<Text>>()
+
+    // Extras need everyone to have had enough, which the events alone seldom bring about.
+    if each(false, true) {
+      for edit person in everyone {
+        limit = Enough { most: 1, takes_extras: person.who is not :bo }
+        set_limit(stage.clients[Int(person.who)], garden.kale, 1, takes_extras: limit.takes_extras)
+        person.limits[:kale] = limit
+      }
+    }
+
     for i, week in calendar {
       var pickup = begin(week, stage, i, edit everyone)
       for event in week.events { act_out(event, stage, edit pickup, edit everyone) }
@@ -181,7 +243,7 @@ test "the server agrees with a garden that's divided by hand" (calendar: Weeks) 
           if week.starts_season { person.misses = 0 }
         }
 
-        confirmed[pickup.id] = divide_by_hand(edit everyone, week.pile, pickup.day)
+        confirmed[pickup.id] = divide_by_hand(edit everyone, week.harvest(), pickup.day)
       } else {
         expect garden.sam.send(Server.dividing.preview()) is :not_ready(_)
         garden.sam.send(

@@ -4,7 +4,7 @@ import server/request_search
 import server/scenarios { TestClient }
 import ./account { joined, signed_in }
 import ./crops { CropDetails }
-import ./garden { come, confirm_week, mark, open_week, pick, plant, rank }
+import ./garden { come, confirm_week, mark, open_week, pick, plant, rank, set_limit }
 import ./main { play }
 import ./people { id_of }
 
@@ -43,6 +43,7 @@ fn set_up(name: Str) -> Customer {
   kale = plant(admin, "{name} kale", :bunch, :sprout)
   was = CropDetails { name: "{name} kale" }
   rank(member, [kale])
+  set_limit(member, kale, 1, takes_extras: true)
 
   // Each edit is undone, so that the search can replay it.
   now = CropDetails { ..was, unit: :basket }

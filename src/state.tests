@@ -1,6 +1,7 @@
 // These tests break each rule in `State.rules` on purpose. The mutations never do, so nothing else
 // would notice if a rule were weakened or removed. Each names the rule that has to refuse, since
 // another might refuse the same change and so hide its loss.
+import ../share/limits { Limit }
 import ./division { Division, Taker, harvest_of }
 
 // Figs and kale have been picked. Cy is away, Di said yes and has since left, and Ed is silent.
@@ -319,6 +320,34 @@ test "baskets and misses come from taking turns" {
   }
 
   expect broken_by_confirming(divided) == "baskets and misses come from taking turns"
+}
+
+test "a week is divided by its members' limits and ticks, and saved with them" {
+  var before = sample_garden(), limited = Ranking { crop_ids: usual_choices }
+  limited.limits["kale"] = Limit { most: 1, takes_extras: true }
+  for id in ["ann", "bo"] { before.rankings.put(id, Private(id, limited)) }
+  before.open_week = OpenWeek { ..sample_week(), picked: Map.of([("kale", Quantity(3))], it => it) }
+  takers = fair_order.map(((member_id, misses)) => Taker { member_id, misses, ranking: limited })
+
+  var divided = division.divide(harvest_of([("kale", 3)]), takers), kept = copy limited
+  fault = each("none", "past the limit", "no extras", "limit forgotten")
+  match fault {
+    "past the limit" => divided.picks[2].is_extra = false
+    "no extras" => _ = divided.picks.pop()
+    "limit forgotten" => kept.limits.clear()
+    else => {}
+  }
+
+  broken = broken_from(before, "sam", :steward, db => {
+    confirm(edit db, divided)
+    for id in ["ann", "bo"] { db.rankings_used.put(("2", id), Private(id, kept)) }
+  })
+
+  match fault {
+    "none" => expect broken is none
+    "limit forgotten" => expect broken == "a week's rankings are those that it was divided by"
+    else => expect broken == "baskets and misses come from taking turns"
+  }
 }
 
 fn broken_by_confirming_and(make_edit: fn(edit State)) -> Text? {
