@@ -19,9 +19,16 @@ pub fn take_turns(stock: Stock, rankings: List<Ranking>) -> List<Pick> {
   claim are_fair(result, rankings, stock)
   claim terminates
 
-  var turns = Turns { stock, rankings, left: stock, baskets: List.filled(rankings.size, Stock()) }
+  var turns = Turns {
+    stock,
+    rankings,
+    left: stock,
+    baskets: List.filled(rankings.size, Stock()),
+    is_done: List.filled(rankings.size, false),
+  }
+
   turns.go_around()
-  turns.is_extra = true
+  turns.begin_extras()
   turns.go_around()
   turns.picks
 }
@@ -32,6 +39,11 @@ type Turns {
   rankings: List<Ranking>,
   left: Stock,
   baskets: List<Stock>,  // by place
+
+  // Whoever is passed over once will be again, until the extras. A glut can go on for thousands of
+  // rounds, so their list isn't searched in each.
+  is_done: List<Bool>,
+
   picks: List<Pick> = [],
   round: Size = 0,
   place: Size = 0,
@@ -45,6 +57,12 @@ type Turns {
   claim every place in 0..@baskets.size {
     every id: Text {
       (@baskets[place].get(id) else 0) == handed_to(@picks, place, id)
+    }
+  }
+  claim @is_done.size == @rankings.size
+  claim every place in 0..@is_done.size {
+    if @is_done[place] {
+      not wants_more(@rankings[place], place, @is_extra, @stock, @picks)
     }
   }
   claim have_had_their_turns(@round, @place, @is_extra, @rankings, @stock, @picks)
@@ -79,8 +97,14 @@ fn Turns.go_around(edit self) {
   }
 }
 
+fn Turns.begin_extras(edit self) {
+  @is_done.fill(false)
+  @is_extra = true
+}
+
 // The crop that the member at `place` would take now.
 fn Turns.choice_at(self, place: Size) -> Text? {
+  if @is_done[place] { return none }
   (ranking, basket) = (@rankings[place], @baskets[place])
   ranking.crop_ids.first_where(id => {
     if (@left.get(id) else 0) == 0 { return false }
@@ -96,6 +120,8 @@ fn Turns.take_next(edit self) {
     @left[crop_id] = (@left.get(crop_id) else 0) - 1
     @baskets[@place].get_or_insert(crop_id, 0) += 1
     @picks.push(Pick { round: @round, place: @place, crop_id, is_extra: @is_extra })
+  } else {
+    @is_done[@place] = true
   }
 
   // Whoever ends a round also begins the next.

@@ -59,28 +59,45 @@ def invited(admin, number):
     return signed_in(email)
 
 
-def divide_large_harvest():
-    admin = signed_in("admin@example.com")
-    crop_ids = [admin.call("crops/add", details={"name": f"Crop {i}"}) for i in range(CROPS)]
-    day = datetime.date.today().isoformat()
+def divide(admin, members, days_ahead):
+    """Confirms a week, and returns how many units and extras each basket has."""
+    day = (datetime.date.today() + datetime.timedelta(days_ahead)).isoformat()
     week_id = admin.call("weeks/open", details={"day": day})
     for line in admin.call("weeks/plan")["harvest"]:
         admin.call("weeks/set_count", id=week_id, seen=line, screen=1, count=UNITS)
-
-    for number in range(1, MEMBERS + 1):
-        member = invited(admin, number)
+    for member in members:
         member.call("this_week/answer", week_id=week_id, day=day, is_coming=True)
-        for crop_id in crop_ids:
-            member.call("rankings/add", crop_id=crop_id)
 
     proposal = admin.call("dividing/preview")["ready"]["proposal"]
     started = time.monotonic()
     admin.call("dividing/confirm", seen=proposal)
     print(f"Confirming took {time.monotonic() - started:.2f} s.")
 
-    baskets = admin.call("baskets/latest")["outcome"]["baskets"]
-    sizes = [sum(portion["count"] for portion in basket["portions"]) for basket in baskets]
-    assert sizes == [CROPS * UNITS // MEMBERS] * MEMBERS, sizes
+    return [
+        tuple(sum(portion[field] for portion in basket["portions"]) for field in ("count", "extras"))
+        for basket in admin.call("baskets/latest")["outcome"]["baskets"]
+    ]
+
+
+def divide_large_harvest():
+    admin = signed_in("admin@example.com")
+    crop_ids = [admin.call("crops/add", details={"name": f"Crop {i}"}) for i in range(CROPS)]
+    members = [invited(admin, number) for number in range(1, MEMBERS + 1)]
+    for member in members:
+        for crop_id in crop_ids:
+            member.call("rankings/add", crop_id=crop_id)
+
+    sizes = divide(admin, members, 0)
+    assert sizes == [(CROPS * UNITS // MEMBERS, 0)] * MEMBERS, sizes
+
+    # The most rounds there can be: everyone wants one of each, and one member takes the rest.
+    for crop_id in crop_ids:
+        for member in members:
+            member.call("rankings/change_limit", crop_id=crop_id, change={"set": 1})
+        members[0].call("rankings/change_limit", crop_id=crop_id, change={"take_extras": True})
+
+    sizes, spare = sorted(divide(admin, members, 7)), CROPS * (UNITS - MEMBERS)
+    assert sizes == [(CROPS, 0)] * (MEMBERS - 1) + [(CROPS + spare, spare)], sizes
 
 
 with LOG.open("w") as log:
