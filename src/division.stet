@@ -60,6 +60,8 @@ fn stock_of(harvest: Harvest) -> Stock {
 pub spec fn Division.follows_turns(self, rankings: [Ranking]) -> Bool {
   rankings.size == @shares.size
     and turns.are_fair(@picks, rankings, stock_of(@harvest))
+    and turns.keep_to_limits(@picks, rankings)
+    and turns.spare_only_what_is_unwanted(@picks, rankings, stock_of(@harvest))
     and every place in 0..rankings.size {
       (wanted, verdict) = (rankings[place].crop_ids, @shares[place].first_choice)
       (verdict is :missed) == gets_no_first_choice(wanted, @harvest, @picks, place)

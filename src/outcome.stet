@@ -68,8 +68,10 @@ spec fn shows_share(basket: Basket, divided: Division, place: Int) -> Bool {
     and basket.place == place + 1
     and basket.misses_before == share.misses_before
     and basket.first_choice == share.first_choice
+    and shows_picks(basket.turns, divided, place)
     and (every portion in basket.portions {
       portion.count == handed_to(divided, place, portion.crop.id)
+        and portion.extras == extras_to(divided, place, portion.crop.id)
     })
     and every id, _ in divided.harvest {
       handed_to(divided, place, id) == 0 or any portion in basket.portions { portion.crop.id == id }
@@ -78,6 +80,21 @@ spec fn shows_share(basket: Basket, divided: Division, place: Int) -> Bool {
 
 spec fn handed_to(divided: Division, place: Int, crop_id: Str) -> Int {
   divided.picks.count(pick => pick.place == place and pick.crop_id == crop_id)
+}
+
+spec fn extras_to(divided: Division, place: Int, crop_id: Str) -> Int {
+  divided.picks.count(pick => pick.place == place and pick.crop_id == crop_id and pick.is_extra)
+}
+
+// Each turn is one of that member's picks, in the round that it was made in.
+spec fn shows_picks(turns: [Turn], divided: Division, place: Int) -> Bool {
+  every turn in turns {
+    divided.picks.get(turn.number - 1) is some(pick)
+      and pick.place == place
+      and pick.round == turn.round
+      and pick.crop_id == turn.crop_id
+      and pick.is_extra == turn.is_extra
+  }
 }
 
 fn totals_of(divided: Division) -> List<CropTotal> {
@@ -99,6 +116,12 @@ fn turns_at(divided: Division, place: Size) -> List<Turn> {
   claim every id: Text {
     result.count(turn => turn.crop_id == id) == handed_to(divided, place, id)
   }
+
+  claim every id: Text {
+    result.count(turn => turn.crop_id == id and turn.is_extra) == extras_to(divided, place, id)
+  }
+
+  claim shows_picks(result, divided, place)
 
   var turns = List<Turn>()
   for i, pick in divided.picks {

@@ -53,6 +53,15 @@ export mutation change_limit(
   crop_id: Text,
   change: LimitChange,
 ) {
+  // What's sent is saved, and nothing else about the ranking changes.
+  spec was = access.read_own(user, (old db).rankings.get(user.id))
+  claim if succeeds and user.id == tx.user_id {
+    now = access.read_own(user, db.rankings.get(user.id))
+    now.crop_ids == was.crop_ids
+      and (every id: Text { id == crop_id or now.limits.get(id) == was.limits.get(id) })
+      and has_changed(was.limits.get(crop_id), now.limits.get(crop_id), change)
+  }
+
   var ranking = access.own_ranking(db, user)
   crop = crops.find(db, crop_id)
   if not ranking.crop_ids.has(crop_id) {
@@ -67,6 +76,15 @@ export mutation change_limit(
   }
 
   save(edit db, tx, ranking)
+}
+
+spec fn has_changed(was: Limit?, now: Limit?, change: LimitChange) -> Bool {
+  (was_ticked, is_ticked) = (was?.takes_extras == true, now?.takes_extras == true)
+  match change {
+    :set(most) => now?.most == most and is_ticked == was_ticked
+    :clear => now is none
+    :take_extras(is_wanted) => now?.most == was?.most and is_ticked == is_wanted
+  }
 }
 
 fn position_of(crop_id: Str, crop_ids: [Text]) -> Size {

@@ -17,6 +17,7 @@ pub data Pick { round: Size, place: Size, crop_id: Text, is_extra: Bool = false 
 // Returns the picks in the order that they're made. `rankings` has an item for each place.
 pub fn take_turns(stock: Stock, rankings: List<Ranking>) -> List<Pick> {
   claim are_fair(result, rankings, stock)
+  claim keep_to_limits(result, rankings) and spare_only_what_is_unwanted(result, rankings, stock)
   claim terminates
 
   var turns = Turns {
@@ -65,6 +66,8 @@ type Turns {
       not wants_more(@rankings[place], place, @is_extra, @stock, @picks)
     }
   }
+  claim every pick in @picks { @is_extra or not pick.is_extra }
+  claim keep_to_limits(@picks, @rankings)
   claim have_had_their_turns(@round, @place, @is_extra, @rankings, @stock, @picks)
   claim every i in 0..@picks.size { is_in_turn(@picks[i], @rankings, @stock, @picks[..i]) }
   claim every i in 0..@picks.size { is_highest_open(@picks[i], @rankings, @stock, @picks[..i]) }
@@ -72,24 +75,31 @@ type Turns {
 // Takes whole rounds until nobody can take anything. None of them is empty, so the next round's
 // number and direction follow from the last that handed something out.
 fn Turns.go_around(edit self) {
+  proved require @is_between_rounds()
+  claim @is_between_rounds() and @goes_on_from(old self)
+  claim nobody_wants_more(@is_extra, @rankings, @stock, @picks)
+  claim terminates
+
   while any place in 0..@rankings.size { @choice_at(place) is not none } {
-    invariant @turn_of(@place) == 0
+    invariant @is_between_rounds() and @goes_on_from(old self)
     decreases @units_left()
 
     spec start = self
     for turn in 0..@rankings.size {
+      invariant @goes_on_from(start)
       invariant if turn < @rankings.size {
         @round == start.round and @turn_of(@place) == turn
       } else {
-        @turn_of(@place) == 0
+        @round == start.round + 1 and @turn_of(@place) == 0
       }
 
       // A round hands something out, unless nobody that it has passed wanted anything.
-      invariant @units_left() < start.units_left()
+      invariant (@units_left() < start.units_left()
+          and (@is_extra or regular_rounds(@picks) == start.round + 1))
         or (identical(@left, start.left)
-          and identical(@baskets, start.baskets)
+          and identical(@picks, start.picks)
           and every place in 0..@rankings.size {
-            start.turn_of(place) >= turn or start.choice_at(place) is none
+            start.turn_of(place) >= turn or not @wants_more_at(place)
           })
 
       @take_next()
@@ -98,12 +108,26 @@ fn Turns.go_around(edit self) {
 }
 
 fn Turns.begin_extras(edit self) {
+  proved require not @is_extra and @is_between_rounds()
+  proved require nobody_wants_more(false, @rankings, @stock, @picks)
+
   @is_done.fill(false)
   @is_extra = true
 }
 
 // The crop that the member at `place` would take now.
 fn Turns.choice_at(self, place: Size) -> Text? {
+  require place < @rankings.size
+  claim (result is not none) == @wants_more_at(place)
+  claim if result is some(crop_id) {
+    is_highest_open(
+      Pick { round: @round, place, crop_id, is_extra: @is_extra },
+      @rankings,
+      @stock,
+      @picks,
+    )
+  }
+
   if @is_done[place] { return none }
   (ranking, basket) = (@rankings[place], @baskets[place])
   ranking.crop_ids.first_where(id => {
@@ -115,6 +139,19 @@ fn Turns.choice_at(self, place: Size) -> Text? {
 
 fn Turns.take_next(edit self) {
   require not @rankings.is_empty()
+  spec was = old self
+  claim @goes_on_from(was)
+  claim if was.turn_of(was.place) + 1 < @rankings.size {
+    @round == was.round and @turn_of(@place) == was.turn_of(was.place) + 1
+  } else {
+    @round == was.round + 1 and @turn_of(@place) == 0
+  }
+
+  claim if was.wants_more_at(was.place) {
+    @units_left() < was.units_left() and (@is_extra or regular_rounds(@picks) == was.round + 1)
+  } else {
+    identical(@left, was.left) and identical(@picks, was.picks)
+  }
 
   if @choice_at(@place) is some(crop_id) {
     @left[crop_id] = (@left.get(crop_id) else 0) - 1
@@ -134,6 +171,21 @@ spec fn Turns.turn_of(self, place: Int) -> Int {
   if @round % 2 == 0 { place } else { @rankings.size - 1 - place }
 }
 
+spec fn Turns.is_between_rounds(self) -> Bool {
+  (@rankings.is_empty() or @turn_of(@place) == 0)
+    and (@is_extra or @round == regular_rounds(@picks))
+}
+
+spec fn Turns.goes_on_from(self, earlier: Turns) -> Bool {
+  identical(@stock, earlier.stock)
+    and identical(@rankings, earlier.rankings)
+    and @is_extra == earlier.is_extra
+}
+
+spec fn Turns.wants_more_at(self, place: Int) -> Bool {
+  @rankings.get(place) is some(ranking) and wants_more(ranking, place, @is_extra, @stock, @picks)
+}
+
 spec fn Turns.units_left(self) -> Int { @left.values().sum() }
 
 // ## What the claims mean
@@ -146,6 +198,33 @@ pub spec fn are_fair(picks: [Pick], rankings: [Ranking], stock: Stock) -> Bool {
     and (every crop_id: Text { handed_out(picks, crop_id) <= (stock.get(crop_id) else 0) })
     and nobody_wants_more(false, rankings, stock, picks)
     and nobody_wants_more(true, rankings, stock, picks)
+}
+
+// Nobody is handed more of a crop than their limit, unless they ticked it.
+pub spec fn keep_to_limits(picks: [Pick], rankings: [Ranking]) -> Bool {
+  every place in 0..rankings.size {
+    every crop_id, limit in rankings[place].limits {
+      limit.takes_extras or handed_to(picks, place, crop_id) <= limit.most
+    }
+  }
+}
+
+// No unit goes out as an extra, or is left over, while someone who ranked its crop has no limit on
+// it or is short of their limit. Nothing is left over that someone ticked.
+pub spec fn spare_only_what_is_unwanted(picks: [Pick], rankings: [Ranking], stock: Stock) -> Bool {
+  every place in 0..rankings.size {
+    every crop_id in rankings[place].crop_ids {
+      limit = rankings[place].limits.get(crop_id)
+      (every i in 0..picks.size {
+        if picks[i].is_extra and picks[i].crop_id == crop_id {
+          limit is some(it) and handed_to(picks[..i], place, crop_id) >= it.most
+        }
+      })
+        and if is_left(crop_id, stock, picks) {
+          limit is some(it) and handed_to(picks, place, crop_id) >= it.most and not it.takes_extras
+        }
+    }
+  }
 }
 
 spec fn handed_out(picks: [Pick], crop_id: Str) -> Int {

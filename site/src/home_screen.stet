@@ -126,7 +126,9 @@ view PickedCrops(harvest: [PickedCrop]) {
         <div>
           <strong>{it.crop.name}</strong><small>{wording.amount(it.picked, it.crop.unit)}</small>
           if it.my_limit is some(limit) {
-            <small>"Your limit is {limit.most}{if limit.takes_extras { ", and you'll take extras" } else { "" }}."</small>
+            <small>
+              "Your limit is {limit.most}{if limit.takes_extras { ", and you'll take extras" } else { "" }}."
+            </small>
           }
         </div>
         if it.my_rank is some(rank) {

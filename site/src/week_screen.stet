@@ -52,8 +52,8 @@ pub view BasketBanner(report: WeekReport, title: Str, children: view()) {
 
 fn verdict(mine: MyBasket) -> Text {
   start = "You started {wording.ordinal(mine.place)}"
-  favorite =
-    mine.choices.first()?.portion.crop.name else return "{start}, but hadn't ranked any of this harvest."
+  favorite = mine.choices.first()?.portion.crop.name
+    else return "{start}, but hadn't ranked any of this harvest."
   if mine.first_choice is :missed {
     "{start} and missed your first choice, {favorite}. That counts toward an earlier start."
   } else {
