@@ -10,6 +10,7 @@ import server/store
 import ./access
 import ./division { Harvest, Lot, Taker }
 import ./outcome { Outcome }
+import ./rules
 import ./standings { DividedWeek, Standing }
 import ./state { Absence, Crop, OpenWeek, State }
 import ./turns { Ranking }
@@ -76,10 +77,11 @@ fn keep_absences(
   week: OpenWeek,
   absent: [Text],
 ) {
+  proved require every id in absent { not week.is_coming(id) }
   claim every id in absent { kept.row((week.id, id)) is not none }
   claim every key: (Text, Text) {
     identical(kept.row(key), (old kept).row(key)) or any id in absent {
-      key == (week.id, id) and kept.row(key) == absence_of(week, id)
+      key == (week.id, id) and kept.row(key) is some(row) and rules.is_true_of(row, week, id)
     }
   }
 

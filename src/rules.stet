@@ -207,12 +207,12 @@ pub fn gives_only_true_reasons(before: State, after: State) -> Bool {
       and before.gardeners.get(member_id)?.takes_part == true
       and before.open_week is some(week)
       and now is some(stored)
-      and stored.read(private_rows.read_as(member_id)) is some(reason)
-      and is_true_of(reason, week, member_id)
+      and is_true_of(stored, week, member_id)
   })
 }
 
-fn is_true_of(reason: Absence, week: OpenWeek, member_id: Str) -> Bool {
+pub fn is_true_of(stored: Private<Absence>, week: OpenWeek, member_id: Str) -> Bool {
+  reason = stored.read(private_rows.read_as(member_id)) else return false
   answer = week.answers.get(member_id)
   is_away = answer?.day == week.day and answer?.is_coming == false
   match reason {
