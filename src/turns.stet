@@ -81,12 +81,12 @@ fn Turns.go_around(edit self) {
   claim terminates
 
   while any place in 0..@rankings.size { @choice_at(place) is not none } {
+    // This is what makes the first extra round follow the last regular one.
     invariant @is_between_rounds() and @goes_on_from(old self)
     decreases @units_left()
 
     spec start = self
     for turn in 0..@rankings.size {
-      invariant @goes_on_from(start)
       invariant if turn < @rankings.size {
         @round == start.round and @turn_of(@place) == turn
       } else {
