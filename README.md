@@ -1,6 +1,6 @@
 # Garden Harvest Picks
 
-A web app, written in Stet, for a shared garden that divides each week's harvest by taking turns. A steward opens the week and counts what was picked. Members say whether they're coming, and rank the crops. The steward previews the division and confirms it. Everyone then sees their basket, each turn that led to it, and the season's record of missed first choices, which sets the next starting order.
+A web app, written in Stet, for a shared garden that divides each week's harvest by taking turns. A steward opens the week and counts what was picked. Members say whether they're coming, rank the crops, and may limit how much of each they want. The steward previews the division and confirms it. Everyone then sees their basket, each turn that led to it, and the season's record of missed first choices, which sets the next starting order.
 
 NOTES.md has the garden's rules.
 
@@ -19,13 +19,15 @@ Of every week that the server can confirm, by any route (`State.rules` in src/st
 - Every member who is coming has just one place. Coming means that their latest answer, or a steward's for them, is a yes for that very day. Anyone else has no place, and so gets no miss, and nor does someone who is marked as having left.
 - Each member with no place is saved with the true reason: their own no, the no of the steward who is named, or no answer for that day. No reason is added, changed or removed later.
 - Members with more misses this season start earlier. A tie goes to whoever started later the last time they came, and then to whoever joined first.
-- Turns go down the order and back, and skip nobody who still wants something.
-- Each pick is the highest crop that's left in that member's saved ranking, and nothing that's wanted is left over.
+- Turns go down the order and back, and skip nobody who could take something. Extra rounds begin once nobody can take a regular turn, and go on from the last regular round's number and direction.
+- Each pick is the highest crop that's left in that member's saved ranking and that they're short of their limit of, if it has one. In an extra round, it's the highest that they ticked.
+- Nobody is handed more of a crop than their limit, unless they ticked it.
+- No unit goes out as an extra, or is left over, while someone who came ranked that crop and has no limit on it or is short of their limit. Nothing is left over that one of them ticked.
 - A member misses exactly when they get none of the highest crop on their list that was picked.
-- It's saved with the rankings that it was divided by, and no others. Neither it nor they ever change.
+- It's saved with the rankings that it was divided by, limits and ticks included, and no others. Neither it nor they ever change.
 
 Of every change that the server can save:
-- Only a steward marks someone as a member, changes the crops or the week, answers for someone else or confirms a division. Only I change my ranking.
+- Only a steward marks someone as a member, changes the crops or the week, answers for someone else or confirms a division. Only I change my ranking, with its limits and ticks.
 - An answer says who really gave it, and the day that the pickup was on then. None is removed while its week is open, and a new week starts with none.
 - A count or an answer that changes gets a new revision.
 - Nobody can choose or change when someone joined.
@@ -36,9 +38,12 @@ Of the calls that count, answer and edit the week (src/weeks.stet and src/this_w
 - A steward's entry replaces only the revision that's sent with it as seen, or the last entry from the same screen.
 - Editing a week's details changes no saved count or answer.
 
+Of the call that changes a limit or a tick (src/rankings.stet):
+- It saves what was sent. A new number keeps the tick, clearing the limit clears it, and the list and every other crop's limit stay as they were.
+
 Of what people are sent (src/privacy.stet and src/outcome.stet):
-- Someone else's ranking, now or in a past week, and their saved reason for having no basket, make no difference to any reply or refusal that a member's queries get, beyond the baskets that were confirmed. A newcomer is refused by all of those but the one for their own name.
-- `outcome.describe`, which the preview and a confirmed week both use, gives each basket its member's name, place, miss and count of each crop, and marks it as the viewer's only if it's theirs.
+- Someone else's ranking, limits and ticks, now or in a past week, and their saved reason for having no basket, make no difference to any reply or refusal that a member's queries get, beyond the baskets and turns that were confirmed. A newcomer is refused by all of those but the one for their own name.
+- `outcome.describe`, which the preview and a confirmed week both use, gives each basket its member's name, place, miss, and count and extras of each crop, and marks it as the viewer's only if it's theirs. Each turn in it is one of their picks, in its true round.
 
 Dividing is also proved to come to an end. The compiler checks that a ranking is opened only for its owner, for a preview or its confirming, or by the rules, and a reason only for its owner or by the rules.
 
@@ -51,16 +56,21 @@ Dividing is also proved to come to an end. The compiler checks that a ranking is
 ## What's checked at run time
 All of the rules about saving are checked at each change too, and one that's broken saves nothing. One isn't proved: that the open week's id sorts after every confirmed week's. Given that, it's proved that weeks count in the order that they were confirmed. That rule, and that counted crops exist, are also checked when the server starts on an earlier build's data.
 
+That a limit is from 1 to 99, and is for a crop in its ranking, is checked wherever one is made or read.
+
 ## What's only tested
 - That a valid request is accepted. src/model.tests plays generated seasons against a plain model, and src/routes.tests searches for a request that panics.
 - That the division which is saved is the one the steward saw, even with a stale screen, two stewards at once, a lost reply or a crash.
 - That someone who is disabled, demoted or uninvited is marked as having left, and that a disabled account can do nothing. src/membership.tests takes an account through generated changes.
 - That the page sends the day and the revision that it showed, and that its last entry is saved with no complaint. src/entries.tests makes generated entries over a bad network, while someone else makes theirs.
+- That the page saves a member's last limit and tick over a bad network, and refuses other numbers. That they outlast a move, a new name or unit and a new week, and go when the crop leaves the list.
+- That limits and ticks never change who misses. src/division.tests divides generated rankings with and without them.
+- What a member is shown of their own limits, and of those that they reached.
 - The warning before a day is moved, and what members and stewards are shown of an answer for another day.
 - That a member reads the reason that was saved for them, with the steward's present name.
 - That an answer which an earlier build saved is for its week's day.
 - That visitors see nothing, that newcomers change nothing of the garden, that members are refused the stewards' screens, and that only stewards see email addresses.
-- That neither the preview nor a mutation's reply shows more of a ranking than the baskets do.
+- That neither the preview nor a mutation's reply shows more of a ranking, a limit or a tick than the turns do.
 - That a week can still be opened and confirmed after the clock is set back.
 - Dates, crops' names, editing a ranking, what's shown as left over, the season record, accounts and their roles, and everything on the page.
 
