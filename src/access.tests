@@ -82,6 +82,7 @@ test "nobody else can tell more of a ranking than its baskets show" with scenari
     come([garden.ann, garden.bo], open_week(garden.sam, "2027-03-13"))
     pick(garden.sam, [(garden.kale, 2)])
     garden.bo.send(Server.rankings.move(garden.kale, garden.tomatoes))
+    set_limit(garden.bo, garden.kale, 1)
 
     garden.sam.send(Server.people.invite("Di", "di@example.com", :member))
     invited_id = id_of(garden.sam, "di")
