@@ -35,13 +35,13 @@ pub view Shell(children: view()) in Layout {
     <header>
       <a class="brand" href="/"><Icon name={icons.sprout}/>"Harvest Picks"</a>
       <nav>
-        <NavLink section=""><Icon name={icons.shopping_basket}/>"Week"</NavLink>
-        <NavLink section="ranking"><Icon name={icons.list_ordered}/>"Ranking"</NavLink>
-        <NavLink section="season"><Icon name={icons.calendar_days}/>"Season"</NavLink>
+        <NavLink to="/"><Icon name={icons.shopping_basket}/>"Week"</NavLink>
+        <NavLink to="/ranking"><Icon name={icons.list_ordered}/>"Ranking"</NavLink>
+        <NavLink to="/season"><Icon name={icons.calendar_days}/>"Season"</NavLink>
         if @me.is_steward {
-          <NavLink section="harvest"><Icon name={icons.wheat}/>"Harvest"</NavLink>
-          <NavLink section="crops"><Icon name={icons.carrot}/>"Crops"</NavLink>
-          <NavLink section="people"><Icon name={icons.users}/>"People"<WaitingCount/></NavLink>
+          <NavLink to="/harvest"><Icon name={icons.wheat}/>"Harvest"</NavLink>
+          <NavLink to="/crops"><Icon name={icons.carrot}/>"Crops"</NavLink>
+          <NavLink to="/people"><Icon name={icons.users}/>"People"<WaitingCount/></NavLink>
         }
       </nav>
       <div class="row">
@@ -53,10 +53,10 @@ pub view Shell(children: view()) in Layout {
   </div>
 }
 
-view NavLink(section: Str, children: view()) {
-  live is_current = (router.segments().first() else "") == section
+view NavLink(to: Href, children: view()) {
+  live is_current = "{to}" == "/{router.segments().first() else ""}"
 
-  <a href="/{section}" aria-current={if @is_current { "page" }}>
+  <a href={to} aria-current={if @is_current { "page" }}>
     children()
   </a>
 }
