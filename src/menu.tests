@@ -108,3 +108,17 @@ test "Week has an address that can be opened in a new tab" {
     expect address is some(to) and is_on_first_screen(ann.open_tab(to))
   })
 }
+
+test "a member on a phone can press Week straight after changing their name" {
+  play(() => {
+    tab = unanswered_week().ann.open_tab("/account")
+    tab.resize(390, 800)
+    tab.type("The name that others see", "Annie")
+    tab.click("Change name")
+
+    // This is its middle. Unlike `tap`, it fails if something is in the way just now.
+    tab.finger_down("Week", 65.0, 25.0)
+    tab.finger_up()
+    expect is_on_first_screen(tab)
+  })
+}
