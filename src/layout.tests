@@ -1,6 +1,6 @@
 // Whether each screen can be read, whatever people have typed and with or without a mouse.
 import calls { Edit }
-import test_tabs { BrowserTab, css }
+import test_tabs { BrowserTab, css, wait }
 import time
 import server/scenarios
 import ./account
@@ -105,5 +105,49 @@ test "the keyboard can reach every tooltip but a mark's" with test_tabs {
       if tab.is_visible("Turn by turn") { tab.click("Turn by turn") }
       expect tab.count(css("[data-tip]:not(a, button, input, [tabindex], .mark)")) == 0
     }
+  })
+}
+
+// Each kind of message that floats over a screen.
+type Message = toast | refusal | outage
+
+// Returns the message's element.
+fn bring_up(tab: BrowserTab, message: Message) -> Text {
+  match message {
+    :toast => {
+      tab.visit("/account")
+      tab.type("The name that others see", "Samuel")
+      tab.click("Change name")
+    }
+    :refusal => {
+      tab.type("Kale, in bunches", "lots")
+      tab.press("enter")
+    }
+    :outage => {
+      tab.set_network(:offline)
+      tab.click("Ranking")
+      wait(1m)
+    }
+  }
+
+  css(if message is :toast { ".toast" } else { "#notices > *" })
+}
+
+test "no message covers the menu, at any width" with test_tabs {
+  set_time_limit(2m)
+  play(() => {
+    garden = planted()
+    _ = first_week(garden)
+    tab = garden.sam.open_tab("/harvest")
+    message = bring_up(tab, each(Message.all))
+
+    // The menu moves to the foot of a window that's 768 wide or less.
+    covered_at = [320, 390, 768, 769, 1280].filter(width => {
+      tab.resize(width, 800)
+      menu = tab.bounding_box(css("header nav"))
+      tab.bounding_boxes(message).any(it => it.overlaps(menu))
+    })
+
+    expect covered_at == []
   })
 }
