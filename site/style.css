@@ -52,3 +52,9 @@ fieldset[name=code] { display: contents }
 /* A name may be one word of 100 letters, and a table's column is as wide as its longest cell. */
 main p { overflow-wrap: anywhere }
 table .member-name { display: block; width: max-content; max-width: min(14rem, 35vw); white-space: normal; overflow-wrap: anywhere }
+
+/* Here the menu is a bar at the foot, so messages go above it. */
+@media (max-width: 48rem) {
+  .toasts { --toasts-inset: auto 1rem 4.5rem auto }
+  #notices { bottom: 4.5rem }
+}

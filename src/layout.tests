@@ -130,7 +130,7 @@ fn bring_up(tab: BrowserTab, message: Message) -> Text {
     }
   }
 
-  css(if message is :toast { ".toast" } else { "#notices > *" })
+  css(if message is :toast { ".toast" } else { "#notices" })
 }
 
 test "no message covers the menu, at any width" with test_tabs {
