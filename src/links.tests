@@ -1,6 +1,7 @@
 // Presses every link that anyone is shown, and checks that it opens the screen that it names.
-import test_tabs { BrowserTab, css, open_tab }
+import test_tabs { BrowserTab, becomes_true, css, open_tab }
 import server/scenarios
+import ./account
 import ./account { joined, signed_in }
 import ./garden { come, confirm_week, date, first_week, open_week, pick, plant, planted }
 import ./main { play }
@@ -81,7 +82,7 @@ fn press_every_link(tab: BrowserTab, role: Role?) {
   }
 }
 
-// Between them, these show every link that a screen has.
+// Some links show only at one of these.
 type Stage = nothing_yet | no_crops | ready_to_confirm | second_season
 
 fn set_up(stage: Stage) {
@@ -115,5 +116,31 @@ test "every link opens the screen that it names, for everyone, at every stage" {
     }
 
     press_every_link(tab, role)
+  })
+}
+
+test "with two baskets waiting, each links to its own week" {
+  play(() => {
+    garden = planted()
+    _ = first_week(garden)
+    confirm_week(garden.sam)
+    come([garden.ann], open_week(garden.sam, "2027-03-13"))
+    pick(garden.sam, [(garden.kale, 1)])
+    confirm_week(garden.sam)
+    (position, day) = each((1, 6), (2, 13))
+    (tab, banner) = (garden.ann.open_tab("/"), ".my-basket:nth-of-type({position})")
+    expect tab.texts(css("{banner} h2")) == ["Your basket for Mar {day}"]
+    tab.click(css("{banner} a"))
+    expect tab.title() == "Baskets for Mar {day}, 2027"
+  })
+}
+
+test "someone whose session has ended can follow the link to a new password" {
+  play(() => {
+    tab = invited("di").0.open_tab("/ranking")
+    signed_in("di").send(Server.account.change_password("a-password", "another-password"))
+    expect becomes_true(2m, () => tab.is_visible("Your session has ended."))
+    tab.click("Forgot your password?")
+    expect is_showing(tab, :forgot_password, none) and not tab.is_visible("Your session has ended.")
   })
 }
