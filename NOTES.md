@@ -1,7 +1,7 @@
 # Notes
 
 ## Open questions
-- **If I change one crop's limit on two devices at once, which is my last entry?** Each screen's entries are saved in the order that I made them. Between two screens, it's the one that reaches the server last, since their clocks may disagree.
+None.
 
 ## Rules that always hold
 
@@ -22,7 +22,7 @@
 ### Limits
 - Each crop on my list may have a **limit**: the most that I want in a week, a whole number from 1 to 99, in the crop's unit. Anything else is refused, saying what's allowed, and so is a limit for a crop that isn't on my list. Blank means no limit, which is how every crop starts.
 - A crop with a limit may be **ticked** "I'll take extras". Clearing the limit clears the tick.
-- Both are saved as I go. My last entry is the one that's kept, however slow the network is, and a change to one crop never undoes one to another.
+- Both are saved as I go. My last entry is the one that's kept, however slow the network is, and a change to one crop never undoes one to another. If I change one crop's limit on two devices at once, the change that reaches the server last is kept.
 
 ### Dividing
 - No crop is handed out beyond what was picked.

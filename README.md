@@ -63,7 +63,7 @@ That a limit is from 1 to 99, and is for a crop in its ranking, is checked where
 - That the division which is saved is the one the steward saw, even with a stale screen, two stewards at once, a lost reply or a crash.
 - That someone who is disabled, demoted or uninvited is marked as having left, and that a disabled account can do nothing. src/membership.tests takes an account through generated changes.
 - That the page sends the day and the revision that it showed, and that its last entry is saved with no complaint. src/entries.tests makes generated entries over a bad network, while someone else makes theirs.
-- That the page saves a member's last limit and tick over a bad network, and refuses other numbers. That they outlast a move, a new name or unit and a new week, and go when the crop leaves the list.
+- That the page saves a member's last limit and tick over a bad network, and refuses other numbers. That of two devices' limits, the last to arrive is kept. That limits and ticks outlast a move, a new name or unit and a new week, and go when the crop leaves the list.
 - That limits and ticks never change who misses. src/division.tests divides generated rankings with and without them.
 - What a member is shown of their own limits, and of those that they reached.
 - The warning before a day is moved, and what members and stewards are shown of an answer for another day.

@@ -175,3 +175,22 @@ test "changes that several devices make at once all stay" {
     expect limits_of(ann) == "2 Kale with extras, 5 Basil"
   })
 }
+
+test "of two devices' limits for one crop, the one that reaches the server last is kept"
+    with test_tabs {
+  play(() => {
+    Garden { ann, kale, .. } = planted()
+    rank(ann, [kale])
+    (phone, laptop) = (ann.open_tab("/ranking", browser: "phone"), ann.open_tab("/ranking"))
+    phone.set_network(:late_request(5s))
+    for (tab, most) in [(phone, "2"), (laptop, "7")] {
+      tab.type("Limit for Kale, in bunches", most)
+      tab.press("enter")
+    }
+
+    expect limits_of(ann) == "7 Kale"
+    wait(10s)
+    expect limits_of(ann) == "2 Kale"
+    expect [phone, laptop].map(tab => tab.value("Limit for Kale, in bunches")) == ["2", "2"]
+  })
+}
