@@ -1,7 +1,7 @@
 # Notes
 
 ## Open questions
-None.
+- **Should a newcomer be shown Week, Ranking and Season?** Every link is meant to open the screen that it names, but a newcomer may see nothing of the garden, and who sees each entry wasn't to change. So they keep the menu, and those links show them that they're at the gate.
 
 ## Rules that always hold
 
@@ -14,6 +14,12 @@ None.
 - A member who opens a steward's screen gets the refusal page.
 - Only I can read or change my ranking, which includes my limits and ticks. Others see only what comes of it: what I was handed, in which round, and whether I missed my first choice. Stewards see that in the preview too. They could work out a ranking from it, and are trusted with that.
 - Only I am shown why I have no basket in a confirmed week. What it says never changes, apart from the steward's name if they change it.
+
+### Getting around
+- Every link that I'm shown, on any screen and in any role, takes me to the screen that it names, with no error. If that's in the garden, a visitor is asked to sign in first, and a newcomer is kept at the gate.
+- From any screen that has the menu, one press on "Week" takes me to the first screen, at any width. No message covers the menu.
+- Each entry in the menu is an ordinary link, which the keyboard can follow and which can be opened in a new tab.
+- The menu marks the entry for the part of the app that I'm in, and no other. A confirmed week is part of Season, the preview is part of Harvest, and my account has no entry.
 
 ### Counting and answering
 - A steward's entry never overwrites someone else's change that they haven't seen. That includes a change that left the same value, and one from their own other screen. They're told, and can enter it again.

@@ -71,6 +71,7 @@ That a limit is from 1 to 99, and is for a crop in its ranking, is checked where
 - That an answer which an earlier build saved is for its week's day.
 - That visitors see nothing, that newcomers change nothing of the garden, that members are refused the stewards' screens, and that only stewards see email addresses.
 - That neither the preview nor a mutation's reply shows more of a ranking, a limit or a tick than the turns do.
+- That every link opens the screen that it names, with the right entry marked in the menu. src/links.tests finds the links and presses them, in each role and at four stages of the garden. That no message covers the menu, at five widths.
 - That a week can still be opened and confirmed after the clock is set back.
 - Dates, crops' names, editing a ranking, what's shown as left over, the season record, accounts and their roles, and everything on the page.
 
