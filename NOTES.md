@@ -1,13 +1,13 @@
 # Notes
 
 ## Open questions
-- **Should a newcomer be shown Week, Ranking and Season?** Every link is meant to open the screen that it names, but a newcomer may see nothing of the garden, and who sees each entry wasn't to change. So they keep the menu, and those links show them that they're at the gate.
+None.
 
 ## Rules that always hold
 
 ### Who may see and do what
 - A **visitor** can only sign in, ask for a new password, or ask to join.
-- A **newcomer** has joined, and sees nothing of the garden until a steward lets them in.
+- A **newcomer** has joined, and sees nothing of the garden until a steward lets them in. They keep the menu, and its links show them that they're at the gate.
 - A **member** says whether they're coming, and ranks crops. They see the harvest, who is coming, everyone's confirmed baskets and the season record.
 - A **steward** is a member who also keeps the list of crops, opens each week, enters its harvest, confirms its division and lets people in. A steward can answer for a member, or overrule their answer, and the member is shown that they did.
 - An **admin** is a steward who also gives out roles.
@@ -21,9 +21,9 @@
 - Each entry in the menu is an ordinary link, which the keyboard can follow and which can be opened in a new tab.
 - The menu marks the entry for the part of the app that I'm in, and no other. A confirmed week is part of Season, the preview is part of Harvest, and my account has no entry.
 
-### Counting and answering
+### Counting, answering and marking
 - A steward's entry never overwrites someone else's change that they haven't seen. That includes a change that left the same value, and one from their own other screen. They're told, and can enter it again.
-- Otherwise the last count or answer that's entered on a screen is the one that's saved, with no complaint, however slow the network is.
+- Otherwise the last count, answer or mark that's entered on a screen is the one that's saved, with no complaint, however slow the network is.
 
 ### Limits
 - Each crop on my list may have a **limit**: the most that I want in a week, a whole number from 1 to 99, in the crop's unit. Anything else is refused, saying what's allowed, and so is a limit for a crop that isn't on my list. Blank means no limit, which is how every crop starts.
@@ -40,13 +40,20 @@
 - The direction reverses every round. The first extra round goes the opposite way to the last regular round in which anything was handed out, and takes the next number.
 - I'm never handed more of a crop than my limit, unless I ticked it.
 - No unit goes out as an extra, or is left over, while someone who came ranked that crop and has no limit on it or is short of their limit. Nothing is left over that someone who came ticked.
-- Members with more missed first choices this season start earlier. A tie goes to whoever started later the last time they came. Those who have never come follow, and any tie that's left goes to whoever joined first. Waiting at the gate counts as having joined.
+- Members with more missed first choices this season start earlier. A tie goes to whoever started later the last time they had a basket, even if they didn't collect it. Those who have never had one follow, and any tie that's left goes to whoever joined first. Waiting at the gate counts as having joined.
 - My first choice is the crop that I rank highest among those picked that week, so a favorite that wasn't picked is no miss.
 - I miss when I came and got none of my first choice. A week away never counts as a miss. Limits and ticks never change who misses.
 - Nobody gets a basket or a miss for a day unless they, or a steward for them, said that they were coming on that day.
 - Someone who hasn't answered counts as away: no basket, and no miss.
 - The division that's saved is the one that the steward was looking at.
 - A confirmed division never changes, even to correct it. Later changes to rankings, limits and ticks affect only future weeks.
+
+### Baskets that weren't collected
+- Only a steward or an admin can mark a basket "Not collected", or take the mark off. They can do so for any basket, their own too, at any time and in any season.
+- A mark is for one member in one week, and every basket starts unmarked. It's refused, saying why, for someone who has no basket in that week, and for a week that isn't confirmed.
+- A mark changes nothing that was handed out or left over, in that week or any other.
+- A marked week is a week away for that member. The season record shows it as "Away", and counts it in "Weeks away" and not in "Came" or "Got first choice". So it's no miss either, in the record or in the next starting order.
+- Once a mark is taken off, the season record shows that week as it did before the mark.
 
 ## Other rules that a user would notice
 - One week is open at a time. Confirming or canceling it makes way for the next.
@@ -73,7 +80,10 @@
 - Someone whose account is disabled drops out of the open week and the starting order. Their past baskets stay, and their misses and their answer to the open week count again if they come back.
 - Someone who is invited joins at once, so a steward can answer for them before they accept. Inviting them again sends a new link, and keeps their place and their record. If their invitation is withdrawn, a fresh one starts them with no misses.
 - Two people may have the same name.
-- The season record says only "Away" for a week when I had no basket, and never why.
+- The season record says only "Away" for a week when I had no basket or didn't collect it, and never why.
+- Someone who has had a basket in a season stays in its record, even if they collected none.
+- A steward marks a basket, or takes the mark off, with one press on the confirmed week's screen. Everyone who can see that week sees "Not collected" on the basket, beside what became of its first choice. My own basket says so wherever it's shown, and that the week counts as away.
+- A confirmed week goes on showing the misses that each member started it with, even if an earlier basket is marked afterward.
 - The season record counts weeks away from when someone was invited or first let in. Weeks while they were disabled after that count as away too.
 - If two stewards decide differently about a newcomer, the first decision stands, and the second steward is told. Someone who is turned away is disabled, and enabling them puts them back at the gate.
 - If I have no basket in a confirmed week, the first screen and the week's own say that it isn't a miss, and why: I said that I was away, a steward (by name) marked me away, or I hadn't answered for that day. The latest answer decides, and a steward who marks themselves away has said so. There's no reason if I wasn't taking part then, or the week was confirmed before reasons were kept.
