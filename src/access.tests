@@ -4,12 +4,13 @@ import server/access_test { Customer }
 import server/scenarios { anonymous, checkpoint, wait }
 import server/two_worlds
 import ./account { joined, mailed_code, signed_in }
+import ./basket_marks
 import ./baskets
 import ./crops
 import ./dividing
 import ./garden {
-  come, confirm_week, date, first_week, marking, open_week, pick, plant, planted, previewed, rank,
-  set_limit,
+  come, confirm_week, date, first_week, marking, marking_basket, open_week, pick, plant, planted,
+  previewed, rank, set_limit,
 }
 import ./main { play }
 import ./people { id_of, invited }
@@ -54,9 +55,11 @@ test "only stewards can tell what a member's email address is" with scenarios {
 
     (proposal, plan) = (previewed(admin).proposal, admin.send(Server.weeks.plan()) else never)
     marking_di = marking(admin, "Di", true)
+    marking_a_basket = Server.basket_marks.set(plan.id, garden.ann_id, Seen.of(0), 1, true)
     for outsider in outsiders {
       _ = outsider.post_call(Server.account.rename(Edit.of("bo", "di@example.com")))
       _ = outsider.post_call(marking_di)
+      _ = outsider.post_call(marking_a_basket)
       _ = outsider.post_call(Server.dividing.confirm(Seen.of(proposal)))
       _ = outsider.post_call(Server.weeks.cancel(Seen.of(plan)))
     }
@@ -68,7 +71,7 @@ test "nobody else can tell more of a ranking than its baskets show" with scenari
   set_time_limit(10m)
   two_worlds.run(play, worlds => {
     garden = planted()
-    _ = first_week(garden)
+    week_id = first_week(garden)
     pick(garden.sam, [(garden.tomatoes, 2)])
     outsiders = [copy garden.sam, copy garden.bo, anonymous()]
     _ = worlds.secretly_either(
@@ -86,7 +89,9 @@ test "nobody else can tell more of a ranking than its baskets show" with scenari
 
     garden.sam.send(Server.people.invite("Di", "di@example.com", :member))
     invited_id = id_of(garden.sam, "di")
+    marking_ann = marking_basket(garden.sam, week_id, "ann", true)
     for i, name in ["sam", "bo", "nobody"] {
+      _ = outsiders[i].post_call(marking_ann)
       _ = outsiders[i].post_call(Server.account.rename(Edit.of(name, "ann")))
       for id in [garden.ann_id, invited_id] {
         _ = outsiders[i].post_call(Server.people.withdraw(id))
@@ -100,7 +105,7 @@ test "nobody else can tell more of a limit or a tick than the turns show" with s
   set_time_limit(10m)
   two_worlds.run(play, worlds => {
     garden = planted()
-    _ = first_week(garden)
+    week_id = first_week(garden)
     pick(garden.sam, [(garden.tomatoes, 2), (garden.kale, 9), (garden.basil, 2)])
     set_limit(garden.ann, garden.kale, 3)
     for member in [copy garden.bo, copy garden.cy] { set_limit(member, garden.kale, 2) }
@@ -118,7 +123,9 @@ test "nobody else can tell more of a limit or a tick than the turns show" with s
     come([garden.ann, garden.bo], open_week(garden.sam, "2027-03-13"))
     pick(garden.sam, [(garden.tomatoes, 2)])
     garden.bo.send(Server.rankings.move(garden.kale, garden.tomatoes))
+    marking_ann = marking_basket(garden.sam, week_id, "ann", true)
     for i, name in ["sam", "bo", "cy", "nobody"] {
+      _ = outsiders[i].post_call(marking_ann)
       _ = outsiders[i].post_call(Server.account.rename(Edit.of(name, "ann")))
     }
   })
@@ -152,6 +159,7 @@ test "a newcomer or a visitor gets nothing from a garden that's under way" with 
         stranger.post_call(Server.baskets.latest()),
         stranger.post_call(Server.baskets.recent()),
         stranger.post_call(Server.baskets.of_week(divided)),
+        stranger.post_call(marking_basket(garden.sam, divided, "ann", true)),
         stranger.post_call(Server.crops.list()),
         stranger.post_call(Server.rankings.add(garden.kale)),
         stranger.post_call(Server.rankings.change_limit(garden.kale, :set(2))),
@@ -232,6 +240,7 @@ fn set_up_users(name: Str) -> Customer {
       "/_calls/people/*",
       "/_calls/weeks/*",
       "/_calls/dividing/*",
+      "/_calls/basket_marks/*",
       "/_calls/this_week/answer_for",
       "/_calls/this_week/roll_call",
       "/_calls/crops/*",

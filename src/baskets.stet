@@ -18,12 +18,15 @@ pub data MyBasket { place: Int, first_choice: FirstChoice, choices: List<MyChoic
 
 pub type MyAbsence = said_away | marked_away(steward_name: Text) | no_answer
 
+pub data ShownMark { is_uncollected: Bool, revision: Int }
+
 // `mine` is none if the member has no basket. `my_absence` then says why, if that was saved.
 pub data WeekReport {
   id: Text,
   day: time.Date,
   note: Text,
   outcome: Outcome,
+  marks: Map<Text, ShownMark>,  // for each basket, by account id
   mine: MyBasket?,
   my_absence: MyAbsence?,
 }
@@ -64,8 +67,14 @@ fn report(db: State, user: User, id: Str) -> WeekReport? {
     note: week.note,
     mine: my_basket(shown, ranking),
     my_absence: my_absence(db, user, id),
+    marks: Map.of(shown.baskets, it => (it.member_id, shown_mark(db, id, it.member_id))),
     outcome: shown,
   }
+}
+
+fn shown_mark(db: State, week_id: Str, member_id: Str) -> ShownMark {
+  mark = db.basket_mark(week_id, member_id)
+  ShownMark { is_uncollected: mark.is_uncollected, revision: mark.stamp.revision }
 }
 
 fn my_absence(db: State, user: User, week_id: Str) -> MyAbsence? {

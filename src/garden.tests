@@ -4,10 +4,12 @@ import time
 import server/scenarios { TestClient }
 import ../share/limits { Most }
 import ../share/produce { CropName, Picture, Unit }
+import ./basket_marks
+import ./baskets
 import ./crops { CropDetails }
 import ./dividing { Preview }
 import ./outcome { Outcome }
-import ./people { invited }
+import ./people { id_of, invited }
 import ./rankings
 import ./this_week
 import ./weeks { WeekDetails }
@@ -133,6 +135,31 @@ pub fn previewed(steward: TestClient) -> Preview {
 
 pub fn confirm_week(steward: TestClient) {
   steward.send(Server.dividing.confirm(Seen.of(previewed(steward).proposal)))
+}
+
+// The steward puts a mark on someone's basket or takes it off, from a screen that's up to date.
+pub fn mark_basket(steward: TestClient, week_id: Str, name: Str, is_uncollected: Bool) {
+  steward.send(marking_basket(steward, week_id, name, is_uncollected))
+}
+
+// That call, to send later or as someone else.
+pub fn marking_basket(
+  steward: TestClient,
+  week_id: Str,
+  name: Str,
+  is_uncollected: Bool,
+) -> ExportCall<()> {
+  id = id_of(steward, name)
+  revision = steward.send(Server.baskets.of_week(week_id)).marks.get(id)?.revision else 0
+  Server.basket_marks.set(week_id, id, Seen.of(revision), new_screen(), is_uncollected)
+}
+
+// The names on a week's marked baskets.
+pub fn uncollected(viewer: TestClient, week_id: Str) -> List<Text> {
+  report = viewer.send(Server.baskets.of_week(week_id))
+  report.outcome.baskets
+    .filter(it => (report.marks.get(it.member_id) else panic("it has no mark")).is_uncollected)
+    .map(it => it.name)
 }
 
 pub fn baskets_in(shown: Outcome) -> List<Text> {

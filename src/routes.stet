@@ -3,6 +3,7 @@ import server/backend
 import server/http
 import ./account
 import ./account_mail
+import ./basket_marks
 import ./baskets
 import ./crops
 import ./dividing
@@ -24,6 +25,7 @@ pub fn config() -> http.Config {
 // A file's add_routes serves its queries and mutations.
 pub fn add(edit router: backend.Router) {
   account.add_routes(edit router)
+  basket_marks.add_routes(edit router)
   baskets.add_routes(edit router)
   crops.add_routes(edit router)
   dividing.add_routes(edit router)

@@ -4,7 +4,7 @@ import server/request_search
 import server/scenarios { TestClient }
 import ./account { joined, signed_in }
 import ./crops { CropDetails }
-import ./garden { come, confirm_week, mark, open_week, pick, plant, rank, set_limit }
+import ./garden { come, confirm_week, mark, mark_basket, open_week, pick, plant, rank, set_limit }
 import ./main { play }
 import ./people { id_of }
 
@@ -60,6 +60,7 @@ fn set_up(name: Str) -> Customer {
   come([member], week_id)
   pick(admin, [(kale, 1)])
   confirm_week(admin)
+  mark_basket(admin, week_id, name, true)
   Customer { people: [member], staff: [admin] }
 }
 

@@ -80,6 +80,15 @@ pub fn keeps_counted_units(before: State, after: State) -> Bool {
   })
 }
 
+// The week has to have been confirmed by an earlier change, so every basket starts unmarked.
+pub fn marks_only_confirmed_baskets(before: State, after: State) -> Bool {
+  after.basket_marks.all_changes(before.basket_marks, (key, _, _) => {
+    (week_id, member_id) = key
+    before.divided.get(week_id) is some(week)
+      and week.division.shares.any(share => share.member_id == member_id)
+  })
+}
+
 // The rest judge a division that's being confirmed, by the garden as it was just before.
 
 pub fn closes_the_open_week(before: State, after: State) -> Bool {

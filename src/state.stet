@@ -38,10 +38,10 @@ pub fn Gardener.was_admitted_by(self, moment: Moment) -> Bool {
 
 pub data Crop { name: CropName, unit: Unit, picture: Picture }
 
-// Marks the latest change to a count or an answer. `revision` counts the changes, so even one that
-// leaves the same value shows. `screen` is where a steward entered it, and is none for a member's
-// own answer. A screen's entries arrive in order, so one may replace another without having seen
-// it.
+// Marks the latest change to a count, an answer or a basket's mark. `revision` counts the changes,
+// so even one that leaves the same value shows. `screen` is where a steward entered it, and is none
+// for a member's own answer. A screen's entries arrive in order, so one may replace another without
+// having seen it.
 pub data Stamp { revision: Int = 0, screen: Int? = none }
 
 pub fn Stamp.next(self, screen: Int?) -> Stamp { Stamp { revision: @revision + 1, screen } }
@@ -119,6 +119,12 @@ pub fn OpenWeek.is_coming(self, member_id: Str) -> Bool {
 // Why a member had no basket in a confirmed week.
 pub type Absence = said_away | marked_away(steward_id: Text) | no_answer
 
+// A mark that's been taken off keeps its row, for the sake of its stamp.
+pub data BasketMark { is_uncollected: Bool = false, stamp: Stamp = Stamp {} }
+
+// By week id and account id. They're kept apart from the divisions, which never change.
+pub type BasketMarks = store.Table<(Text, Text), BasketMark>
+
 pub type State {
   pub gardeners: store.Table<Text, Gardener> = store.Table(),         // by account id
   pub crops: store.Table<Text, Crop> = store.Table(),                 // by id
@@ -132,9 +138,15 @@ pub type State {
   // By week id and account id. Someone who wasn't taking part has none, and nor do the weeks that
   // were confirmed before these were kept.
   pub absences: store.Table<(Text, Text), Private<Absence>> = store.Table(),
+
+  pub basket_marks: BasketMarks = store.Table(),
 }
 
 pub State is store.Tables
+
+pub fn State.basket_mark(self, week_id: Str, member_id: Str) -> BasketMark {
+  @basket_marks.get((week_id, member_id)) else BasketMark {}
+}
 
 pub fn State.history(self) -> List<DividedWeek> {
   claim identical(result, @divided.entries().map(entry => entry.1))
@@ -228,7 +240,17 @@ pub State is saved_state.Stored {
   // This runs after every change, whichever mutation, job or sign-up made it. If a rule is broken,
   // nothing is saved. `stet prove` shows that no change can break one.
   fn rules(before: State, after: State, edit tx: saved_state.Tx) {
-    State { gardeners, crops, rankings, open_week, divided, rankings_used, absences } = after
+    State {
+      gardeners,
+      crops,
+      rankings,
+      open_week,
+      divided,
+      rankings_used,
+      absences,
+      basket_marks,
+    } = after
+
     is_steward = tx.role >= Role.steward.rank()
 
     only_own_name = gardeners.all_changes(before.gardeners, (id, was, now) => {
@@ -391,5 +413,21 @@ pub State is saved_state.Stored {
     are_true = rules.gives_only_true_reasons(before, after)
     kept_are_true = tx.keeps_rule("a reason is what was so when its week was confirmed", are_true)
     proved require kept_are_true
+
+    same_marks = basket_marks.all_changes(before.basket_marks, (_, _, _) => false)
+    kept_marks =
+      tx.keeps_rule("only a steward can put a mark on or take one off", is_steward or same_marks)
+    proved require kept_marks
+
+    on_baskets = rules.marks_only_confirmed_baskets(before, after)
+    kept_on_baskets = tx.keeps_rule("only a basket in a confirmed week is marked", on_baskets)
+    proved require kept_on_baskets
+
+    marks_revised = basket_marks.all_changes(before.basket_marks, (_, was, now) => {
+      now is some(mark) and mark.stamp.revision > (was?.stamp.revision else 0)
+    })
+
+    kept_marks_revised = tx.keeps_rule("a mark that changes gets a new revision", marks_revised)
+    proved require kept_marks_revised
   }
 }

@@ -442,3 +442,41 @@ test "weeks count in the order that they were confirmed" {
   expect broken_from(before, "sam", :steward, db => confirm(edit db, among(fair_order), id: "0"))
     == "weeks count in the order that they were confirmed"
 }
+
+fn put_mark(edit db: State, week_id: Str, member_id: Str, is_uncollected: Bool = true) {
+  stamp = db.basket_mark(week_id, member_id).stamp.next(1)
+  db.basket_marks.put((week_id, member_id), BasketMark { is_uncollected, stamp })
+}
+
+test "only a steward can put a mark on or take one off" {
+  (rule, is_uncollected) = ("only a steward can put a mark on or take one off", each(false, true))
+  var before = sample_garden()
+  if not is_uncollected { put_mark(edit before, "1", "bo") }
+  for role in Role.all {
+    broken = broken_from(before, "bo", role, db => put_mark(edit db, "1", "bo", is_uncollected))
+    expect if role is :steward | :admin { broken is none } else { broken == rule }
+  }
+}
+
+test "only a basket in a confirmed week is marked" {
+  rule = "only a basket in a confirmed week is marked"
+  for (week_id, member_id) in [("1", "cy"), ("1", "flo"), ("2", "bo"), ("3", "bo")] {
+    expect broken_by("sam", :steward, db => put_mark(edit db, week_id, member_id)) == rule
+  }
+
+  expect broken_by_confirming_and(db => put_mark(edit db, "2", "bo")) == rule
+}
+
+test "a mark that changes gets a new revision" {
+  var before = sample_garden()
+  put_mark(edit before, "1", "bo")
+  broken = broken_from(before, "sam", :steward, db => {
+    match each("added", "taken off", "removed") {
+      "added" => db.basket_marks.put(("1", "ann"), BasketMark { is_uncollected: true })
+      "taken off" => _ = db.basket_marks.update(("1", "bo"), it => { it.is_uncollected = false })
+      else => db.basket_marks.remove(("1", "bo"))
+    }
+  })
+
+  expect broken == "a mark that changes gets a new revision"
+}
