@@ -12,7 +12,7 @@ import ./record
 with scenarios
 
 // Ann, Bo and Cy are all coming, and there's enough for each to get one of each crop.
-fn get_ready(garden: Garden, week_id: Str) {
+pub fn get_ready(garden: Garden, week_id: Str) {
   pick(garden.sam, [(garden.tomatoes, 3), (garden.kale, 3)])
   come([garden.ann, garden.bo, garden.cy], week_id)
 }

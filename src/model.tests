@@ -6,7 +6,7 @@ import server/scenarios { TestClient, kill, start }
 import ./account { signed_in }
 import ./baskets
 import ./dividing
-import ./garden { confirm_week, mark, move_day, pick, planted, rank, say, set_limit }
+import ./garden { confirm_week, mark, mark_basket, move_day, pick, planted, rank, say, set_limit }
 import ./main { play }
 import ./outcome { Outcome }
 import ./people { id_of }
@@ -28,6 +28,7 @@ type Event =
   | limits(Member, Plant, Enough?)
   | says(Member, is_coming: Bool)
   | is_marked(Member, is_coming: Bool)
+  | has_basket_marked(Member, weeks_ago: Few, is_uncollected: Bool)
   | moves_day
   | is_demoted(Member)
   | is_let_in(Member)
@@ -44,15 +45,30 @@ fn Week.harvest(self) -> List<Plant> {
 
 data Said { is_coming: Bool, day: Day }
 
+// A basket that someone was handed.
+data Visit {
+  week_id: Text,
+  has_missed: Bool,
+  is_this_season: Bool = true,
+  is_uncollected: Bool = false,
+}
+
 data Person {
   who: Member,
   ranking: List<Plant> = [:tomatoes, :kale],
   limits: Map<Plant, Enough> = Map(),
   is_member: Bool = true,
   said: Said? = none,
-  misses: Int = 0,
+  visits: List<Visit> = [],
   last_place: Int = -1,
 }
+
+// A basket that wasn't collected is a week away.
+fn Person.weeks_came(self) -> List<Visit> {
+  @visits.filter(it => it.is_this_season and not it.is_uncollected)
+}
+
+fn Person.misses(self) -> Int { @weeks_came().count(it => it.has_missed) }
 
 fn Person.comes_on(self, day: Day) -> Bool {
   @is_member and @said is some(said) and said.is_coming and said.day == day
@@ -67,8 +83,9 @@ fn Person.would_take(self, plant: Plant, is_extra: Bool, handed: [Handed]) -> Bo
 }
 
 // Returns a line for each basket, in the starting order.
-fn divide_by_hand(edit everyone: List<Person>, pile: [Plant], day: Day) -> List<Text> {
-  order = everyone.filter(it => it.comes_on(day)).sorted_by(it => (-it.misses, -it.last_place))
+fn divide_by_hand(edit everyone: List<Person>, pile: [Plant], pickup: Pickup) -> List<Text> {
+  order =
+    everyone.filter(it => it.comes_on(pickup.day)).sorted_by(it => (-it.misses(), -it.last_place))
   var rest = pile.map(plant => plant), line = copy order, handed = List<Handed>(), round = 0
   for is_extra in [false, true] {
     for _ in 0..pile.size {
@@ -91,7 +108,7 @@ fn divide_by_hand(edit everyone: List<Person>, pile: [Plant], day: Day) -> List<
     basket = handed.filter(it => it.who == person.who)
     favorite = person.ranking.first_where(wish => pile.has(wish))
     has_missed = favorite is some(plant) and not basket.any(it => it.plant == plant)
-    if has_missed { everyone[Int(person.who)].misses += 1 }
+    everyone[Int(person.who)].visits.push(Visit { week_id: pickup.id, has_missed })
     everyone[Int(person.who)].last_place = place
     units = basket.map(it => unit_word(it.plant.name, it.is_extra)).sorted()
     lines.push(basket_line(person.who.name, units, basket.map(it => it.round), has_missed))
@@ -124,8 +141,13 @@ fn lines_of(shown: Outcome) -> List<Text> {
   })
 }
 
-// The lists are in the order of Member and of Plant.
-data Stage { admin: TestClient, clients: List<TestClient>, crop_ids: List<Text> }
+// The lists are in the order of Member and of Plant, and `week_ids` has the confirmed weeks.
+data Stage {
+  admin: TestClient,
+  clients: List<TestClient>,
+  crop_ids: List<Text>,
+  week_ids: List<Text> = [],
+}
 
 // The open week. `number` counts from 0.
 data Pickup { id: Text, number: Int, day: Day = :first }
@@ -191,6 +213,17 @@ fn act_out(event: Event, stage: Stage, edit pickup: Pickup, edit everyone: List<
       mark(stage.admin, who.name, is_coming)
       everyone[Int(who)].said = Said { is_coming, day: pickup.day }
     }
+    :has_basket_marked(who, weeks_ago, is_uncollected) if weeks_ago <= stage.week_ids.size => {
+      week_id = stage.week_ids[stage.week_ids.size - weeks_ago]
+      edit visits = everyone[Int(who)].visits
+      if visits.find_where(it => it.week_id == week_id) is some(i) {
+        mark_basket(stage.admin, week_id, who.name, is_uncollected)
+        visits[i].is_uncollected = is_uncollected
+      } else {
+        expect mark_basket(stage.admin, week_id, who.name, is_uncollected) fails e
+          and e.message.contains("no basket")
+      }
+    }
     :moves_day => {
       pickup.day = if pickup.day is :first { :second } else { :first }
       move_day(stage.admin, "{date_of(pickup.number, pickup.day)}")
@@ -207,7 +240,7 @@ fn act_out(event: Event, stage: Stage, edit pickup: Pickup, edit everyone: List<
       kill()
       start([])
     }
-    else => {}  // A newcomer can't rank or answer.
+    else => {}  // A newcomer can't rank or answer, and a week that hasn't come can't be marked.
   }
 }
 
@@ -215,7 +248,7 @@ test "the server agrees with a garden that's divided by hand" (calendar: Weeks) 
   set_time_limit(2m)
   play(() => {
     garden = planted()
-    stage = Stage {
+    var stage = Stage {
       admin: signed_in("admin"),
       clients: [copy garden.ann, copy garden.bo, copy garden.cy],
       crop_ids: [garden.basil, garden.kale, garden.tomatoes],
@@ -240,10 +273,13 @@ test "the server agrees with a garden that's divided by hand" (calendar: Weeks) 
       if everyone.any(it => it.comes_on(pickup.day)) {
         confirm_week(garden.sam)
         for edit person in everyone {
-          if week.starts_season { person.misses = 0 }
+          for edit visit in person.visits {
+            if week.starts_season { visit.is_this_season = false }
+          }
         }
 
-        confirmed[pickup.id] = divide_by_hand(edit everyone, week.harvest(), pickup.day)
+        confirmed[pickup.id] = divide_by_hand(edit everyone, week.harvest(), pickup)
+        stage.week_ids.push(pickup.id)
       } else {
         expect garden.sam.send(Server.dividing.preview()) is :not_ready(_)
         garden.sam.send(
@@ -254,7 +290,8 @@ test "the server agrees with a garden that's divided by hand" (calendar: Weeks) 
       season = garden.sam.send(Server.record.of_season(none))
       for person in everyone {
         shown = season.members.first_where(it => it.name == person.who.name)
-        expect (shown?.misses else 0) == person.misses
+        expect (shown?.misses else 0) == person.misses()
+        expect (shown?.weeks_came else 0) == person.weeks_came().size
       }
     }
 

@@ -4,7 +4,7 @@ import fields
 import time
 import server/backend { User }
 import ./access
-import ./standings { DividedWeek }
+import ./standings { DividedWeek, History }
 import ./state { Gardener, State }
 
 pub type Mark = received | missed | ranked_none | away | not_joined
@@ -42,7 +42,7 @@ export query of_season(user: User, db: State, number: Int?) -> SeasonRecord {
     season,
     current_season,
     weeks: weeks.map(((id, week)) => summary_of(id, week)),
-    members: member_records(db, weeks.map(((_, week)) => week), season, user.id),
+    members: member_records(db, History { weeks, marks: copy db.basket_marks }, season, user.id),
   }
 }
 
@@ -55,26 +55,34 @@ fn summary_of(id: Str, week: DividedWeek) -> WeekSummary {
   }
 }
 
-fn member_records(
-  db: State,
-  weeks: [DividedWeek],
-  season: Int,
-  viewer_id: Str,
-) -> List<MemberRecord> {
+fn member_records(db: State, history: History, season: Int, viewer_id: Str) -> List<MemberRecord> {
   next_order = standings.starting_order(if season == db.season() { db.standings() } else { [] })
-  records = db.gardeners.all().to_list().map(((id, gardener)) => MemberRecord {
-    id,
-    name: gardener.name,
-    is_me: id == viewer_id,
-    next_place: next_order.find_where(it => it.member_id == id).map(place => Int(place) + 1),
-    misses: standings.misses_of(id, weeks, season),
-    weeks_came: weeks.count(week => week.division.place_of(id) is not none),
-    marks: weeks.map(week => mark_for(id, gardener, week)),
+  records = db.gardeners.all().to_list().map(((id, gardener)) => {
+    marks = marks_for(id, gardener, history)
+    MemberRecord {
+      id,
+      name: gardener.name,
+      is_me: id == viewer_id,
+      next_place: next_order.find_where(it => it.member_id == id).map(place => Int(place) + 1),
+      misses: standings.misses_of(id, history, season),
+      weeks_came: marks.count(mark => mark is :received | :missed | :ranked_none),
+      marks,
+    }
   })
 
   records
-    .filter(it => it.next_place is not none or it.weeks_came > 0)
+    .filter(it => it.next_place is not none or had_a_basket(it.id, history))
     .sorted_by(it => (it.next_place is none, it.next_place else 0, -it.misses))
+}
+
+fn had_a_basket(id: Str, history: History) -> Bool {
+  history.weeks.any(((_, week)) => week.division.place_of(id) is not none)
+}
+
+fn marks_for(id: Str, gardener: Gardener, history: History) -> List<Mark> {
+  history.weeks.map(((week_id, week)) => {
+    if history.is_uncollected(week_id, id) { :away } else { mark_for(id, gardener, week) }
+  })
 }
 
 fn mark_for(id: Str, gardener: Gardener, week: DividedWeek) -> Mark {

@@ -1,10 +1,17 @@
+import calls { Seen }
 import test_tabs { BrowserTab, css }
-import server/scenarios { wait }
+import server/scenarios { TestClient, kill, start, wait }
 import ./account { joined }
-import ./garden { Garden, come, confirm_week, first_week, open_week, pick, planted }
+import ./basket_marks { after_march_6, get_ready }
+import ./garden {
+  Garden, baskets_in, come, confirm_week, date, first_week, mark_basket, open_week, pick, planted,
+  previewed, uncollected,
+}
+import ./dividing
 import ./main { play }
 import ./people
 import ./people { id_of, invited }
+import ./weeks { WeekDetails }
 
 with scenarios
 
@@ -130,5 +137,108 @@ test "a new season that was started by mistake can be taken back" with test_tabs
     }
 
     expect garden.bo.send(Server.record.of_season(none)) == as_it_was
+  })
+}
+
+// A member's marks and figures, as they read them.
+fn own_record(member: TestClient, season: Int = 1) -> Text {
+  tab = member.open_tab("/season?number={season}")
+  row = ".record tbody tr:has(.me)"
+  marks = List.filled_by(tab.count(css("{row} .mark")), i => {
+    tab.name_of(css("{row} .mark:nth-child({i + 1})"))
+  })
+
+  (came, figures) = (tab.texts(css("{row} .wide-only")), tab.texts(css(".stats dd")))
+  tab.close()
+  "{marks.join(", ")}; came {came[0]}, misses {figures[0]}, first choice {figures[1]}, away {figures[2]}"
+}
+
+test "a basket that wasn't collected counts as a week away, until its mark is taken off"
+    with test_tabs {
+  play(() => {
+    (garden, id) = after_march_6()
+    as_it_was = garden.bo.send(Server.record.of_season(none))
+    came = "Mar 6: Got first choice; came 1, misses 0, first choice 1, away 0"
+    mark_basket(garden.sam, id, "bo", true)
+    if each(false, true) {
+      kill()
+      start([])
+    }
+
+    expect own_record(garden.bo) == "Mar 6: Away; came 0, misses 0, first choice 0, away 1"
+    expect own_record(garden.ann) == came and own_record(garden.cy) == came
+
+    mark_basket(garden.sam, id, "bo", false)
+    expect own_record(garden.bo) == came
+    expect garden.bo.send(Server.record.of_season(none)) == as_it_was
+  })
+}
+
+test "a marked week still breaks ties, and the next week starts unmarked" with test_tabs {
+  play(() => {
+    (garden, id) = after_march_6()
+    mark_basket(garden.sam, id, "bo", true)
+    next_id = open_week(garden.sam, "2027-03-13")
+    get_ready(garden, next_id)
+    expect previewed(garden.sam).outcome.baskets.map(it => it.name) == ["cy", "bo", "ann"]
+    confirm_week(garden.sam)
+    expect uncollected(garden.ann, next_id) == []
+    expect own_record(garden.bo)
+      == "Mar 6: Away, Mar 13: Got first choice; came 1, misses 0, first choice 1, away 1"
+  })
+}
+
+test "a mark in an earlier season changes only that season's record" with test_tabs {
+  play(() => {
+    (garden, id) = after_march_6()
+    for (day, starts_season) in [("2027-03-13", false), ("2027-03-20", true)] {
+      details = WeekDetails { day: date(day), starts_season }
+      get_ready(garden, garden.sam.send(Server.weeks.open(details)))
+      confirm_week(garden.sam)
+    }
+
+    mark_basket(garden.sam, id, "ann", true)
+    expect own_record(garden.ann, season: 1)
+      == "Mar 6: Away, Mar 13: Got first choice; came 1, misses 0, first choice 1, away 1"
+    expect own_record(garden.ann, season: 2)
+      == "Mar 20: Got first choice; came 1, misses 0, first choice 1, away 0"
+  })
+}
+
+test "someone whose only basket wasn't collected stays in that season's record" with test_tabs {
+  play(() => {
+    (garden, id) = after_march_6()
+    if each("she has left", "the season is over") == "she has left" {
+      garden.sam.send(Server.people.set_disabled(garden.ann_id, true))
+    } else {
+      details = WeekDetails { day: date("2027-03-13"), starts_season: true }
+      _ = garden.sam.send(Server.weeks.open(details))
+    }
+
+    mark_basket(garden.sam, id, "ann", true)
+    expect rows(garden.bo.open_tab("/season?number=1"))
+      .any(row => row.starts_with("ann ") and row.ends_with(" 0 0 –"))
+  })
+}
+
+test "a miss doesn't count while its basket is marked" with test_tabs {
+  play(() => {
+    garden = planted()
+    id = first_week(garden)
+    confirm_week(garden.sam)
+    get_ready(garden, open_week(garden.sam, "2027-03-13"))
+    before = previewed(garden.sam)
+    expect before.outcome.baskets.map(it => it.misses_before) == [1, 0, 0]
+
+    mark_basket(garden.sam, id, "cy", true)
+    expect own_record(garden.cy) == "Mar 6: Away; came 0, misses 0, first choice 0, away 1"
+    expect previewed(garden.sam).outcome.baskets.map(it => it.misses_before) == [0, 0, 0]
+    expect garden.sam.send(Server.dividing.confirm(Seen.of(before.proposal))) fails e
+      and e.code == "changed_elsewhere"
+
+    mark_basket(garden.sam, id, "cy", false)
+    expect own_record(garden.cy)
+      == "Mar 6: Missed first choice; came 1, misses 1, first choice 0, away 0"
+    expect previewed(garden.sam) == before
   })
 }

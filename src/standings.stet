@@ -1,7 +1,8 @@
 // The record of missed first choices, and the starting order that it sets. Both are worked out from
-// the confirmed weeks, so there's no saved count that could drift from them.
+// the confirmed weeks and their marks, so there's no saved count that could drift from them.
 import time
 import ./division { Division }
+import ./state { BasketMarks }
 
 // A week whose division has been confirmed. Seasons count from 1.
 pub data DividedWeek {
@@ -12,57 +13,67 @@ pub data DividedWeek {
   division: Division,
 }
 
-// `last_place` is where they started the last time that they came, in any season.
+// `weeks` has confirmed weeks with their ids, oldest first.
+pub data History { weeks: List<(Text, DividedWeek)>, marks: BasketMarks }
+
+pub fn History.is_uncollected(self, week_id: Str, member_id: Str) -> Bool {
+  @marks.get((week_id, member_id))?.is_uncollected else false
+}
+
+// `last_place` is where they started the last time that they had a basket, in any season, and
+// whether or not they collected it.
 pub data Standing { member_id: Text, misses: Size, last_place: Size?, joined: Moment }
 
-// `history` has the confirmed weeks, oldest first.
-pub fn standing_of(
-  member_id: Str,
-  joined: Moment,
-  history: [DividedWeek],
-  season: Int,
-) -> Standing {
+pub fn standing_of(member_id: Str, joined: Moment, history: History, season: Int) -> Standing {
   // The rules call this too.
+  spec weeks = history.weeks
   claim result.member_id == member_id and result.joined == joined
-  claim (result.last_place is none) == every week in history { not came_to(week, member_id) }
+  claim (result.last_place is none) == every entry in weeks { not has_basket(entry.1, member_id) }
   claim if result.last_place is some(place) {
-    any i in 0..history.size {
-      history[i].division.shares.get(place)?.member_id == member_id
-        and every later in i + 1..history.size { not came_to(history[later], member_id) }
+    any i in 0..weeks.size {
+      weeks[i].1.division.shares.get(place)?.member_id == member_id
+        and every later in i + 1..weeks.size { not has_basket(weeks[later].1, member_id) }
     }
   }
 
-  last_visit = history.last_where(week => week.division.place_of(member_id) is not none)
+  last_visit =
+    history.weeks.last_where(((_, week)) => week.division.place_of(member_id) is not none)
   Standing {
     member_id,
     misses: misses_of(member_id, history, season),
-    last_place: last_visit?.division.place_of(member_id),
+    last_place: last_visit?.1.division.place_of(member_id),
     joined,
   }
 }
 
-spec fn came_to(week: DividedWeek, member_id: Str) -> Bool {
+spec fn has_basket(week: DividedWeek, member_id: Str) -> Bool {
   any share in week.division.shares { share.member_id == member_id }
 }
 
-pub fn misses_of(member_id: Str, history: [DividedWeek], season: Int) -> Size {
-  claim if history.is_empty() { result == 0 }  // The proof below goes on from here.
+pub fn misses_of(member_id: Str, history: History, season: Int) -> Size {
+  claim if history.weeks.is_empty() { result == 0 }  // The proof below goes on from here.
 
-  history.count(week => week.season == season and week.division.is_miss_for(member_id))
+  history.weeks.count(((id, week)) => {
+    week.season == season
+      and week.division.is_miss_for(member_id)
+      and not history.is_uncollected(id, member_id)
+  })
 }
 
-// A week adds a miss just when the member came to it and missed. So a week away never does.
-pub proof fn only_a_missed_share_counts(member_id: Str, history: [DividedWeek], season: Int) {
-  require not history.is_empty()
+// A week adds a miss just when the member had a basket, missed, and isn't marked as leaving it
+// uncollected. So a week away never does.
+pub proof fn only_a_missed_share_counts(member_id: Str, history: History, season: Int) {
+  require not history.weeks.is_empty()
 
-  spec latest = history[history.size - 1]
-  spec has_missed = any share in latest.division.shares {
+  spec earlier = History { ..history, weeks: history.weeks[..history.weeks.size - 1] }
+  spec latest = history.weeks[history.weeks.size - 1]
+  spec is_marked = history.marks.row((latest.0, member_id)) is some(mark) and mark.is_uncollected
+  spec has_missed = any share in latest.1.division.shares {
     share.member_id == member_id and share.first_choice is :missed
   }
 
-  claim misses_of(member_id, history, season)
-      - misses_of(member_id, history[..history.size - 1], season)
-    == (if latest.season == season and has_missed { 1 } else { 0 })
+  claim misses_of(member_id, history, season) - misses_of(member_id, earlier, season)
+    == (if latest.1.season == season and has_missed and not is_marked { 1 } else { 0 })
 }
 
 // Among equals, whoever started later last time goes first, so that ties take turns too. This is

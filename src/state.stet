@@ -8,7 +8,7 @@ import server/store
 import ../share/produce { CropName, Picture, Quantity, Unit }
 import ./roles { Role }
 import ./rules
-import ./standings { DividedWeek, Standing }
+import ./standings { DividedWeek, History, Standing }
 import ./turns { Ranking }
 
 // A form shows the message that follows each `where`.
@@ -148,10 +148,10 @@ pub fn State.basket_mark(self, week_id: Str, member_id: Str) -> BasketMark {
   @basket_marks.get((week_id, member_id)) else BasketMark {}
 }
 
-pub fn State.history(self) -> List<DividedWeek> {
-  claim identical(result, @divided.entries().map(entry => entry.1))
+pub fn State.history(self) -> History {
+  claim identical(result.weeks, @divided.entries()) and identical(result.marks, @basket_marks)
 
-  @divided.all().values()
+  History { weeks: @divided.all().to_list(), marks: copy @basket_marks }
 }
 
 // The season that the next division belongs to. A new one begins with the open week that's marked

@@ -80,7 +80,7 @@ fn check_day(db: State, day: time.Date, now: Moment) {
     fail calls.invalid("Choose a day within the next four weeks.", field: "day")
   }
 
-  if db.history().any(week => week.day == day) {
+  if db.divided.all().values().any(week => week.day == day) {
     fail calls.invalid("That day's harvest has been divided already.", field: "day")
   }
 }
