@@ -1,10 +1,11 @@
 import tasks
-import server/scenarios { kill, start }
+import test_tabs { BrowserTab, css }
+import server/scenarios { kill, start, wait }
 import ./account { signed_in }
 import ./baskets
 import ./garden {
-  Garden, come, confirm_week, mark_basket, marking_basket, new_screen, open_week, pick, planted,
-  rank, uncollected,
+  Garden, come, confirm_week, first_week, mark_basket, marking_basket, new_screen, open_week, pick,
+  planted, rank, uncollected,
 }
 import ./main { play }
 import ./record
@@ -95,5 +96,98 @@ test "stewards who mark at once get in each other's way only over the same baske
     statuses = tasks.map_index(callers.size, i => callers[i].post_call(marks[i]).status())
     expect statuses[..2].sorted() == [200, 400] and statuses[2..] == [200, 403]
     expect uncollected(admin, id) == ["ann", "bo"]
+  })
+}
+
+// The names on the baskets that say "Not collected".
+pub fn shown_as_uncollected(tab: BrowserTab) -> List<Text> {
+  expect tab.texts(css(".baskets .uncollected")).all(it => it == "Not collected")
+  tab.texts(css(".baskets > li:has(.uncollected) h3"))
+}
+
+// What the screen lists of the baskets, the turns and the crop totals.
+fn handed_out(tab: BrowserTab) -> List<Text> {
+  contents = tab.texts(css(".portions :is(span, strong)")).join(", ")
+  tab.click("Turn by turn")
+  turns = tab.texts(css(".turn-number")).join(" ")
+  tab.click("Crop totals")
+  totals = tab.texts(css(".totals small")).join(", ")
+  tab.click("Baskets")
+  [contents, turns, totals]
+}
+
+test "one press marks a basket for everyone to see, and another takes the mark off" with test_tabs {
+  play(() => {
+    (garden, id) = after_march_6()
+    table_side = garden.sam.open_tab("/season/weeks/{id}")
+    table_side.click("Mark not collected: bo")
+    expect shown_as_uncollected(table_side) == ["bo"]
+    if each(false, true) {
+      kill()
+      start([])
+    }
+
+    (ann, bo) = (garden.ann.open_tab("/season/weeks/{id}"), garden.bo.open_tab("/"))
+    expect shown_as_uncollected(ann) == ["bo"]
+    expect handed_out(ann) == [
+      List.filled(3, "🥬 Kale, 1 bunch, 🍅 Tomatoes, 1 basket").join(", "),
+      "1 6 2 5 3 4",
+      "3 of 3 bunches shared, 3 of 3 baskets shared",
+    ]
+    expect ann.texts(css(".my-basket :is(.verdict, .badge)"))
+      == ["You started 1st and got your first choice, Tomatoes."]
+    for address in ["/season/weeks/{id}", "/"] {
+      bo.visit(address)
+      expect bo.texts(css(".my-basket :is(.verdict, .badge, strong)")) == [
+        "You started 2nd, but your basket wasn't collected. That counts as a week away, and not a miss.",
+        "Not collected",
+        "Tomatoes",
+        "Kale",
+      ]
+    }
+
+    table_side.click("Take the mark off: bo")
+    wait(20s)
+    for tab in [table_side, ann, bo] { expect not tab.screen().contains("Not collected") }
+    expect bo.is_visible("You started 2nd and got your first choice, Tomatoes.")
+  })
+}
+
+test "a member has no way to mark a basket, and nobody has in the preview" with test_tabs {
+  play(() => {
+    (garden, id) = after_march_6()
+    mark_basket(garden.sam, id, "bo", true)
+    get_ready(garden, open_week(garden.sam, "2027-03-13"))
+    (bo, preview) =
+      (garden.bo.open_tab("/season/weeks/{id}"), garden.sam.open_tab("/harvest/preview"))
+    expect shown_as_uncollected(bo) == ["bo (you)"] and shown_as_uncollected(preview) == []
+    for tab in [bo, preview] {
+      expect tab.count(css(".baskets > li")) == 3
+      expect tab.count(css(":is(.baskets, .my-basket) :is(button, input)")) == 0
+    }
+  })
+}
+
+test "a steward can mark their own basket, even an empty one, long afterward" with test_tabs {
+  play(() => {
+    garden = planted()
+    id = first_week(garden)
+    come([garden.sam], id)
+    confirm_week(garden.sam)
+    wait(24h * 400)
+    tab = signed_in("sam").open_tab("/season/weeks/{id}")
+    tab.click("Mark not collected: sam")
+    expect shown_as_uncollected(tab) == ["sam (you)"]
+    expect tab.has_text(css(".verdict"), "your basket wasn't collected")
+  })
+}
+
+test "paper has the marks, and not their buttons" with test_tabs {
+  play(() => {
+    (garden, id) = after_march_6()
+    mark_basket(garden.sam, id, "bo", true)
+    tab = garden.sam.open_tab("/season/weeks/{id}")
+    tab.set_printing(true)
+    expect shown_as_uncollected(tab) == ["bo"] and not tab.is_visible("Take the mark off: bo")
   })
 }

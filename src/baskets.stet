@@ -14,7 +14,12 @@ pub data MyChoice { portion: Portion, reached_limit: Int? }
 
 // `choices` has the crops that the member had ranked and that were picked, best first. One that ran
 // out before their turn has a count of 0.
-pub data MyBasket { place: Int, first_choice: FirstChoice, choices: List<MyChoice> }
+pub data MyBasket {
+  place: Int,
+  first_choice: FirstChoice,
+  choices: List<MyChoice>,
+  is_uncollected: Bool,
+}
 
 pub type MyAbsence = said_away | marked_away(steward_name: Text) | no_answer
 
@@ -65,7 +70,7 @@ fn report(db: State, user: User, id: Str) -> WeekReport? {
     id,
     day: week.day,
     note: week.note,
-    mine: my_basket(shown, ranking),
+    mine: my_basket(shown, ranking, db.basket_mark(id, user.id).is_uncollected),
     my_absence: my_absence(db, user, id),
     marks: Map.of(shown.baskets, it => (it.member_id, shown_mark(db, id, it.member_id))),
     outcome: shown,
@@ -85,7 +90,7 @@ fn my_absence(db: State, user: User, week_id: Str) -> MyAbsence? {
   }
 }
 
-fn my_basket(shown: Outcome, ranking: Ranking) -> MyBasket? {
+fn my_basket(shown: Outcome, ranking: Ranking, is_uncollected: Bool) -> MyBasket? {
   basket = try shown.baskets.first_where(it => it.is_me)
   choices = ranking.crop_ids.filter_map(id => {
     total = try shown.totals.first_where(it => it.crop.id == id)
@@ -98,5 +103,5 @@ fn my_basket(shown: Outcome, ranking: Ranking) -> MyBasket? {
     MyChoice { portion, reached_limit }
   })
 
-  MyBasket { place: basket.place, first_choice: basket.first_choice, choices }
+  MyBasket { place: basket.place, first_choice: basket.first_choice, choices, is_uncollected }
 }

@@ -1,10 +1,13 @@
-// Counts, answers and limits, entered faster than the network can save them.
+// Counts, answers, limits and marks, entered faster than the network can save them.
 import calls { Seen }
 import test_server { NetworkMode }
 import test_tabs { BrowserTab, css }
 import server/scenarios { TestClient, wait }
 import ./account { signed_in }
-import ./garden { first_week, limits_of, new_screen, pick, planted, rank, say, set_limit }
+import ./basket_marks { after_march_6, shown_as_uncollected }
+import ./garden {
+  first_week, limits_of, mark_basket, new_screen, pick, planted, rank, say, set_limit, uncollected,
+}
 import ./main { play }
 import ./this_week { Attendance }
 import ./weeks
@@ -472,5 +475,38 @@ test "a member's last limits and ticks are saved, with no complaint" (steps: Lim
     tab.reload()
     expect boxes.map(box => tab.value(box)) == typed
     expect ticks.map(tick => tab.is_checked(tick)) == is_ticked
+  })
+}
+
+test "on a slow phone, a mark can be taken off at once and put on another basket" with test_tabs {
+  play(() => {
+    (garden, id) = after_march_6()
+    tab = garden.sam.open_tab("/season/weeks/{id}")
+    tab.resize(390, 800)
+    (is_touch, mode) = (each(false, true), each(NetworkMode.late_request(3s), :late_reply(3s), :ok))
+    for (button, marked) in [
+      ("Mark not collected: bo", "bo"),
+      ("Take the mark off: bo", ""),
+      ("Mark not collected: ann", "ann"),
+    ] {
+      tab.set_network(mode, optional: true)
+      if is_touch { tab.tap(button) } else { tab.click(button) }
+      expect shown_as_uncollected(tab).join(" ") == marked and complaints(tab) == []
+    }
+
+    wait(20s)
+    expect uncollected(garden.ann, id) == ["ann"]
+    expect shown_as_uncollected(tab) == ["ann"] and complaints(tab) == []
+  })
+}
+
+test "another steward's mark, once it's showing, comes off with one press" with test_tabs {
+  play(() => {
+    (garden, id) = after_march_6()
+    tab = garden.sam.open_tab("/season/weeks/{id}")
+    mark_basket(signed_in("admin"), id, "bo", true)
+    wait(20s)
+    tab.click("Take the mark off: bo")
+    expect uncollected(garden.ann, id) == [] and complaints(tab) == []
   })
 }

@@ -13,7 +13,8 @@ table Angle | label: Str {
   totals    | "Crop totals"
 }
 
-pub view OutcomeTabs(shown: Outcome) {
+// `mark` is drawn at the foot of each basket.
+pub view OutcomeTabs(shown: Outcome, mark: view(Basket)) {
   var angle = Angle.baskets
 
   <tabs.Tabs
@@ -28,7 +29,7 @@ pub view OutcomeTabs(shown: Outcome) {
   <tabs.Panel id="outcome" class="stack">
     match @angle {
       :baskets => <ol class="baskets">
-        for basket in shown.baskets { <BasketCard basket={basket}/> }
+        for basket in shown.baskets { <BasketCard basket={basket}>mark(basket)</BasketCard> }
       </ol>
       :turns => <TurnTable shown={shown}/>
       :totals => <ul class="tiles totals">
@@ -39,7 +40,7 @@ pub view OutcomeTabs(shown: Outcome) {
   </tabs.Panel>
 }
 
-view BasketCard(basket: Basket) {
+view BasketCard(basket: Basket, children: view()) {
   <li class="card" class.mine={basket.is_me}>
     <div class="owner">
       <span class="rank">{basket.place}</span>
@@ -55,7 +56,7 @@ view BasketCard(basket: Basket) {
       }
       if basket.portions.is_empty() { <li class="muted">"Nothing this week"</li> }
     </ul>
-    <FirstChoiceBadge first_choice={basket.first_choice}/>
+    <div class="row"><FirstChoiceBadge first_choice={basket.first_choice}/>children()</div>
   </li>
 }
 

@@ -1,7 +1,9 @@
 // A confirmed week: the member's own basket, and then everyone's.
 import icons { Icon }
 import locale
+import ../../src/account
 import ../../src/baskets { MyAbsence, MyBasket, WeekReport }
+import ./basket_mark { BasketMark, NotCollected }
 import ./layout { Shell }
 import ./outcome_views { OutcomeTabs }
 import ./produce_views { CropPicture }
@@ -9,6 +11,7 @@ import ./wording
 
 view WeekScreen(id: Text) at "/season/weeks/{id}" in Shell {
   live report = await Server.baskets.of_week(id)
+  live me = await Server.account.me()
 
   <title>"Baskets for {locale.date(@report.day)}"</title>
   <header>
@@ -18,7 +21,13 @@ view WeekScreen(id: Text) at "/season/weeks/{id}" in Shell {
     </button>
   </header>
   <BasketBanner report={@report} title="Your basket"/>
-  <OutcomeTabs shown={@report.outcome}/>
+  <OutcomeTabs shown={@report.outcome}>
+    view mark(basket) {
+      if @report.marks.get(basket.member_id) is some(saved) {
+        <BasketMark week_id={id} basket={basket} saved={saved} may_change={@me.is_steward}/>
+      }
+    }
+  </OutcomeTabs>
 }
 
 pub view BasketBanner(report: WeekReport, title: Str, children: view()) {
@@ -27,6 +36,7 @@ pub view BasketBanner(report: WeekReport, title: Str, children: view()) {
       <h2>{title}</h2>
       <p class="verdict">{report.mine.map(verdict) else no_basket(report.my_absence)}</p>
     </hgroup>
+    if report.mine?.is_uncollected == true { <NotCollected/> }
     children()
     if report.mine is some(mine) {
       <ul class="tiles">
@@ -52,6 +62,10 @@ pub view BasketBanner(report: WeekReport, title: Str, children: view()) {
 
 fn verdict(mine: MyBasket) -> Text {
   start = "You started {wording.ordinal(mine.place)}"
+  if mine.is_uncollected {
+    return "{start}, but your basket wasn't collected. That counts as a week away, and not a miss."
+  }
+
   favorite = mine.choices.first()?.portion.crop.name
     else return "{start}, but hadn't ranked any of this harvest."
   if mine.first_choice is :missed {
