@@ -83,6 +83,7 @@ None.
 - The season record says only "Away" for a week when I had no basket or didn't collect it, and never why.
 - Someone who has had a basket in a season stays in its record, even if they collected none.
 - A steward marks a basket, or takes the mark off, with one press on the confirmed week's screen. Everyone who can see that week sees "Not collected" on the basket, beside what became of its first choice. My own basket says so wherever it's shown, and that the week counts as away.
+- Someone else's change to a mark counts as seen once it has changed what the basket says, and has been showing for a moment. Until then a press on that basket is refused, saying that its mark has just been changed.
 - A confirmed week goes on showing the misses that each member started it with, even if an earlier basket is marked afterward.
 - The season record counts weeks away from when someone was invited or first let in. Weeks while they were disabled after that count as away too.
 - If two stewards decide differently about a newcomer, the first decision stands, and the second steward is told. Someone who is turned away is disabled, and enabling them puts them back at the gate.

@@ -1,7 +1,7 @@
 // Counts, answers, limits and marks, entered faster than the network can save them.
 import calls { Seen }
 import test_server { NetworkMode }
-import test_tabs { BrowserTab, css }
+import test_tabs { BrowserTab, becomes_true, css }
 import server/scenarios { TestClient, wait }
 import ./account { signed_in }
 import ./basket_marks { after_march_6, shown_as_uncollected }
@@ -508,5 +508,86 @@ test "another steward's mark, once it's showing, comes off with one press" with 
     wait(20s)
     tab.click("Take the mark off: bo")
     expect uncollected(garden.ann, id) == [] and complaints(tab) == []
+  })
+}
+
+table Owner | position: Int {
+  ann       | 1
+  bo        | 2
+}
+
+type Presses = List<Entry<Owner>> where 1 <= it.size <= 6
+
+// The basket's button, whatever it says.
+fn button_of(owner: Owner) -> Text { css(".baskets > li:nth-child({owner.position}) button") }
+
+test "each basket's last press is saved, with no complaint" (presses: Presses) with test_tabs {
+  set_time_limit(2m)
+  play(() => {
+    (garden, id) = after_march_6()
+    tab = garden.sam.open_tab("/season/weeks/{id}")
+    var marked = List<Text>()
+    for done, entry in presses {
+      get_ready(tab, entry)
+      tab.click(button_of(entry.value))
+      marked = Owner.all
+        .filter(owner => presses[..done + 1].count(it => it.value == owner) % 2 == 1)
+        .map(owner => Text(owner.name))
+      expect shown_as_uncollected(tab) == marked
+    }
+
+    wait(40s)
+    expect uncollected(garden.ann, id) == marked
+    expect shown_as_uncollected(tab) == marked and complaints(tab) == []
+  })
+}
+
+test "a mark that comes just as a steward presses isn't taken off, and they're told"
+    with test_tabs {
+  play(() => {
+    (garden, id) = after_march_6()
+    tab = garden.sam.open_tab("/season/weeks/{id}")
+    mark_basket(each(signed_in("admin"), garden.sam), id, "bo", true)
+    expect becomes_true(20s, () => tab.is_visible("Take the mark off: bo"))
+    tab.press_in(button_of(:bo), "enter")
+    wait(2s)
+    expect uncollected(garden.ann, id) == ["bo"] and shown_as_uncollected(tab) == ["bo"]
+    expect complaints(tab).any(it => it.contains("That basket's mark has just been changed."))
+
+    tab.press_in(button_of(:bo), "enter")
+    expect uncollected(garden.ann, id) == [] and complaints(tab) == []
+  })
+}
+
+test "a press doesn't overwrite a change that left the mark looking the same" with test_tabs {
+  play(() => {
+    ((garden, id), admin) = (after_march_6(), signed_in("admin"))
+    tab = garden.sam.open_tab("/season/weeks/{id}")
+    tab.set_network(:late_reply(3s))
+    tab.click("Mark not collected: bo")
+    for is_uncollected in [false, true] { mark_basket(admin, id, "bo", is_uncollected) }
+    wait(20s)
+    tab.click("Take the mark off: bo")
+    wait(2s)
+    expect uncollected(admin, id) == ["bo"] and complaints(tab) != []
+    tab.click("Take the mark off: bo")
+    expect uncollected(admin, id) == [] and complaints(tab) == []
+  })
+}
+
+test "presses that are still on their way don't overwrite another steward's mark" with test_tabs {
+  play(() => {
+    ((garden, id), admin) = (after_march_6(), signed_in("admin"))
+    tab = garden.sam.open_tab("/season/weeks/{id}")
+    tab.set_network(:late_request(10s))
+    tab.click("Mark not collected: bo")
+    mark_basket(admin, id, "bo", true)
+    wait(each(0s, 8s))
+    tab.click("Take the mark off: bo")
+    wait(30s)
+    expect uncollected(admin, id) == ["bo"] and shown_as_uncollected(tab) == ["bo"]
+    expect complaints(tab) != []
+    tab.click("Take the mark off: bo")
+    expect uncollected(admin, id) == []
   })
 }

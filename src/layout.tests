@@ -151,3 +151,18 @@ test "no message covers the menu, at any width" with test_tabs {
     expect covered_at == []
   })
 }
+
+test "on a phone, a basket's button is large, and stays under the finger" with test_tabs {
+  play(() => {
+    garden = planted()
+    id = first_week(garden)
+    confirm_week(garden.sam)
+    tab = garden.sam.open_tab("/season/weeks/{id}")
+    tab.resize(390, 1400)
+    buttons = tab.bounding_boxes(css(".baskets button"))
+    expect buttons.size == 3 and buttons.all(it => it.height >= 44.0 and it.width >= 300.0)
+    for name in ["ann", "cy"] { tab.tap("Mark not collected: {name}") }
+    expect tab.count(css(".baskets .uncollected")) == 2
+    expect tab.bounding_boxes(css(".baskets button")) == buttons
+  })
+}
