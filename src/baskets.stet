@@ -5,8 +5,8 @@ import server/backend { User }
 import ./access
 import ./account
 import ./division { FirstChoice }
-import ./outcome { Outcome, Portion }
-import ./state { State }
+import ./outcome { Basket, Outcome, Portion }
+import ./state { BasketMark, BasketMarks, State }
 import ./turns { Ranking }
 
 // `reached_limit` is the member's limit when the week was confirmed, if they were handed that many.
@@ -72,14 +72,19 @@ fn report(db: State, user: User, id: Str) -> WeekReport? {
     note: week.note,
     mine: my_basket(shown, ranking, db.basket_mark(id, user.id).is_uncollected),
     my_absence: my_absence(db, user, id),
-    marks: Map.of(shown.baskets, it => (it.member_id, shown_mark(db, id, it.member_id))),
+    marks: marks_on(shown.baskets, id, db.basket_marks),
     outcome: shown,
   }
 }
 
-fn shown_mark(db: State, week_id: Str, member_id: Str) -> ShownMark {
-  mark = db.basket_mark(week_id, member_id)
-  ShownMark { is_uncollected: mark.is_uncollected, revision: mark.stamp.revision }
+fn marks_on(baskets: [Basket], week_id: Str, saved: BasketMarks) -> Map<Text, ShownMark> {
+  Map.of(baskets, basket => {
+    mark = saved.get((week_id, basket.member_id)) else BasketMark {}
+    (
+      basket.member_id,
+      ShownMark { is_uncollected: mark.is_uncollected, revision: mark.stamp.revision },
+    )
+  })
 }
 
 fn my_absence(db: State, user: User, week_id: Str) -> MyAbsence? {

@@ -80,6 +80,18 @@ fn had_a_basket(id: Str, history: History) -> Bool {
 }
 
 fn marks_for(id: Str, gardener: Gardener, history: History) -> List<Mark> {
+  // A marked week is a week away. Any other goes by its division alone, so one whose mark has been
+  // taken off reads as if it had never had one.
+  claim result.size == history.weeks.size
+  claim every i in 0..result.size {
+    (week_id, week) = history.weeks[i]
+    if history.marks.row((week_id, id)) is some(saved) and saved.is_uncollected {
+      result[i] is :away
+    } else {
+      result[i] == mark_for(id, gardener, week)
+    }
+  }
+
   history.weeks.map(((week_id, week)) => {
     if history.is_uncollected(week_id, id) { :away } else { mark_for(id, gardener, week) }
   })

@@ -76,6 +76,28 @@ pub proof fn only_a_missed_share_counts(member_id: Str, history: History, season
     == (if latest.1.season == season and has_missed and not is_marked { 1 } else { 0 })
 }
 
+// Putting a mark on can't add a miss or change a last start, and taking it off restores both.
+pub proof fn a_mark_can_be_undone(
+  history: History,
+  marked: BasketMarks,
+  unmarked: BasketMarks,
+  key: (Text, Text),
+  member_id: Str,
+  joined: Moment,
+  season: Int,
+) {
+  require history.marks.row(key)?.is_uncollected != true
+  require marked.differs_only_at(history.marks, key) and unmarked.differs_only_at(marked, key)
+  require unmarked.row(key)?.is_uncollected == false
+
+  spec before = standing_of(member_id, joined, history, season)
+  spec during = standing_of(member_id, joined, History { ..history, marks: copy marked }, season)
+  spec after = standing_of(member_id, joined, History { ..history, marks: copy unmarked }, season)
+  claim during.misses <= before.misses and during.last_place == before.last_place
+  claim if key.1 != member_id { during == before }
+  claim after == before
+}
+
 // Among equals, whoever started later last time goes first, so that ties take turns too. This is
 // for the claims and the rules, so `starting_order` doesn't sort by it.
 pub fn may_start_before(first: Standing, second: Standing) -> Bool {
