@@ -1,5 +1,5 @@
 #!/usr/bin/env python3
-"""Has the built server divide the most that it allows of 30 crops, and checks every basket."""
+"""Has the built server divide the most that it allows of 30 crops, and checks and marks every basket."""
 
 import datetime
 import json
@@ -79,6 +79,27 @@ def divide(admin, members, days_ahead):
     ]
 
 
+def mark_every_basket(admin):
+    """Marks the latest week's baskets as not collected, and takes the marks off again."""
+    week, record = admin.call("baskets/latest"), admin.call("record/of_season")
+    started = time.monotonic()
+    for revision, is_uncollected in enumerate([True, False]):
+        for basket in week["outcome"]["baskets"]:
+            admin.call(
+                "basket_marks/set",
+                week_id=week["id"],
+                member_id=basket["member_id"],
+                seen=revision,
+                screen=revision,
+                is_uncollected=is_uncollected,
+            )
+        came = sum(member["weeks_came"] for member in admin.call("record/of_season")["members"])
+        assert came == MEMBERS * (len(record["weeks"]) - is_uncollected), came
+        assert admin.call("baskets/of_week", id=week["id"])["outcome"] == week["outcome"]
+    print(f"Marking and unmarking took {time.monotonic() - started:.2f} s.")
+    assert admin.call("record/of_season") == record
+
+
 def divide_large_harvest():
     admin = signed_in("admin@example.com")
     crop_ids = [admin.call("crops/add", details={"name": f"Crop {i}"}) for i in range(CROPS)]
@@ -98,6 +119,7 @@ def divide_large_harvest():
 
     sizes, spare = sorted(divide(admin, members, 7)), CROPS * (UNITS - MEMBERS)
     assert sizes == [(CROPS, 0)] * (MEMBERS - 1) + [(CROPS + spare, spare)], sizes
+    mark_every_basket(admin)
 
 
 with LOG.open("w") as log:
