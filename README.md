@@ -1,6 +1,6 @@
 # Garden Harvest Picks
 
-A web app, written in Stet, for a shared garden that divides each week's harvest by taking turns. A steward opens the week and counts what was picked. Members say whether they're coming, rank the crops, and may limit how much of each they want. The steward previews the division and confirms it. Everyone then sees their basket, each turn that led to it, and the season's record of missed first choices, which sets the next starting order.
+A web app, written in Stet, for a shared garden that divides each week's harvest by taking turns. A steward opens the week and counts what was picked. Members say whether they're coming, rank the crops, and may limit how much of each they want. The steward previews the division and confirms it. Everyone then sees their basket, each turn that led to it, and the season's record of missed first choices, which sets the next starting order. A steward can mark a basket that nobody collected, which then counts as a week away.
 
 NOTES.md has the garden's rules.
 
@@ -18,7 +18,7 @@ Of every week that the server can confirm, by any route (`State.rules` in src/st
 - It has every crop that the steward entered as picked, and none is handed out beyond that.
 - Every member who is coming has just one place. Coming means that their latest answer, or a steward's for them, is a yes for that very day. Anyone else has no place, and so gets no miss, and nor does someone who is marked as having left.
 - Each member with no place is saved with the true reason: their own no, the no of the steward who is named, or no answer for that day. No reason is added, changed or removed later.
-- Members with more misses this season start earlier. A tie goes to whoever started later the last time they came, and then to whoever joined first.
+- Members with more misses this season start earlier, and a miss doesn't count while its basket is marked "Not collected". A tie goes to whoever started later the last time they had a basket, marked or not, and then to whoever joined first.
 - Turns go down the order and back, and skip nobody who could take something. Extra rounds begin once nobody can take a regular turn, and go on from the last regular round's number and direction.
 - Each pick is the highest crop that's left in that member's saved ranking and that they're short of their limit of, if it has one. In an extra round, it's the highest that they ticked.
 - Nobody is handed more of a crop than their limit, unless they ticked it.
@@ -29,7 +29,8 @@ Of every week that the server can confirm, by any route (`State.rules` in src/st
 Of every change that the server can save:
 - Only a steward marks someone as a member, changes the crops or the week, answers for someone else or confirms a division. Only I change my ranking, with its limits and ticks.
 - An answer says who really gave it, and the day that the pickup was on then. None is removed while its week is open, and a new week starts with none.
-- A count or an answer that changes gets a new revision.
+- Only a steward or an admin puts a mark on a basket or takes one off, and only for a basket in a week that was confirmed already.
+- A count, an answer or a mark that changes gets a new revision.
 - Nobody can choose or change when someone joined.
 - A crop that's counted in the open week can't be removed, or have its unit changed.
 
@@ -40,6 +41,11 @@ Of the calls that count, answer and edit the week (src/weeks.stet and src/this_w
 
 Of the call that changes a limit or a tick (src/rankings.stet):
 - It saves what was sent. A new number keeps the tick, clearing the limit clears it, and the list and every other crop's limit stay as they were.
+
+Of marking a basket (src/basket_marks.stet, standings.stet and record.stet):
+- The call saves what was sent, and changes no other mark. It refuses a steward just when there's no such basket in a confirmed week, or the mark has changed since the revision that's sent as seen, and not from the same screen.
+- A mark adds no miss, changes no last start, and changes nobody else's misses. Taking it off gives back the misses that there were.
+- `record.marks_for`, which gives a member's row in the season record, has "Away" for each marked week. For any other it doesn't look at the marks, so one that's been taken off leaves no trace. What such a week shows, and the record's totals, are only tested.
 
 Of what people are sent (src/privacy.stet and src/outcome.stet):
 - Someone else's ranking, limits and ticks, now or in a past week, and their saved reason for having no basket, make no difference to any reply or refusal that a member's queries get, beyond the baskets and turns that were confirmed. A newcomer is refused by all of those but the one for their own name.
@@ -63,6 +69,7 @@ That a limit is from 1 to 99, and is for a crop in its ranking, is checked where
 - That the division which is saved is the one the steward saw, even with a stale screen, two stewards at once, a lost reply or a crash.
 - That someone who is disabled, demoted or uninvited is marked as having left, and that a disabled account can do nothing. src/membership.tests takes an account through generated changes.
 - That the page sends the day and the revision that it showed, and that its last entry is saved with no complaint. src/entries.tests makes generated entries over a bad network, while someone else makes theirs.
+- That each basket's last press is saved over a bad network, and doesn't overwrite a change that the steward hasn't had time to see. That "Not collected" shows on the right baskets, and that marks outlast a restart.
 - That the page saves a member's last limit and tick over a bad network, and refuses other numbers. That of two devices' limits, the last to arrive is kept. That limits and ticks outlast a move, a new name or unit and a new week, and go when the crop leaves the list.
 - That limits and ticks never change who misses. src/division.tests divides generated rankings with and without them.
 - What a member is shown of their own limits, and of those that they reached.
