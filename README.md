@@ -14,50 +14,58 @@ Open http://127.0.0.1:8080 and sign in. The admin is a steward too: add crops un
 
 ## What's proved
 Of every week that the server can confirm, by any route (`State.rules` in src/state.stet):
-- It's the open week, with its day and note, and confirming closes it. It counts in the last week's season, or in the next if it was marked to start one.
+- It's the open week, with its day and note, and confirming closes it. It counts in the last week's season, or in the next if it was set to start one.
 - It has every crop that the steward entered as picked, and none is handed out beyond that.
-- Every member who is coming has just one place. Coming means that their latest answer, or a steward's for them, is a yes for that very day. Anyone else has no place, and so gets no miss, and nor does someone who is marked as having left.
+- Every member who is coming has just one place. Coming means that their latest answer, or a steward's for them, is a yes for that very day. Anyone else, and anyone who is recorded as having left, has no place and gets no miss.
 - Each member with no place is saved with the true reason: their own no, the no of the steward who is named, or no answer for that day. No reason is added, changed or removed later.
-- Members with more misses this season start earlier, and a miss doesn't count while its basket is marked "Not collected". A tie goes to whoever started later the last time they had a basket, marked or not, and then to whoever joined first.
-- Turns go down the order and back, and skip nobody who could take something. Extra rounds begin once nobody can take a regular turn, and go on from the last regular round's number and direction.
-- Each pick is the highest crop that's left in that member's saved ranking and that they're short of their limit of, if it has one. In an extra round, it's the highest that they ticked.
+- Members with more misses this season start earlier, and a miss doesn't count while its basket is marked "Not collected". A tie goes to whoever started later the last time they had a basket, collected or not. Those who have never had one follow, and any tie that's left goes to whoever joined first.
+- Turns go down the order and back, and skip nobody who could take something. Extra rounds begin once nobody can take a regular turn, and carry on the rounds' numbers and changes of direction.
+- On a regular turn, a member gets the highest crop on their list that's left and that they haven't reached their limit of. In an extra round, they get the highest that's left and that they ticked.
 - Nobody is handed more of a crop than their limit, unless they ticked it.
 - No unit goes out as an extra, or is left over, while someone who came ranked that crop and has no limit on it or is short of their limit. Nothing is left over that one of them ticked.
 - A member misses exactly when they get none of the highest crop on their list that was picked.
 - It's saved with the rankings that it was divided by, limits and ticks included, and no others. Neither it nor they ever change.
 
+Dividing is also proved to come to an end.
+
 Of every change that the server can save:
-- Only a steward marks someone as a member, changes the crops or the week, answers for someone else or confirms a division. Only I change my ranking, with its limits and ticks.
+- Only a steward lets someone take part in the turns, changes the crops or the week, answers for someone else or confirms a division. An admin counts as a steward.
+- Only a member can change their own ranking, with its limits and ticks.
 - An answer says who really gave it, and the day that the pickup was on then. None is removed while its week is open, and a new week starts with none.
-- Only a steward or an admin puts a mark on a basket or takes one off, and only for a basket in a week that was confirmed already.
-- A count, an answer or a mark that changes gets a new revision.
+- Only a steward marks a basket "Not collected" or takes the mark off, and only in a week that was confirmed already.
+- Each change to a count, an answer or a mark gets a new number, its *revision*, by which the server can tell that a screen is out of date.
 - Nobody can choose or change when someone joined.
 - A crop that's counted in the open week can't be removed, or have its unit changed.
 
-Of the calls that count, answer and edit the week (src/weeks.stet and src/this_week.stet):
-- The count or the answer that's saved is the one that was sent. An answer is saved only if the day that's sent with it is the pickup's.
-- A steward's entry replaces only the revision that's sent with it as seen, or the last entry from the same screen.
-- Editing a week's details changes no saved count or answer.
+Of counting, answering and editing the week (src/weeks.stet and src/this_week.stet):
+- The count or the answer that's saved is the one that was sent. That a steward's entry leaves the other counts and answers alone is only tested.
+- An answer is saved only if it's for the day that the pickup is on.
+- An entry on the harvest screen replaces only the revision that the steward saw, or that screen's own last entry.
+- Editing a week's details changes no saved count or answer, though moving the day stops the answers from counting.
 
-Of the call that changes a limit or a tick (src/rankings.stet):
-- It saves what was sent. A new number keeps the tick, clearing the limit clears it, and the list and every other crop's limit stay as they were.
+Of changing a limit or a tick (src/rankings.stet):
+- What was sent is saved. A new number keeps the tick, clearing the limit clears it, and the list and every other crop's limit stay as they were.
 
 Of marking a basket (src/basket_marks.stet, standings.stet and record.stet):
-- The call saves what was sent, and changes no other mark. It refuses a steward just when there's no such basket in a confirmed week, or the mark has changed since the revision that's sent as seen, and not from the same screen.
+- What was sent is saved, and no other mark changes.
+- A steward is refused just when there's no such basket in a confirmed week, or another screen has changed the mark since they saw it.
 - A mark adds no miss, changes no last start, and changes nobody else's misses. Taking it off gives back the misses that there were.
-- `record.marks_for`, which gives a member's row in the season record, has "Away" for each marked week. For any other it doesn't look at the marks, so one that's been taken off leaves no trace. What such a week shows, and the record's totals, are only tested.
+- A member's row in the season record has "Away" for each marked week, and a mark that's been taken off leaves no trace in it. That the row is made from the saved marks, what its other weeks show, and the record's totals are only tested.
 
 Of what people are sent (src/privacy.stet and src/outcome.stet):
-- Someone else's ranking, limits and ticks, now or in a past week, and their saved reason for having no basket, make no difference to any reply or refusal that a member's queries get, beyond the baskets and turns that were confirmed. A newcomer is refused by all of those but the one for their own name.
-- `outcome.describe`, which the preview and a confirmed week both use, gives each basket its member's name, place, miss, and count and extras of each crop, and marks it as the viewer's only if it's theirs. Each turn in it is one of their picks, in its true round.
+- A member is sent nothing of anyone else's ranking, limits or ticks, now or in a past week, beyond the baskets, turns and misses that were confirmed. Those can give a lot away: "2 bunches (1 extra)" shows everyone a limit of 1. A steward can work out more from previews, and is trusted with that.
+- A member is sent nothing of the reason that was saved for someone else's having no basket. While a week is open, though, everyone sees who is away and who hasn't answered.
+- A newcomer who asks to see any part of the garden is refused.
+- In the list of everyone's baskets, in a preview or a confirmed week, each has its true member, place, miss, and count and extras of each crop. Each turn that's listed is one of that member's picks, in its true round. The names and units, that no turn is left out, and the "Your basket" panel are only tested.
 
-Dividing is also proved to come to an end. The compiler checks that a ranking is opened only for its owner, for a preview or its confirming, or by the rules, and a reason only for its owner or by the rules.
+The compiler also checks that only a few functions, listed in src/main.stet, can open a ranking or a reason: those that read it for its owner, preview or confirm a division, or check the rules.
 
 ### Where the proofs stop
-- They take the word of Stet's store and sign-in, and say nothing of a request that panics or is refused.
+- They're about the server. What the page shows and sends is only tested, and they take its word for which day it showed, which revision was seen and which screen it is.
+- They take the word of Stet's store and sign-in for who is calling, and in what role. Giving out roles, disabling an account, and recording that someone has left are only tested.
+- Apart from marking a basket, they don't say that a valid request is accepted. They say nothing of one that panics.
 - They cover this build's changes, and not weeks that an earlier build confirmed.
-- Those about replies cover the queries that `privacy.Query` lists. They leave out the steward's preview, the list of people, mutations and timing. A steward can work out a ranking from previews, and is trusted with that.
-- They take the page's word for which day it showed, which revision was seen and which screen it is.
+- Those about privacy cover the queries that `privacy.Query` lists. They leave out the steward's preview, the list of people, the reply to a change, and how long a reply takes.
 
 ## What's checked at run time
 All of the rules about saving are checked at each change too, and one that's broken saves nothing. One isn't proved: that the open week's id sorts after every confirmed week's. Given that, it's proved that weeks count in the order that they were confirmed. That rule, and that counted crops exist, are also checked when the server starts on an earlier build's data.
@@ -67,7 +75,7 @@ That a limit is from 1 to 99, and is for a crop in its ranking, is checked where
 ## What's only tested
 - That a valid request is accepted. src/model.tests plays generated seasons against a plain model, and src/routes.tests searches for a request that panics.
 - That the division which is saved is the one the steward saw, even with a stale screen, two stewards at once, a lost reply or a crash.
-- That someone who is disabled, demoted or uninvited is marked as having left, and that a disabled account can do nothing. src/membership.tests takes an account through generated changes.
+- That someone who is disabled, demoted or uninvited is recorded as having left, and that a disabled account can do nothing. src/membership.tests takes an account through generated changes.
 - That the page sends the day and the revision that it showed, and that its last entry is saved with no complaint. src/entries.tests makes generated entries over a bad network, while someone else makes theirs.
 - That each basket's last press is saved over a bad network, and doesn't overwrite a change that the steward hasn't had time to see. That "Not collected" shows on the right baskets, and that marks outlast a restart.
 - That the page saves a member's last limit and tick over a bad network, and refuses other numbers. That of two devices' limits, the last to arrive is kept. That limits and ticks outlast a move, a new name or unit and a new week, and go when the crop leaves the list.
